@@ -1,0 +1,161 @@
+// Simulated switches and devices, which answer on the Wire. They do as they're told, even when
+// that's harmful, so keeping the rules is up to the command.
+import tasks
+import ./plant { Device, Plant }
+import ./wire { Identity, Reply, Request, Sight, Station, Status, Wire }
+import ./wiring { Name, PortNumber, Socket }
+
+pub shared type Simulator { networks: Map<Name, Network> }
+
+// `parents` has the position of the device that each one is plugged into, which is an earlier one.
+type Network { state: plant.Network, parents: List<Int?> }
+
+// The plant's cables have to have passed `wiring.check_tree`.
+pub fn Simulator.new(real: Plant) -> Simulator {
+  Simulator { networks: Map.of(real.networks, network => (network.name, Network(network))) }
+}
+
+// The plant with the addresses and port settings that it has now.
+pub fn Simulator.plant(self) -> Plant {
+  Plant { networks: @networks.map((_, network) => network.state) }
+}
+
+pub Simulator is Wire {
+  fn send(edit self, network: Str, request: Request) -> Wire.send {
+    edit found = @networks.get(network) else return :no_reply
+    :reply(found.answer(request) else return :no_reply)
+  }
+}
+
+fn Network.new(state: plant.Network) -> Network {
+  var positions = Map<Name, Int>(), parents = List<Int?>()
+  for at, device in state.devices {
+    parents.push(device.on.map(socket => positions[socket.device]))
+    positions[device.serial] = at
+  }
+
+  Network { state, parents }
+}
+
+fn Network.answer(edit self, request: Request) -> Reply? {
+  visible = @visible()
+  match request {
+    :open_all => @open_all()
+    :roll_call => return :stations(@stations(visible))
+    :neighbors(socket) => return :stations(@stations(visible.filter(at => @place(at) == socket)))
+    :status(serial) => return :status(@status(try @find_station(visible, serial)))
+    :open(socket) => {
+      at = try @find_station(visible, socket.device)
+      @state.devices[at].closed.retain(port => port != socket.port)
+    }
+    :close(socket) => @close(try @find_station(visible, socket.device), socket.port)
+    :isolate_fresh => for at in @fresh(visible) {
+      status = @status(at)
+      for port in status.linked {
+        if port != status.uplink { @close(at, port) }
+      }
+    }
+    :probe => return :sight(@sight(visible))
+    :assign(serial, address) => {
+      at = try @fresh(visible).first_where(at => @state.devices[at].serial == serial)
+      @state.devices[at].address = address
+    }
+  }
+
+  :done
+}
+
+// The positions of the devices that can hear the computer and answer it.
+fn Network.visible(self) -> List<Int> {
+  var is_reached = List<Bool>(), visible = List<Int>()
+  for at, device in @state.devices {
+    is_fed = if @parents[at] is some(parent) and device.on is some(socket) {
+      is_reached[parent] and not @state.devices[parent].closed.has(socket.port)
+    } else {
+      true
+    }
+
+    is_reached.push(is_fed and not device.closed.has(device.uplink))
+    if is_reached[at] and not device.is_unmanaged { visible.push(at) }
+  }
+
+  visible
+}
+
+fn Network.open_all(edit self) {
+  var has_heard = List<Bool>()
+  for at, edit device in @state.devices {
+    is_fed = if @parents[at] is some(parent) { has_heard[parent] } else { true }
+    has_heard.push(is_fed and not device.closed.has(device.uplink))
+    if has_heard[at] { device.closed.clear() }
+  }
+}
+
+fn Network.close(edit self, at: Int, port: PortNumber) {
+  edit device = @state.devices[at]
+  if port <= device.ports { device.closed.push_unique(port) }
+}
+
+// Where a device seems to be plugged in, since unmanaged switches on the way can't be seen.
+fn Network.place(self, at: Int) -> read Socket? {
+  var top = at
+  while @parents[top] is some(parent) and @state.devices[parent].is_unmanaged { top = parent }
+  @state.devices[top].on
+}
+
+fn Network.fresh(self, among: [Int]) -> List<Int> {
+  among.filter(at => @state.devices[at].address is none)
+}
+
+fn Network.sight(self, visible: [Int]) -> Sight {
+  match @fresh(visible) {
+    [] => :nobody
+    [at] => :one(identity(@state.devices[at]))
+    else => :several
+  }
+}
+
+fn Network.stations(self, among: [Int]) -> List<Station> {
+  among.filter_map(at => {
+    device = @state.devices[at]
+    Station { identity: identity(device), address: try device.address }
+  })
+}
+
+fn Network.find_station(self, among: [Int], serial: Str) -> Int? {
+  among.first_where(at => {
+    @state.devices[at].serial == serial and @state.devices[at].address is not none
+  })
+}
+
+fn Network.status(self, at: Int) -> Status {
+  device = @state.devices[at]
+  var linked: List<PortNumber> = [device.uplink]
+  for child, parent in @parents {
+    if parent == at and @state.devices[child].on is some(socket) { linked.push(socket.port) }
+  }
+
+  Status { port_count: device.ports, uplink: device.uplink, linked: linked.sorted() }
+}
+
+fn identity(device: Device) -> Identity { Identity { serial: device.serial, model: device.model } }
+
+// Goes between the command and a Simulator, to make each request take its network's time.
+pub type Delays { by_network: Map<Name, Duration> }
+
+pub fn Delays.new(real: Plant) -> Delays {
+  Delays {
+    by_network: Map.of(
+      real.networks,
+      network => (network.name, Duration.from_ms(network.delay_ms)),
+    ),
+  }
+}
+
+pub Delays is Wire {
+  fn send(self, network: Str, request: Request) -> Wire.send {
+    delay = @by_network.get(network) else return :no_reply
+    if tasks.sleep(delay) is not :woke { return :canceled }
+    Wire.send(network, request)
+  }
+}

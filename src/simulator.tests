@@ -1,0 +1,93 @@
+import sim
+import ./samples { at_address, drive, hub, ip, line, socket, switch }
+
+// A configured switch, with a chain of two fresh drives on port 2, and a third drive on port 3.
+fn cell() -> Plant {
+  line([
+    at_address(switch("S"), 1),
+    drive("A", socket("S", 2)),
+    drive("B", socket("A", 2)),
+    drive("C", socket("S", 3)),
+  ])
+}
+
+fn one_drive(serial: Name) -> Sight { :one(Identity { serial, model: "drive" }) }
+
+fn serials(stations: [Station]) -> Text {
+  stations.map(each_one => each_one.identity.serial).join(" ")
+}
+
+test "closing ports leaves one device in sight" with Wire = Simulator(cell()) {
+  expect wire.probe("line") == :several
+  wire.order("line", :close(socket("S", 2)))
+  expect wire.probe("line") == one_drive("C")
+  wire.order("line", :close(socket("S", 3)))
+  expect wire.probe("line") == :nobody
+}
+
+test "a fresh chain passes traffic on until it's isolated" with Wire = Simulator(cell()) {
+  wire.order("line", :close(socket("S", 3)))
+  expect wire.probe("line") == :several
+  wire.order("line", :isolate_fresh)
+  expect wire.probe("line") == one_drive("A")
+
+  wire.order("line", :assign("A", ip(2)))
+  expect wire.probe("line") == :nobody
+  wire.order("line", :open(socket("A", 2)))
+  expect wire.probe("line") == one_drive("B")
+}
+
+test "only a fresh device in sight takes an address" with Wire = Simulator(cell()) {
+  wire.order("line", :close(socket("S", 2)))
+  expect wire.order("line", :assign(each("A", "S"), ip(2))) fails wire.NoAnswer {}
+}
+
+test "only a configured device reports its ports" with Wire = Simulator(cell()) {
+  expect wire.status("line", "S") == Status { port_count: 8, uplink: 1, linked: [1, 2, 3] }
+  expect wire.status("line", "A") fails wire.NoAnswer {}
+}
+
+test "open_all reaches past closed ports" with Wire = Simulator(cell()) {
+  wire.order("line", :isolate_fresh)
+  wire.order("line", :close(socket("S", 2)))
+  wire.order("line", :open_all)
+  expect Wire.plant() == cell()
+}
+
+test "a closed uplink cuts a device off for good" with Wire = Simulator(cell()) {
+  wire.order("line", :close(socket("S", 1)))
+  wire.order("line", :open_all)
+  expect wire.roll_call("line").is_empty() and wire.probe("line") == :nobody
+}
+
+test "neighbors are seen through an unmanaged switch, but not through another device" {
+  real = line([
+    at_address(switch("S"), 1),
+    hub("H", socket("S", 2)),
+    at_address(drive("A", socket("H", 2)), 2),
+    at_address(drive("B", socket("H", 3)), 3),
+    at_address(drive("C", socket("B", 2)), 4),
+  ])
+
+  with Wire = Simulator(real) {
+    expect serials(wire.neighbors("line", none)) == "S"
+    expect serials(wire.neighbors("line", socket("S", 2))) == "A B"
+    expect serials(wire.roll_call("line")) == "S A B C"
+  }
+}
+
+test "a request takes its network's time, and a slow or unknown network doesn't answer" {
+  sim.set_max_delay(0ms)
+  real = Plant {
+    networks: [
+      plant.Network { name: "quick", delay_ms: 300, devices: [] },
+      plant.Network { name: "slow", delay_ms: 5000, devices: [] },
+    ],
+  }
+
+  with Wire = Simulator(real), Wire = Delays(real) {
+    start = Clock.monotonic()
+    expect wire.probe("quick") == :nobody and Clock.monotonic() - start == 300ms
+    expect wire.probe(each("slow", "unknown")) fails wire.NoAnswer {}
+  }
+}

@@ -1,0 +1,69 @@
+// What the command can say to the devices on a network, and what it can hear back.
+import ./wiring { Address, Name, PortNumber, Socket }
+
+// The computer has a cable to each network. A message only travels through open ports.
+pub port Wire {
+  send(network: Str, request: Request) within 2s -> reply(Reply) | no_reply
+}
+
+// A Socket names its device by serial number here. Only a device with an address answers for one.
+pub type Request =
+  | open_all            // Each device opens all of its ports, and then passes the request on.
+  | roll_call           // Each device that has an address answers.
+  | neighbors(Socket?)  // The same, for those right behind this port, or next to the computer.
+  | status(Name)
+  | open(Socket)
+  | close(Socket)
+  // The last three go to the factory address, so every unconfigured device in sight hears them.
+  | isolate_fresh  // Each closes its ports, apart from the one on which it heard the request.
+  | probe
+  | assign(serial: Name, address: Address)
+
+pub type Reply = done | stations(List<Station>) | status(Status) | sight(Sight)
+
+pub data Identity { serial: Name, model: Name }
+
+// A device that has an address.
+pub data Station { identity: Identity, address: Address }
+
+pub data Status {
+  port_count: PortNumber,
+  uplink: PortNumber,        // The port on which the request came in.
+  linked: List<PortNumber>,  // Every port that has a cable, in order, whether it's open or closed.
+}
+
+// The unconfigured devices in sight. Several garble each other's answers.
+pub type Sight = nobody | one(Identity) | several
+
+// A request got no usable reply. It may have taken effect, and it may still do so.
+pub data NoAnswer {}
+
+fn ask(network: Str, request: Request) -> Reply {
+  :reply(reply) = Wire.send(network, request) else fail NoAnswer {}
+  reply
+}
+
+// Sends a request that changes something, and waits for its confirmation.
+pub fn order(network: Str, request: Request) {
+  if ask(network, request) is not :done { fail NoAnswer {} }
+}
+
+pub fn roll_call(network: Str) -> List<Station> {
+  :stations(stations) = ask(network, :roll_call) else fail NoAnswer {}
+  stations
+}
+
+pub fn neighbors(network: Str, socket: Socket?) -> List<Station> {
+  :stations(stations) = ask(network, :neighbors(socket)) else fail NoAnswer {}
+  stations
+}
+
+pub fn status(network: Str, serial: Name) -> Status {
+  :status(answer) = ask(network, :status(serial)) else fail NoAnswer {}
+  answer
+}
+
+pub fn probe(network: Str) -> Sight {
+  :sight(sight) = ask(network, :probe) else fail NoAnswer {}
+  sight
+}
