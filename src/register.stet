@@ -46,7 +46,7 @@ fn Register.reserve(edit self, address: Address, serial: Name) {
 
 // Once an address has been reserved for one serial number, it's refused to any other, whatever has
 // been added to the register since.
-proof fn never_reserved_twice(register: Register, later: Register, first: Entry, serial: Name) {
+pub proof fn never_reserved_twice(register: Register, later: Register, first: Entry, serial: Name) {
   require register.entries.has(first), serial != first.serial
   require every entry in register.entries { later.entries.has(entry) }
   claim later.rival(first.address, serial) is not none

@@ -1,5 +1,6 @@
 // Helpers for writing plants and drawings in tests.
 import addr
+import ./drawing
 import ./plant { Device, Plant }
 import ./wiring { Address, Name, PortNumber, Socket }
 
@@ -23,4 +24,8 @@ pub fn at_address(device: Device, host: u16) -> Device { Device { ..device, addr
 // A plant with one network, whose name is "line".
 pub fn line(devices: [Device]) -> Plant {
   Plant { networks: [plant.Network { name: "line", devices: copy devices }] }
+}
+
+pub fn drawn(name: Name, model: Name, host: u16, on: Socket? = none) -> drawing.Device {
+  drawing.Device { name, model, address: ip(host), on }
 }
