@@ -51,7 +51,12 @@ test "an address is drawn once, even across networks" {
 }
 
 test "a network is drawn once" {
-  expect complaint([network("a", []), network("a", [])]) == "the network name a is used twice"
+  expect complaint([network("a", [cabinet]), network("a", [cabinet])])
+    == "the network name a is used twice"
+}
+
+test "a network has a device for the computer to be plugged into" {
+  expect complaint([network("a", [])]).contains("can't be empty")
 }
 
 test "an address has to suit a single configured device" {
@@ -61,7 +66,7 @@ test "an address has to suit a single configured device" {
 }
 
 test "a name has to be printable" {
-  expect complaint([network(each("", " ", `a\nb`, `\u001b[2J`), [])])
+  expect complaint([network(each("", " ", `a\nb`, `\u001b[2J`), [cabinet])])
     .contains("can't be blank or have control characters")
 }
 

@@ -1,0 +1,130 @@
+// Works through one network from the computer outward, exposing one place at a time.
+//
+// Between two places, no unconfigured device is in sight: each port that leads onward from a
+// finished device is closed until its turn, and is closed again if its device is refused. So
+// whatever appears when a port is opened has to be plugged into that port.
+import ./drawing
+import ./register { Register }
+import ./rules { Outcome }
+import ./wire { Identity, Station, Status }
+import ./wiring { Name, PortNumber, Socket }
+
+// One line of the comparison between the drawing and the real wiring.
+pub data Finding {
+  // The real port, on a device that's called by its drawn name. It's none at the computer.
+  on: Socket?,
+  drawn: drawing.Device?,
+  outcome: Outcome,
+  uplink: PortNumber? = none,  // The device's real uplink port, if it could be asked.
+}
+
+// A place that's still to be visited.
+type Place {
+  socket: Socket?,  // The port that exposes it, by serial number. The computer has none to switch.
+  on: Socket?,      // The same port, as in a Finding.
+  drawn: drawing.Device?,
+  has_cable: Bool,
+}
+
+pub type Walk {
+  network: read drawing.Network,
+  register_file: Path,
+  known: read Register,  // The register, with every address that was in use when the run began.
+  findings: List<Finding> = [],
+}
+
+pub fn Walk.new(network: drawing.Network, register_file: Path, known: Register) -> Walk {
+  Walk { network, register_file, known }
+}
+
+// All ports have to be open beforehand, and some are left closed. If it fails, what it has found so
+// far is kept.
+pub fn Walk.run(edit self) {
+  var pending = List<Place>()
+  pending.push(Place { socket: none, on: none, drawn: @network.devices[0], has_cable: true })
+  while pending.pop() is some(place) { pending.append(@visit(place).reversed()) }
+}
+
+// The findings in the order of the walk, and then one for each drawn device that it didn't get to.
+pub fn Walk.comparison(self) -> List<Finding> {
+  visited = Set.of(@findings.filter_map(finding => finding.drawn?.name))
+  unvisited = @network.devices.filter(device => not visited.has(device.name))
+  @findings + unvisited.map(drawn => Finding { on: drawn.on, drawn, outcome: :not_reached })
+}
+
+// Returns the places right behind this one. It only goes on past a device that's as drawn, since
+// the drawing says nothing about what's behind any other.
+fn Walk.visit(edit self, place: Place) -> List<Place> {
+  outcome = if place.has_cable { @expose(place) } else { :missing }
+  @findings.push(Finding { on: place.on, drawn: place.drawn, outcome })
+
+  if outcome is :assigned(identity) | :kept(identity) and place.drawn is some(drawn) {
+    status = wire.status(@network.name, identity.serial)
+    @findings[@findings.size - 1].uplink = status.uplink
+    return @places_behind(identity.serial, drawn, status)
+  }
+
+  if place.has_cable and place.socket is some(socket) { rules.close_port(@network.name, socket) }
+  []
+}
+
+// Opens a place, hides what's behind the device there, and names that device if it's fresh.
+fn Walk.expose(self, place: Place) -> Outcome {
+  network = @network.name
+  if place.socket is some(socket) { wire.order(network, :open(socket)) }
+
+  match wire.neighbors(network, place.socket) {
+    [] => {
+      wire.order(network, :isolate_fresh)
+      rules.name_device_in_sight(network, place.drawn, @register_file)
+    }
+    [station] => {
+      close_onward_ports(network, station.identity.serial)
+
+      // A fresh device that's still in sight shares the port, through an unmanaged switch.
+      if wire.probe(network) is :nobody { judge(station, place.drawn, @known) } else { :crowded }
+    }
+    else => :crowded
+  }
+}
+
+fn close_onward_ports(network: Str, serial: Name) {
+  status = wire.status(network, serial)
+  for port in status.linked {
+    if port != status.uplink { rules.close_port(network, Socket { device: serial, port }) }
+  }
+}
+
+// Compares a device that already has an address with the one that's drawn in its place.
+fn judge(station: Station, drawn: drawing.Device?, known: Register) -> Outcome {
+  Station { identity, address } = station
+  device = drawn else return :extra(identity)
+  if identity.model != device.model { return :wrong_type(identity) }
+  if address != device.address { return :wrong_address(station) }
+  if known.rival(address, identity.serial) is some(by) { return :taken(identity, by) }
+  :kept(identity)
+}
+
+// A place for each port of a device that has a cable leading onward, or is drawn with one.
+fn Walk.places_behind(self, serial: Name, parent: drawing.Device, status: Status) -> List<Place> {
+  var children = Map<PortNumber, drawing.Device>()
+  for device in @network.devices {
+    if device.on is some(socket) and socket.device == parent.name {
+      children[real_port(socket.port, parent.uplink, status)] = device
+    }
+  }
+
+  cabled = Set.of(status.linked.filter(port => port != status.uplink))
+  cabled.union(Set.of(children.keys())).keys().sorted().map(port => Place {
+    socket: Socket { device: serial, port },
+    on: Socket { device: parent.name, port },
+    drawn: children.get(port),
+    has_cable: cabled.has(port),
+  })
+}
+
+// A device with two ports has only one way onward, so the next place in a daisy chain is certain
+// even if its two cables are swapped.
+fn real_port(drawn_port: PortNumber, drawn_uplink: PortNumber, status: Status) -> PortNumber {
+  if status.port_count == 2 and drawn_port == status.uplink { drawn_uplink } else { drawn_port }
+}

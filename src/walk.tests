@@ -1,0 +1,122 @@
+import system { FakeDisk }
+import ./plant
+import ./samples { at_address, drawn, drive, hub, line, socket, switch }
+import ./simulator { Simulator }
+import ./wire { Wire }
+
+with Fs, Disk, FileInfo, FileControl = FakeDisk.new()
+
+// A switch, with a chain of two drives on port 2, and a third drive on port 3.
+fn cell() -> drawing.Network {
+  drawing.Network {
+    name: "line",
+    devices: [
+      drawn("cabinet", "switch", 1),
+      drawn("belt", "drive", 2, socket("cabinet", 2)),
+      drawn("lift", "drive", 3, socket("belt", 2)),
+      drawn("fan", "drive", 4, socket("cabinet", 3)),
+    ],
+  }
+}
+
+// The devices of `cell`, wired as drawn.
+fn as_drawn() -> List<plant.Device> {
+  [switch("S"), drive("A", socket("S", 2)), drive("B", socket("A", 2)), drive("C", socket("S", 3))]
+}
+
+fn word(outcome: Outcome) -> Text {
+  match outcome {
+    :assigned(found) => "={found.serial}"
+    :kept(found) => "kept {found.serial}"
+    :extra(found) => "extra {found.serial}"
+    :wrong_type(found) => "wrong type {found.serial}"
+    :wrong_address(found) => "wrong address {found.identity.serial}"
+    :taken(found, by) => "{found.serial} loses to {by}"
+    :missing => "missing"
+    :silent => "silent"
+    :crowded => "crowded"
+    :not_reached => "not reached"
+  }
+}
+
+// Walks `cell` on these real devices, and sums up the findings.
+fn walked(devices: [plant.Device]) -> Text {
+  with Wire = Simulator(line(devices)) {
+    in_use = wire.roll_call("line").map(found => {
+      register.Entry { address: found.address, serial: found.identity.serial }
+    })
+
+    known = register.note_in_file("register.json", in_use)
+    network = cell()
+    var walk = Walk(network, "register.json", known)
+    walk.run()
+    walk.comparison().map(found => "{found.drawn?.name else "?"} {word(found.outcome)}").join(", ")
+  }
+}
+
+test "each device is named by its place, down a chain" {
+  expect walked(as_drawn()) == "cabinet =S, belt =A, lift =B, fan =C"
+}
+
+test "a fresh device is reached through configured ones" {
+  var devices = as_drawn()
+  for at in [0, 1, 3] { devices[at] = at_address(devices[at], u16(at + 1)) }
+  expect walked(devices) == "cabinet kept S, belt kept A, lift =B, fan kept C"
+}
+
+test "a configured device is reached through a fresh one" {
+  var devices = as_drawn()
+  devices[2] = at_address(devices[2], 3)
+  expect walked(devices) == "cabinet =S, belt =A, lift kept B, fan =C"
+}
+
+test "a device of the wrong type ends its chain, and is hidden from the next port" {
+  var devices = as_drawn()
+  devices[1].model = "sensor"
+  expect walked(devices) == "cabinet =S, belt wrong type A, fan =C, lift not reached"
+}
+
+test "a cable in the wrong port is one missing device and one extra" {
+  var devices = as_drawn()
+  devices[3].on = socket("S", 7)
+  expect walked(devices) == "cabinet =S, belt =A, lift =B, fan missing, ? extra C"
+}
+
+test "a chain goes on past a device whose two cables are swapped" {
+  var devices = as_drawn()
+  devices[1].uplink = 2
+  devices[2].on = socket("A", 1)
+  expect walked(devices) == "cabinet =S, belt =A, lift =B, fan =C"
+}
+
+test "the computer is plugged into a port that's drawn for a device" {
+  var devices = as_drawn()
+  devices[0].uplink = 3
+  devices[3].on = socket("S", 1)
+  expect walked(devices) == "cabinet =S, ? extra C, belt =A, lift =B, fan missing"
+}
+
+test "devices that share a port through an unmanaged switch get nothing" {
+  var devices = [switch("S"), hub("H", socket("S", 2))] + as_drawn()[1..]
+  devices[2].on = socket("H", 2)
+  devices[3].on = socket("H", 3)
+  for at in 2..each(2, 3, 4) { devices[at] = at_address(devices[at], u16(at)) }
+  expect walked(devices) == "cabinet =S, belt crowded, fan =C, lift not reached"
+}
+
+test "a cable that leads to nothing is silent" {
+  expect walked([switch("S"), hub("H", socket("S", 3))])
+    == "cabinet =S, belt missing, fan silent, lift not reached"
+}
+
+test "an address that's in use further on isn't given out" {
+  var devices = as_drawn()
+  devices[3] = at_address(devices[3], 2)
+  expect walked(devices) == "cabinet =S, belt A loses to C, fan wrong address C, lift not reached"
+}
+
+test "a device that shares its address with another doesn't count as right" {
+  var devices = as_drawn()
+  for at in [2, 3] { devices[at] = at_address(devices[at], 3) }
+  expect walked(devices) == "cabinet =S, belt =A, lift B loses to C, fan wrong address C"
+}
