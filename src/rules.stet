@@ -18,6 +18,15 @@ pub type Outcome =
   | taken(Identity, by: Name)
   | not_reached
 
+// The device that was found, if one could be told apart.
+pub fn Outcome.device(self) -> Identity? {
+  match self {
+    :assigned(found) | :kept(found) | :extra(found) | :wrong_type(found) | :taken(found, _) => found
+    :wrong_address(station) => station.identity
+    :missing | :silent | :crowded | :not_reached => none
+  }
+}
+
 // The command was about to close the port that it's connected through.
 pub data OwnConnection {}
 

@@ -20,10 +20,15 @@ pub fn Simulator.plant(self) -> Plant {
   Plant { networks: @networks.map((_, network) => network.state) }
 }
 
+// Carries out a request. It returns none if no device answers.
+pub fn Simulator.answer(edit self, network: Str, request: Request) -> Reply? {
+  edit found = @networks.get(network) else return none
+  found.answer(request)
+}
+
 pub Simulator is Wire {
   fn send(edit self, network: Str, request: Request) -> Wire.send {
-    edit found = @networks.get(network) else return :no_reply
-    :reply(found.answer(request) else return :no_reply)
+    :reply(@answer(network, request) else return :no_reply)
   }
 }
 

@@ -18,6 +18,10 @@ pub data Finding {
   uplink: PortNumber? = none,  // The device's real uplink port, if it could be asked.
 }
 
+pub fn Finding.not_reached(drawn: drawing.Device) -> Finding {
+  Finding { on: drawn.on, drawn, outcome: :not_reached }
+}
+
 // A place that's still to be visited.
 type Place {
   socket: Socket?,  // The port that exposes it, by serial number. The computer has none to switch.
@@ -49,7 +53,7 @@ pub fn Walk.run(edit self) {
 pub fn Walk.comparison(self) -> List<Finding> {
   visited = Set.of(@findings.filter_map(finding => finding.drawn?.name))
   unvisited = @network.devices.filter(device => not visited.has(device.name))
-  @findings + unvisited.map(drawn => Finding { on: drawn.on, drawn, outcome: :not_reached })
+  @findings + unvisited.map(Finding.not_reached)
 }
 
 // Returns the places right behind this one. It only goes on past a device that's as drawn, since

@@ -1,0 +1,145 @@
+import sim
+import system { FakeDisk }
+import ./plant { Plant }
+import ./referee { Referee }
+import ./samples { at_address, drawn, drive, ip, socket, switch }
+import ./simulator { Delays }
+import ./wire { Wire }
+
+with Wire = Referee(real_cells([1, 2]))
+with Fs, Disk, FileInfo, FileControl = FakeDisk.new()
+
+const file: Path = "register.json"
+
+// Cell n has a switch with a chain of two drives on port 2, and a third drive on port 3.
+fn drawn_cell(n: u16) -> drawing.Network {
+  drawing.Network {
+    name: "cell {n}",
+    devices: [
+      drawn("cabinet", "switch", n * 10),
+      drawn("belt", "drive", n * 10 + 1, socket("cabinet", 2)),
+      drawn("lift", "drive", n * 10 + 2, socket("belt", 2)),
+      drawn("fan", "drive", n * 10 + 3, socket("cabinet", 3)),
+    ],
+  }
+}
+
+fn real_cell(n: u16) -> plant.Network {
+  plant.Network {
+    name: "cell {n}",
+    delay_ms: 100,
+    devices: [
+      switch("S{n}"),
+      drive("A{n}", socket("S{n}", 2)),
+      drive("B{n}", socket("A{n}", 2)),
+      drive("C{n}", socket("S{n}", 3)),
+    ],
+  }
+}
+
+fn drawn_cells(cells: [u16]) -> Drawing { Drawing { networks: cells.map(drawn_cell) } }
+fn real_cells(cells: [u16]) -> Plant { Plant { networks: cells.map(real_cell) } }
+
+// The cell as it should end up: each device has its address, and every port is open.
+fn finished_cell(n: u16) -> plant.Network {
+  var cell = real_cell(n)
+  for at, edit device in cell.devices { device.address = ip(n * 10 + u16(at)) }
+  cell
+}
+
+fn time_to_configure(cells: [u16]) -> Duration {
+  with Wire = Referee(real_cells(cells)) {
+    start = Clock.monotonic()
+    with Wire = Delays(real_cells(cells)) { _ = run(drawn_cells(cells), file) }
+    expect Wire.plant().networks == cells.map(finished_cell)
+    Clock.monotonic() - start
+  }
+}
+
+test "four networks take about as long as one" {
+  sim.set_max_delay(0ms)
+  expect time_to_configure([2, 3, 4, 5]) < time_to_configure([1]) + 500ms
+}
+
+test "networks share the register in any order" with Wire = Referee(real_cells([1, 2, 3])) {
+  _ = simulate(only: [], () => run(drawn_cells([1, 2, 3]), file))
+  expect Wire.plant().networks == [finished_cell(1), finished_cell(2), finished_cell(3)]
+  expect register.note_in_file(file, []).entries.size == 12
+}
+
+test "a network that doesn't answer stops alone" with Wire = Referee(real_cells([2])) {
+  results = run(drawn_cells([1, 2]), file)
+  expect results[0].stop == :no_answer and results[1].stop is none
+  expect results[0].findings.all(finding => finding.outcome is :not_reached)
+  expect Wire.plant().networks == [finished_cell(2)]
+}
+
+test "an address that's hidden behind a closed port on another network isn't given out" {
+  var real = real_cells([1, 2])
+  real.networks[1].devices[0].closed = [3]
+  real.networks[1].devices[3].address = ip(10)
+  with Wire = Referee(real) {
+    results = run(drawn_cells([1, 2]), file)
+    expect results[0].findings[0].outcome is :taken(_, "C2")
+  }
+}
+
+test "a replacement doesn't get the old device's address" with Wire = Referee(real_cells([1])) {
+  _ = run(drawn_cells([1]), file)
+  var real = Wire.plant()
+  real.networks[0].devices[3] = drive("new", socket("S1", 3))
+  Wire.rebuild(real)
+
+  expect run(drawn_cells([1]), file)[0].findings[3].outcome is :taken(_, "C1")
+  expect Wire.plant() == real
+}
+
+test "a configured device behind a refused one is listed" {
+  var real = real_cells([1])
+  real.networks[0].devices[1].model = "sensor"
+  real.networks[0].devices[2].address = ip(12)
+  with Wire = Referee(real) {
+    expect run(drawn_cells([1]), file)[0].unplaced.map(found => found.identity.serial) == ["B1"]
+  }
+}
+
+// What has to hold after a run on cells 1 and 2, however it ended.
+fn check_then_finish(results: [NetworkResult]) {
+  for at, cell in Wire.plant().networks {
+    finished = finished_cell(u16(at + 1))
+    if results[at].stop is none { expect cell == finished }
+    for index, device in cell.devices {
+      expect device.address is none or device.address == finished.devices[index].address
+    }
+  }
+
+  expect run(drawn_cells([1, 2]), file).all(again => again.stop is none)
+  expect Wire.plant().networks == [finished_cell(1), finished_cell(2)]
+}
+
+test "whatever is lost or late, no address is wrong, and another run finishes the job" {
+  check_then_finish(simulate(() => run(drawn_cells([1, 2]), file)))
+}
+
+test "a run that's canceled opens the ports again" {
+  results = with Wire = Delays(real_cells([1, 2])) {
+    tasks.limit_waits(70ms * each(0..36), () => run(drawn_cells([1, 2]), file))
+  }
+
+  expect results.all(ended => ended.stop == :interrupted)
+  expect Wire.devices().all(device => device.closed.is_empty())
+  check_then_finish(results)
+}
+
+test "whatever fails, a device's address doesn't pass to its replacement"
+    with Wire = Referee(real_cells([1])) {
+  simulate(() => sim.with_crashes(() => { _ = run(drawn_cells([1]), file) }))
+  Disk.restart(Sim.below(9))
+
+  had_address = Wire.devices()[3].address is not none
+  var real = Wire.plant()
+  real.networks[0].devices[3] = drive("new", socket("S1", 3))
+  Wire.rebuild(real)
+  _ = run(drawn_cells([1]), file)
+  if had_address { expect Wire.devices()[3].address is none }
+}
