@@ -1,16 +1,63 @@
 // name-devices JOB
+//
+// Reads a job's folder, connects the command to the simulated plant, and prints the comparison.
 import cli
 import io
+import json
 import system
-import ./drawing
+import ./commission
+import ./drawing { Drawing }
+import ./plant { Plant }
+import ./register
+import ./report
+import ./simulator { Delays, Simulator }
+import ./wire { Wire }
 import ./wiring { Invalid }
 
 // Gives factory-fresh devices the addresses in a drawing, and compares the wiring with it.
 data Options {
-  job: cli.File,  // the folder that holds drawing.json
+  job: cli.File,  // the folder that holds drawing.json and plant.json
 }
 
 Options is cli.Cli { job as "JOB" }
+
+type Job { drawn: Drawing, real: Plant, plant_file: Path, register_file: Path }
+
+fn read_job(folder: Path) -> Job {
+  drawn = drawing.parse(io.read("{folder}/drawing.json")) catch Invalid(invalid) {
+    fail Invalid { message: "drawing.json: {invalid.message}" }
+  }
+
+  plant_file: Path = "{folder}/plant.json"
+  real = plant.parse(io.read(plant_file)) catch Invalid(invalid) {
+    fail Invalid { message: "plant.json: {invalid.message}" }
+  }
+
+  // This finds a damaged register or a read-only folder before any port is touched.
+  register_file: Path = "{folder}/register.json"
+  _ = register.note_in_file(register_file, []) catch json.Error(error) {
+    fail Invalid { message: "register.json: {error}" }
+  }
+
+  Job { drawn, real, plant_file, register_file }
+}
+
+fn run(job: Job) -> u8 {
+  var devices = Simulator(job.real)
+  results = with Wire = edit devices, Wire = Delays(job.real) {
+    commission.run(job.drawn, job.register_file)
+  }
+
+  after = devices.plant()
+  if after != job.real {
+    io.save(job.plant_file, after.file_text()) catch e {
+      return complain(3, "the plant's new settings may not be saved: {e.unquoted()}")
+    }
+  }
+
+  io.write_stdout(report.text(results)) catch e { return complain(3, "the report was lost: {e}") }
+  report.verdict(results).exit_code
+}
 
 fn complain(exit_code: u8, message: Str) -> u8 {
   io.report(exit_code, "name-devices: {system.unquoted_line(message)}")
@@ -18,16 +65,22 @@ fn complain(exit_code: u8, message: Str) -> u8 {
 
 fn main() -> u8 {
   options = cli.read<Options>("name-devices") catch e { return cli.report(e) }
-  drawn = drawing.parse(io.read("{options.job.path()}/drawing.json")) catch e {
+  folder = options.job.path()
+
+  // Two runs on one plant would open ports behind each other's backs.
+  _lock = io.lock("{folder}/", 0s) catch e {
+    return complain(
+      2,
+      if e.reason is :busy { "another run is using this job" } else { e.unquoted() },
+    )
+  }
+
+  job = read_job(folder) catch e {
     return match e {
-      Invalid(invalid) => complain(2, "drawing.json: {invalid.message}")
+      Invalid(invalid) => complain(2, invalid.message)
       io.Error(error) => complain(2, error.unquoted())
     }
   }
 
-  for network in drawn.networks {
-    Console.print("{network.name}: {network.devices.size} drawn")
-  }
-
-  0
+  run(job)
 }

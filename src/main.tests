@@ -1,12 +1,117 @@
 // These tests run the real main on a simulated machine.
-import server/scenarios { CommandResult, run_command }
+import server/scenarios { CommandResult, read_file, run_command, start_command, wait, write_file }
 
-test "a drawing that can't be used is refused" with scenarios {
-  scenarios.run(main, autostart: false, files: [("job/drawing.json", "[]")], () => {
-    expect run_command("job").exit_code == 2
-    expect run_command("other") == CommandResult {
-      exit_code: 2,
-      stderr: "name-devices: other/drawing.json: no such file or folder\n",
-    }
+const example_drawing: [u8] = embed "../examples/as-drawn/drawing.json"
+const right_plant: [u8] = embed "../examples/as-drawn/plant.json"
+const miswired_plant: [u8] = embed "../examples/miswired/plant.json"
+
+fn with_job(real: [u8], scene: fn()) {
+  files: [(Str, [u8])] = [("job/drawing.json", example_drawing), ("job/plant.json", real)]
+  scenarios.run(main, autostart: false, files: files, scene)
+}
+
+fn saved_devices() -> List<plant.Device> {
+  saved = plant.parse(read_file("job/plant.json") else panic("the plant is gone"))
+  saved.networks.flat_map(network => network.devices)
+}
+
+fn saved_addresses() -> List<Text> {
+  saved_devices().filter_map(device => "{device.serial} {try device.address}")
+}
+
+const right_addresses: List<Text> = [
+  "SW-4410 10.0.1.1",
+  "DR-7731 10.0.1.11",
+  "DR-0284 10.0.1.12",
+  "DR-5509 10.0.1.13",
+  "SE-1163 10.0.1.21",
+  "SW-9052 10.0.2.1",
+  "DR-3318 10.0.2.11",
+  "DR-8846 10.0.2.12",
+  "SE-2975 10.0.2.21",
+]
+
+fn refusal(message: Str) -> CommandResult {
+  CommandResult { exit_code: 2, stderr: "name-devices: {message}\n" }
+}
+
+test "a plant that's wired as drawn is configured, and a second run changes nothing"
+    with scenarios {
+  with_job(right_plant, () => {
+    first = run_command("job")
+    expect first.exit_code == 0 and first.stdout.ends_with("The wiring matches the drawing.\n")
+    expect saved_addresses() == right_addresses
+
+    saved = read_file("job/plant.json")
+    second = run_command("job")
+    expect second.exit_code == 0 and second.stdout.contains("0 assigned now, 9 already configured")
+    expect read_file("job/plant.json") == saved
+  })
+}
+
+test "a miswired plant is compared with the drawing" with scenarios {
+  expected = """
+    Network filling
+       PLACE       NAME      TYPE    ADDRESS    SERIAL   RESULT
+       computer    cabinet   switch  10.0.1.1   SW-4410  assigned
+       cabinet:2   infeed    drive   10.0.1.11  DR-7731  assigned
+    !  infeed:2    carousel  drive   10.0.1.12  DR-0284  assigned, but its uplink is port 2, not 1
+       carousel:1  outfeed   drive   10.0.1.13  DR-5509  assigned
+    !  cabinet:3   level     sensor  10.0.1.21  -        missing
+    !  cabinet:4   -         -       -          SE-1163  not in the drawing: found sensor
+
+    Network packing
+       PLACE      NAME     TYPE    ADDRESS    SERIAL   RESULT
+       computer   cabinet  switch  10.0.2.1   SW-9052  assigned
+    !  cabinet:2  belt     drive   10.0.2.11  SE-6620  wrong type: found sensor
+       cabinet:3  gate     sensor  10.0.2.21  SE-2975  assigned
+    !  belt:2     lift     drive   10.0.2.12  -        not reached
+
+    9 devices drawn: 6 assigned now, 0 already configured, 3 not.
+    The wiring differs from the drawing.
+    """
+
+  with_job(miswired_plant, () => {
+    expect run_command("job") == CommandResult { exit_code: 1, stdout: "{expected}\n" }
+    expect saved_devices().all(device => device.closed.is_empty())
+  })
+}
+
+test "a network that's too slow is reported, and the other is finished" with scenarios {
+  real = right_plant.replace(`"packing", "delay_ms": 20`, `"packing", "delay_ms": 9000`)
+  with_job(real, () => {
+    ended = run_command("job")
+    expect ended.exit_code == 3
+    expect ended.stdout.contains("Network packing (stopped: a request got no answer)\n")
+    expect saved_addresses() == right_addresses[..5]
+  })
+}
+
+test "a file that can't be used is refused" with scenarios {
+  with_job(right_plant, () => {
+    expect run_command("other") == refusal("other/: no such file or folder")
+
+    name = each("drawing.json", "plant.json", "register.json")
+    write_file("job/{name}", "[]")
+    ended = run_command("job")
+    expect ended.exit_code == 2 and ended.stderr.starts_with("name-devices: {name}: ")
+    expect read_file("job/{name}") == "[]"
+  })
+}
+
+test "a second run is refused while the first is at work" with scenarios {
+  with_job(right_plant, () => {
+    first = start_command("job")
+    wait(200ms)
+    expect run_command("job") == refusal("another run is using this job")
+    expect first.wait_for_exit(1m) == 0 and saved_addresses() == right_addresses
+  })
+}
+
+test "after a kill, a power cut or a failing disk, another run finishes the job" with scenarios {
+  with_job(right_plant, () => {
+    ended = simulate(() => run_command("job"))
+    if ended.exit_code == 0 { expect saved_addresses() == right_addresses }
+    expect run_command("job").exit_code == 0 and saved_addresses() == right_addresses
   })
 }

@@ -1,0 +1,108 @@
+// The comparison of the real wiring with the drawing, as the integrator reads it.
+import unicode
+import ./commission { NetworkResult, Stop }
+import ./walk { Finding }
+
+pub table Verdict | exit_code: u8 | summary: Str {
+  as_drawn        | 0             | "The wiring matches the drawing."
+  differs         | 1             | "The wiring differs from the drawing."
+  unfinished      | 3             | "The work isn't finished, and some ports may be closed. Run the command again."
+}
+
+pub fn verdict(results: [NetworkResult]) -> Verdict {
+  claim (result is :unfinished) == any network in results { network.stop is not none }
+
+  // It only says that all is well if every finding is a drawn device, configured and cabled as
+  // drawn.
+  claim (result is :as_drawn) == every network in results {
+    network.stop is none and network.unplaced.is_empty() and every finding in network.findings {
+      finding.outcome is :assigned(_) | :kept(_)
+        and finding.drawn is some(drawn)
+        and finding.uplink == drawn.uplink
+    }
+  }
+
+  if results.any(network => network.stop is not none) { return :unfinished }
+  if results.all(is_all_as_drawn) { :as_drawn } else { :differs }
+}
+
+fn is_all_as_drawn(network: NetworkResult) -> Bool {
+  network.unplaced.is_empty() and network.findings.all(is_as_drawn)
+}
+
+fn is_as_drawn(finding: Finding) -> Bool {
+  drawn = finding.drawn else return false
+  finding.outcome is :assigned(_) | :kept(_) and finding.uplink == drawn.uplink
+}
+
+pub fn text(results: [NetworkResult]) -> Text {
+  var output = ""
+  for network in results { output.add("{network_text(network)}\n") }
+
+  findings = results.flat_map(network => network.findings)
+  drawn = findings.count(finding => finding.drawn is not none)
+  assigned = findings.count(finding => finding.outcome is :assigned(_))
+  kept = findings.count(finding => finding.outcome is :kept(_))
+  output.add("{drawn.with_noun("device", "devices")} drawn: {assigned} assigned now, ")
+  output.add("{kept} already configured, {drawn - assigned - kept} not.\n")
+  output.add("{verdict(results).summary}\n")
+  output
+}
+
+fn network_text(network: NetworkResult) -> Text {
+  var rows: List<List<Text>> = [["", "PLACE", "NAME", "TYPE", "ADDRESS", "SERIAL", "RESULT"]]
+  for finding in network.findings { rows.push(row(finding)) }
+
+  for station in network.unplaced {
+    found = "place unknown: found {station.identity.model} at {station.address}"
+    rows.push(["!", "?", "-", "-", "-", station.identity.serial, found])
+  }
+
+  stopped = if network.stop is some(stop) { " (stopped: {stop_text(stop)})" } else { "" }
+  "Network {network.name}{stopped}\n{unicode.format_table(rows, [])}"
+}
+
+// The name, the type and the address are the drawing's.
+fn row(finding: Finding) -> List<Text> {
+  [
+    if is_as_drawn(finding) { "" } else { "!" },
+    if finding.on is some(socket) { "{socket.device}:{socket.port}" } else { "computer" },
+    finding.drawn?.name else "-",
+    finding.drawn?.model else "-",
+    if finding.drawn is some(drawn) { "{drawn.address}" } else { "-" },
+    finding.outcome.device()?.serial else "-",
+    "{outcome_text(finding)}{uplink_text(finding)}",
+  ]
+}
+
+fn outcome_text(finding: Finding) -> Text {
+  match finding.outcome {
+    :assigned(_) => "assigned"
+    :kept(_) => "already configured"
+    :missing => "missing"
+    :silent => "there's a cable, but nothing answers"
+    :crowded => "several devices share this port"
+    :extra(found) => "not in the drawing: found {found.model}"
+    :wrong_type(found) => "wrong type: found {found.model}"
+    :wrong_address(found) => "wrong address: it already has {found.address}"
+    :taken(_, by) => "the address belongs to {by}"
+    :not_reached => "not reached"
+  }
+}
+
+fn uplink_text(finding: Finding) -> Text {
+  if finding.uplink is some(real) and finding.drawn is some(drawn) and real != drawn.uplink {
+    ", but its uplink is port {real}, not {drawn.uplink}"
+  } else {
+    ""
+  }
+}
+
+fn stop_text(stop: Stop) -> Text {
+  match stop {
+    :no_answer => "a request got no answer"
+    :interrupted => "interrupted"
+    :own_connection => "going on would have closed the command's own connection"
+    :register_failed(reason) => "the register couldn't be updated: {reason}"
+  }
+}
