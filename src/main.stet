@@ -1,4 +1,4 @@
-// name-devices JOB
+// name-devices [--verbose] JOB
 //
 // Reads a job's folder, connects the command to the simulated plant, and prints the comparison.
 import cli
@@ -11,15 +11,17 @@ import ./plant { Plant }
 import ./register
 import ./report
 import ./simulator { Delays, Simulator }
+import ./tracing { Tracer }
 import ./wire { Wire }
 import ./wiring { Invalid }
 
 // Gives factory-fresh devices the addresses in a drawing, and compares the wiring with it.
 data Options {
   job: cli.File,  // the folder that holds drawing.json and plant.json
+  verbose: Bool,  // show each change on standard error as it's made
 }
 
-Options is cli.Cli { job as "JOB" }
+Options is cli.Cli { job as "JOB", verbose as "-v --verbose" }
 
 type Job { drawn: Drawing, real: Plant, plant_file: Path, register_file: Path }
 
@@ -42,9 +44,9 @@ fn read_job(folder: Path) -> Job {
   Job { drawn, real, plant_file, register_file }
 }
 
-fn run(job: Job) -> u8 {
+fn run(job: Job, is_verbose: Bool) -> u8 {
   var devices = Simulator(job.real)
-  results = with Wire = edit devices, Wire = Delays(job.real) {
+  results = with Wire = edit devices, Wire = Delays(job.real), Wire = Tracer { is_on: is_verbose } {
     commission.run(job.drawn, job.register_file)
   }
 
@@ -82,5 +84,5 @@ fn main() -> u8 {
     }
   }
 
-  run(job)
+  run(job, options.verbose)
 }

@@ -115,3 +115,13 @@ test "after a kill, a power cut or a failing disk, another run finishes the job"
     expect run_command("job").exit_code == 0 and saved_addresses() == right_addresses
   })
 }
+
+test "--verbose shows the networks being worked on side by side" with scenarios {
+  with_job(right_plant, () => {
+    changes = run_command("--verbose job").stderr.lines()
+    first = changes.find("filling: assign 10.0.1.1 to SW-4410") else panic("it's not shown")
+    other = changes.find("packing: assign 10.0.2.1 to SW-9052") else panic("it's not shown")
+    last = changes.find("filling: assign 10.0.1.21 to SE-1163") else panic("it's not shown")
+    expect max(first, other) < last and changes.has("filling: open DR-7731:2")
+  })
+}

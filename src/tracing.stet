@@ -1,0 +1,26 @@
+// Shows each change on standard error as it's made, so that the integrator can follow the work.
+import system
+import ./wire { Request, Wire }
+
+pub data Tracer { is_on: Bool }
+
+pub Tracer is Wire {
+  fn send(self, network: Str, request: Request) -> Wire.send {
+    if @is_on and describe_change(request) is some(change) {
+      Log.line(system.unquoted_line("{network}: {change}"))
+    }
+
+    Wire.send(network, request)
+  }
+}
+
+fn describe_change(request: Request) -> Text? {
+  match request {
+    :open_all => "open every port"
+    :open(socket) => "open {socket.device}:{socket.port}"
+    :close(socket) => "close {socket.device}:{socket.port}"
+    :isolate_fresh => "have fresh devices close their onward ports"
+    :assign(serial, address) => "assign {address} to {serial}"
+    :roll_call | :neighbors(_) | :status(_) | :probe => none
+  }
+}
