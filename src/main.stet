@@ -4,6 +4,7 @@
 import cli
 import io
 import json
+import sockets
 import system
 import ./commission
 import ./drawing { Drawing }
@@ -52,12 +53,15 @@ fn run(job: Job, is_verbose: Bool) -> u8 {
 
   after = devices.plant()
   if after != job.real {
-    io.save(job.plant_file, after.file_text()) catch e {
+    as_cleanup(() => io.save(job.plant_file, after.file_text())) catch e {
       return complain(3, "the plant's new settings may not be saved: {e.unquoted()}")
     }
   }
 
-  io.write_stdout(report.text(results)) catch e { return complain(3, "the report was lost: {e}") }
+  as_cleanup(() => io.write_stdout(report.text(results))) catch e {
+    return complain(3, "the report was lost: {e}")
+  }
+
   report.verdict(results).exit_code
 }
 
@@ -84,5 +88,9 @@ fn main() -> u8 {
     }
   }
 
-  run(job, options.verbose)
+  // A signal cancels the work, which then opens the ports again and reports what it got done.
+  (exit_code, received) =
+    sockets.until_signal([:int, :term, :hup], 10s, () => run(job, options.verbose))
+  if received is some(signal) { Signals.exit_with_signal(signal) }
+  exit_code
 }

@@ -125,3 +125,17 @@ test "--verbose shows the networks being worked on side by side" with scenarios 
     expect max(first, other) < last and changes.has("filling: open DR-7731:2")
   })
 }
+
+test "Ctrl-C opens the ports, and keeps and reports what was done" with scenarios {
+  with_job(right_plant.replace(`"delay_ms": 20`, `"delay_ms": 1000`), () => {
+    process = start_command("job")
+    wait(15s)
+    process.signal(:int)
+    expect process.wait_for_exit(10s) == 130
+    expect process.stdout().contains("Network filling (stopped: interrupted)\n")
+    expect process.stdout().contains("4 assigned now") and saved_addresses().size == 4
+    expect saved_devices().all(device => device.closed.is_empty())
+
+    expect run_command("job").exit_code == 0 and saved_addresses() == right_addresses
+  })
+}
