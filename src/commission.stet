@@ -6,7 +6,7 @@ import ./drawing { Drawing }
 import ./register { Entry, Register }
 import ./rules { OwnConnection }
 import ./walk { Finding, Walk }
-import ./wire { NoAnswer, Station }
+import ./wire { NoAnswer, Station, Wire }
 import ./wiring { Name }
 
 // Why the work on a network ended early.
@@ -23,6 +23,8 @@ pub data NetworkResult {
 type Survey { stations: List<Station>? }
 
 pub fn run(drawn: Drawing, register_file: Path) -> List<NetworkResult> {
+  claim never uses Wire except [survey, configure]
+
   // An address could be in use on any network, so all are surveyed before any address is given.
   surveys = tasks.map(drawn.networks, network => survey(network.name))
   known = register.note_in_file(register_file, surveys.flat_map(Survey.entries)) catch e {
@@ -36,6 +38,8 @@ pub fn run(drawn: Drawing, register_file: Path) -> List<NetworkResult> {
 }
 
 fn survey(network: Str) -> Survey {
+  claim before Wire.send(_, request) { request is :open_all | :roll_call }
+
   stations = {
     wire.order(network, :open_all)  // A run that was cut off may have left devices hidden.
     wire.roll_call(network)
@@ -58,6 +62,25 @@ fn configure(
   register_file: Path,
   known: Register,
 ) -> NetworkResult {
+  // The rules hold for every request of the walk, so it can't go around the rules module.
+  claim before Wire.send(to, request) {
+    to == network.name and match request {
+      :close(socket) => rules.is_safe_to_close(to, socket)
+      :assign(serial, address) => {
+        register.reserve_in_file(file: register_file, address: address, serial: serial) returned _
+          and any device in network.devices {
+            device.address == address and rules.is_alone_in_sight(to, serial, device.model)
+          }
+      }
+      else => true
+    }
+  }
+
+  // However the walk ends, the last request opens every port, or else the result says it stopped.
+  claim if result.stop is none {
+    last Wire.send(_, request) returned :reply(:done) and request == :open_all
+  }
+
   var progress = Walk(network, register_file, known), stop: Stop? = none
   progress.run() catch e {
     stop = blame(match e {

@@ -16,6 +16,9 @@ import ./tracing { Tracer }
 import ./wire { Wire }
 import ./wiring { Invalid }
 
+// Nothing talks to the devices but a run, which keeps the rules that are claimed of it.
+claim never uses Wire except [commission.run]
+
 // Gives factory-fresh devices the addresses in a drawing, and compares the wiring with it.
 data Options {
   job: cli.File,  // the folder that holds drawing.json and plant.json

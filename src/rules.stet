@@ -30,15 +30,27 @@ pub fn Outcome.device(self) -> Identity? {
 // The command was about to close the port that it's connected through.
 pub data OwnConnection {}
 
+// The latest request asked the device which port the command's requests come in on, and it named
+// another one.
+pub spec fn is_safe_to_close(network: Str, socket: Socket) -> Bool {
+  last Wire.send(asked, question) returned :reply(:status(status))
+    and asked == network
+    and question == :status(socket.device)
+    and status.uplink != socket.port
+}
+
+// The latest request found exactly one unconfigured device, with this serial number and type.
+pub spec fn is_alone_in_sight(network: Str, serial: Str, model: Str) -> Bool {
+  last Wire.send(asked, question) returned :reply(:sight(:one(seen)))
+    and asked == network
+    and question == :probe
+    and seen.serial == serial
+    and seen.model == model
+}
+
 pub fn close_port(network: Str, socket: Socket) {
-  // The device has just said that the command's requests come in on another port.
   claim before Wire.send(to, request) {
-    if request is :close(closed) {
-      last Wire.send(asked, question) returned :reply(:status(status))
-        and asked == to
-        and question == :status(closed.device)
-        and status.uplink != closed.port
-    }
+    if request is :close(closed) { is_safe_to_close(to, closed) }
   }
 
   claim if succeeds {
@@ -51,16 +63,11 @@ pub fn close_port(network: Str, socket: Socket) {
 
 // Gives the address of `drawn` to the unconfigured device in sight, if that's allowed.
 pub fn name_device_in_sight(network: Str, drawn: drawing.Device?, register_file: Path) -> Outcome {
-  // The request just before it found exactly one unconfigured device, of the type that's drawn.
   claim before Wire.send(to, request) {
     if request is :assign(serial, address) {
-      last Wire.send(asked, question) returned :reply(:sight(:one(seen)))
-        and asked == to
-        and question == :probe
-        and seen.serial == serial
-        and drawn is some(device)
-        and seen.model == device.model
+      drawn is some(device)
         and address == device.address
+        and is_alone_in_sight(to, serial, device.model)
     }
   }
 

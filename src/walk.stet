@@ -30,6 +30,12 @@ type Place {
   has_cable: Bool,
 }
 
+spec fn are_drawn_in(places: [Place], network: drawing.Network) -> Bool {
+  every place in places {
+    if place.drawn is some(device) { network.devices.has(device) }
+  }
+}
+
 pub type Walk {
   network: read drawing.Network,
   register_file: Path,
@@ -46,7 +52,11 @@ pub fn Walk.new(network: drawing.Network, register_file: Path, known: Register) 
 pub fn Walk.run(edit self) {
   var pending = List<Place>()
   pending.push(Place { socket: none, on: none, drawn: @network.devices[0], has_cable: true })
-  while pending.pop() is some(place) { pending.append(@visit(place).reversed()) }
+  while pending.pop() is some(place) {
+    invariant are_drawn_in(pending, @network) and identical(@network, old @network)
+
+    pending.append(@visit(place).reversed())
+  }
 }
 
 // The findings in the order of the walk, and then one for each drawn device that it didn't get to.
@@ -111,8 +121,12 @@ fn judge(station: Station, drawn: drawing.Device?, known: Register) -> Outcome {
 
 // A place for each port of a device that has a cable leading onward, or is drawn with one.
 fn Walk.places_behind(self, serial: Name, parent: drawing.Device, status: Status) -> List<Place> {
+  claim are_drawn_in(result, @network)
+
   var children = Map<PortNumber, drawing.Device>()
   for device in @network.devices {
+    invariant every _, child in children { @network.devices.has(child) }
+
     if device.on is some(socket) and socket.device == parent.name {
       children[real_port(socket.port, parent.uplink, status)] = device
     }
