@@ -139,3 +139,50 @@ test "Ctrl-C opens the ports, and keeps and reports what was done" with scenario
     expect run_command("job").exit_code == 0 and saved_addresses() == right_addresses
   })
 }
+
+test "the report explains every other kind of trouble" with scenarios {
+  real = `
+    {"networks": [{"name": "filling", "devices": [
+      {"serial": "S", "type": "switch", "ports": 8},
+      {"serial": "A", "type": "drive", "on": {"device": "S", "port": 2}, "address": "10.0.1.21"},
+      {"serial": "B", "type": "drive", "on": {"device": "A", "port": 2}, "address": "10.0.1.12"},
+      {"serial": "C", "type": "sensor", "on": {"device": "S", "port": 3}},
+      {"serial": "H1", "type": "hub", "on": {"device": "S", "port": 4}, "unmanaged": true},
+      {"serial": "H2", "type": "hub", "on": {"device": "S", "port": 5}, "unmanaged": true, "ports": 3},
+      {"serial": "D", "type": "sensor", "on": {"device": "H2", "port": 2}},
+      {"serial": "E", "type": "sensor", "on": {"device": "H2", "port": 3}}
+    ]}]}
+    `
+
+  expected = """
+    Network filling
+       PLACE       NAME      TYPE    ADDRESS    SERIAL  RESULT
+       computer    cabinet   switch  10.0.1.1   S       assigned
+    !  cabinet:2   infeed    drive   10.0.1.11  A       wrong address: it already has 10.0.1.21
+    !  cabinet:3   level     sensor  10.0.1.21  C       the address belongs to A
+    !  cabinet:4   -         -       -          -       there's a cable, but nothing answers
+    !  cabinet:5   -         -       -          -       several devices share this port
+    !  infeed:2    carousel  drive   10.0.1.12  -       not reached
+    !  carousel:2  outfeed   drive   10.0.1.13  -       not reached
+    !  ?           -         -       -          B       place unknown: found drive at 10.0.1.12
+
+    Network packing (stopped: a request got no answer)
+    """
+
+  with_job(real, () => {
+    ended = run_command("job")
+    expect ended.exit_code == 3 and ended.stdout.starts_with(expected)
+  })
+}
+
+test "a register that's damaged during a run stops the assignments" with scenarios {
+  with_job(right_plant.replace(`"delay_ms": 20`, `"delay_ms": 1000`), () => {
+    process = start_command("job")
+    wait(8s)
+    write_file("job/register.json", "[]")
+    expect process.wait_for_exit(1m) == 3
+    expect process.stdout().contains("Network filling (stopped: the register couldn't be updated: ")
+    expect saved_addresses() == ["SW-4410 10.0.1.1", "SW-9052 10.0.2.1"]
+    expect saved_devices().all(device => device.closed.is_empty())
+  })
+}
