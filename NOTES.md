@@ -12,3 +12,17 @@
 5. The report says that the wiring matches my drawing only if it does.
 6. When the command ends, the ports are open again, or it tells me that they may not be.
 7. Trouble on one network doesn't stop the others.
+
+## Other rules
+- The factory address is 192.168.1.250. A drawn address has to be an IPv4 address for one device, other than that.
+- A network is a tree. Rings can't be drawn or simulated.
+- The command only goes on past a device of the drawn type that now has the drawn address, and shares it with no other serial number. What's drawn behind any other device is "not reached".
+- A daisy chain goes on past a two-port device whose cables are swapped. The swap is reported as a difference.
+- If a device is missing from the middle of a chain of one type, the next one is in its place and gets its address. The last one is reported as missing.
+- An unmanaged switch with just one device behind it can't be noticed, and that device counts as plugged in directly.
+- An address that's found on a device is bound to it in the register, even if the drawing has it elsewhere. To free it after a factory reset, delete its entry by hand.
+- A run opens every port that it can reach, including those that were closed beforehand. It closes the onward ports of configured devices for a while, so it interrupts a line that's running.
+- A request that gets no answer in 2 seconds stops its network. It isn't repeated, since a late copy could open a port while another is being examined.
+- Only the drawing's networks are looked at. An address that somebody else set on any other network, or on one that doesn't answer, isn't known to the register.
+- A second run on the same folder is refused while the first is at work.
+- A run that's killed leaves the simulated plant as it was, but what it added to the register stays.
