@@ -6,7 +6,7 @@ import ./drawing { Drawing }
 import ./register { Entry, Register }
 import ./rules { OwnConnection }
 import ./walk { Finding, Walk }
-import ./wire { NoAnswer, Station, Wire }
+import ./wire { Interrupted, NoAnswer, Station, Wire }
 import ./wiring { Name }
 
 // Why the work on a network ended early.
@@ -19,8 +19,8 @@ pub data NetworkResult {
   stop: Stop?,
 }
 
-// A network's devices that had an address when the run began. It's none if it didn't answer.
-type Survey { stations: List<Station>? }
+// A network's devices that had an address when the run began.
+type Survey = found(List<Station>) | stopped(Stop)
 
 pub fn run(drawn: Drawing, register_file: Path) -> List<NetworkResult> {
   claim never uses Wire except [survey, configure]
@@ -28,12 +28,14 @@ pub fn run(drawn: Drawing, register_file: Path) -> List<NetworkResult> {
   // An address could be in use on any network, so all are surveyed before any address is given.
   surveys = tasks.map(drawn.networks, network => survey(network.name))
   known = register.note_in_file(register_file, surveys.flat_map(Survey.entries)) catch e {
-    return drawn.networks.map(network => not_started(network, blame(:register_failed("{e}"))))
+    return drawn.networks.map(network => not_started(network, register_failure("{e}")))
   }
 
   tasks.map_index(drawn.networks.size, at => {
-    stations = surveys[at].stations else return not_started(drawn.networks[at], blame(:no_answer))
-    configure(drawn.networks[at], stations, register_file, known)
+    match surveys[at] {
+      :found(stations) => configure(drawn.networks[at], stations, register_file, known)
+      :stopped(stop) => not_started(drawn.networks[at], stop)
+    }
   })
 }
 
@@ -43,15 +45,18 @@ fn survey(network: Str) -> Survey {
   stations = {
     wire.order(network, :open_all)  // A run that was cut off may have left devices hidden.
     wire.roll_call(network)
-  } catch NoAnswer(_) {
-    return Survey { stations: none }
+  } catch e {
+    return :stopped(match e {
+      NoAnswer(_) => :no_answer
+      Interrupted(_) => :interrupted
+    })
   }
 
-  Survey { stations }
+  :found(stations)
 }
 
 fn Survey.entries(self) -> List<Entry> {
-  stations = @stations else return []
+  :found(stations) = self else return []
   stations.map(station => Entry { address: station.address, serial: station.identity.serial })
 }
 
@@ -76,6 +81,11 @@ fn configure(
     }
   }
 
+  // Nothing follows a request that may still be on its way.
+  claim before Wire.send(_, _) {
+    every Wire.send(_, _) returned answer { answer is :reply(_) }
+  }
+
   // However the walk ends, the last request opens every port, or else the result says it stopped.
   claim if result.stop is none {
     last Wire.send(_, request) returned :reply(:done) and request == :open_all
@@ -83,16 +93,18 @@ fn configure(
 
   var progress = Walk(network, register_file, known), stop: Stop? = none
   progress.run() catch e {
-    stop = blame(match e {
+    stop = match e {
       NoAnswer(_) => :no_answer
+      Interrupted(_) => :interrupted
       OwnConnection(_) => :own_connection
-      io.Error(error) => :register_failed("{error}")
-      json.Error(error) => :register_failed("{error}")
-    })
+      io.Error(error) => register_failure("{error}")
+      json.Error(error) => register_failure("{error}")
+    }
   }
 
-  as_cleanup(() => wire.order(network.name, :open_all)) catch NoAnswer(_) {
-    stop = stop else :no_answer
+  // An unanswered assignment may still arrive, and opening the ports would show it other devices.
+  if stop != :no_answer {
+    tasks.uncanceled(5s, () => wire.order(network.name, :open_all)) catch _ { stop = :no_answer }
   }
 
   findings = progress.comparison()
@@ -106,7 +118,7 @@ fn not_started(network: drawing.Network, stop: Stop) -> NetworkResult {
   NetworkResult { name: network.name, findings, unplaced: [], stop }
 }
 
-// After a cancel every wait fails, and that's not the network's or the disk's fault.
-fn blame(apparent: Stop) -> Stop {
-  if tasks.is_canceled() { :interrupted } else { apparent }
+// After a cancel every save fails, and that's not the disk's fault.
+fn register_failure(reason: Str) -> Stop {
+  if tasks.is_canceled() { :interrupted } else { :register_failed(reason) }
 }

@@ -121,6 +121,12 @@ test "whatever is lost or late, no address is wrong, and another run finishes th
   check_then_finish(simulate(() => run(drawn_cells([1, 2]), file)))
 }
 
+test "an assignment that arrives late still finds its device alone" {
+  results =
+    simulate(replay: "late_request(Wire.send, 6, 1001ms)", () => run(drawn_cells([1]), file))
+  expect results[0].stop == :no_answer and Wire.devices()[0].address == ip(10)
+}
+
 test "a run that's canceled opens the ports again" {
   results = with Wire = Delays(real_cells([1, 2])) {
     tasks.limit_waits(70ms * each(0..36), () => run(drawn_cells([1, 2]), file))

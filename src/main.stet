@@ -6,6 +6,7 @@ import io
 import json
 import sockets
 import system
+import tasks
 import ./commission
 import ./drawing { Drawing }
 import ./plant { Plant }
@@ -56,12 +57,12 @@ fn run(job: Job, is_verbose: Bool) -> u8 {
 
   after = devices.plant()
   if after != job.real {
-    as_cleanup(() => io.save(job.plant_file, after.file_text())) catch e {
+    tasks.uncanceled(forever, () => io.save(job.plant_file, after.file_text())) catch e {
       return complain(3, "the plant's new settings may not be saved: {e.unquoted()}")
     }
   }
 
-  as_cleanup(() => io.write_stdout(report.text(results))) catch e {
+  tasks.uncanceled(forever, () => io.write_stdout(report.text(results))) catch e {
     return complain(3, "the report was lost: {e}")
   }
 

@@ -1,4 +1,5 @@
 // What the command can say to the devices on a network, and what it can hear back.
+import tasks
 import ./wiring { Address, Name, PortNumber, Socket }
 
 // The computer has a cable to each network. A message only travels through open ports.
@@ -38,8 +39,13 @@ pub type Sight = nobody | one(Identity) | several
 // A request got no usable reply. It may have taken effect, and it may still do so.
 pub data NoAnswer {}
 
+// The task was canceled, so a request wasn't sent.
+pub data Interrupted {}
+
+// A cancel takes effect between requests, so that it never leaves one on its way.
 fn ask(network: Str, request: Request) -> Reply {
-  :reply(reply) = Wire.send(network, request) else fail NoAnswer {}
+  if tasks.is_canceled() { fail Interrupted {} }
+  :reply(reply) = as_cleanup(() => Wire.send(network, request)) else fail NoAnswer {}
   reply
 }
 
