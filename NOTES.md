@@ -22,7 +22,7 @@
 - An unmanaged switch with just one device behind it can't be noticed, and that device counts as plugged in directly.
 - An address that's found on a device is bound to it in the register, even if the drawing has it elsewhere. To free it after a factory reset, delete its entry by hand.
 - A run opens every port that it can reach, including those that were closed beforehand. It closes the onward ports of configured devices for a while, so it interrupts a line that's running.
-- A request that gets no answer in 2 seconds stops its network. Nothing more is sent there, not even to open the ports, since the request may still arrive. It's assumed to be gone by the time of the next run.
+- A request that gets no answer in 2 seconds stops its network. Nothing more is sent there, not even to open the ports, since the request may still arrive. No request outlives its run, as the simulator is part of the command. Real devices would need a pause before the next run.
 - Only the drawing's networks are looked at. An address that somebody else set on any other network, or on one that doesn't answer, isn't known to the register.
 - A second run on the same folder is refused while the first is at work.
 - A run that's killed leaves the simulated plant as it was, but what it added to the register stays.

@@ -139,7 +139,13 @@ test "a run that's canceled opens the ports again" {
 
 test "whatever fails, a device's address doesn't pass to its replacement"
     with Wire = Referee(real_cells([1])) {
-  simulate(() => sim.with_crashes(() => { _ = run(drawn_cells([1]), file) }))
+  simulate(() => sim.with_crashes(() => {
+    // The real simulator ends with the process, so no request lives on into the next run. This
+    // one survives a crash, so the last run's requests need time to arrive.
+    _ = tasks.sleep(10m)
+    _ = run(drawn_cells([1]), file)
+  }))
+
   Disk.restart(Sim.below(9))
 
   had_address = Wire.devices()[3].address is not none
