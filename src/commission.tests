@@ -6,7 +6,7 @@ import ./samples { at_address, drawn, drive, ip, socket, switch }
 import ./simulator { Delays }
 import ./wire { Wire }
 
-with Wire = Referee(real_cells([1, 2]))
+with Wire = refereed(real_cells([1, 2]))
 with Fs, Disk, FileInfo, FileControl = FakeDisk.new()
 
 const file: Path = "register.json"
@@ -40,6 +40,8 @@ fn real_cell(n: u16) -> plant.Network {
 fn drawn_cells(cells: [u16]) -> Drawing { Drawing { networks: cells.map(drawn_cell) } }
 fn real_cells(cells: [u16]) -> Plant { Plant { networks: cells.map(real_cell) } }
 
+fn refereed(real: Plant) -> Referee { Referee(drawn_cells([1, 2, 3, 4, 5]), real) }
+
 // The cell as it should end up: each device has its address, and every port is open.
 fn finished_cell(n: u16) -> plant.Network {
   var cell = real_cell(n)
@@ -48,7 +50,7 @@ fn finished_cell(n: u16) -> plant.Network {
 }
 
 fn time_to_configure(cells: [u16]) -> Duration {
-  with Wire = Referee(real_cells(cells)) {
+  with Wire = refereed(real_cells(cells)) {
     start = Clock.monotonic()
     with Wire = Delays(real_cells(cells)) { _ = run(drawn_cells(cells), file) }
     expect Wire.plant().networks == cells.map(finished_cell)
@@ -61,13 +63,13 @@ test "four networks take about as long as one" {
   expect time_to_configure([2, 3, 4, 5]) < time_to_configure([1]) + 500ms
 }
 
-test "networks share the register in any order" with Wire = Referee(real_cells([1, 2, 3])) {
+test "networks share the register in any order" with Wire = refereed(real_cells([1, 2, 3])) {
   _ = simulate(only: [], () => run(drawn_cells([1, 2, 3]), file))
   expect Wire.plant().networks == [finished_cell(1), finished_cell(2), finished_cell(3)]
   expect register.note_in_file(file, []).entries.size == 12
 }
 
-test "a network that doesn't answer stops alone" with Wire = Referee(real_cells([2])) {
+test "a network that doesn't answer stops alone" with Wire = refereed(real_cells([2])) {
   results = run(drawn_cells([1, 2]), file)
   expect results[0].stop == :no_answer and results[1].stop is none
   expect results[0].findings.all(finding => finding.outcome is :not_reached)
@@ -78,13 +80,13 @@ test "an address that's hidden behind a closed port on another network isn't giv
   var real = real_cells([1, 2])
   real.networks[1].devices[0].closed = [3]
   real.networks[1].devices[3].address = ip(10)
-  with Wire = Referee(real) {
+  with Wire = refereed(real) {
     results = run(drawn_cells([1, 2]), file)
     expect results[0].findings[0].outcome is :taken(_, "C2")
   }
 }
 
-test "a replacement doesn't get the old device's address" with Wire = Referee(real_cells([1])) {
+test "a replacement doesn't get the old device's address" with Wire = refereed(real_cells([1])) {
   _ = run(drawn_cells([1]), file)
   var real = Wire.plant()
   real.networks[0].devices[3] = drive("new", socket("S1", 3))
@@ -98,7 +100,7 @@ test "a configured device behind a refused one is listed" {
   var real = real_cells([1])
   real.networks[0].devices[1].model = "sensor"
   real.networks[0].devices[2].address = ip(12)
-  with Wire = Referee(real) {
+  with Wire = refereed(real) {
     expect run(drawn_cells([1]), file)[0].unplaced.map(found => found.identity.serial) == ["B1"]
   }
 }
@@ -138,7 +140,7 @@ test "a run that's canceled opens the ports again" {
 }
 
 test "whatever fails, a device's address doesn't pass to its replacement"
-    with Wire = Referee(real_cells([1])) {
+    with Wire = refereed(real_cells([1])) {
   simulate(() => sim.with_crashes(() => {
     // The real simulator ends with the process, so no request lives on into the next run. This
     // one survives a crash, so the last run's requests need time to arrive.

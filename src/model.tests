@@ -152,7 +152,7 @@ test "a run agrees with the model" (steps: Steps, mistakes: Mistakes) {
     and not has_loose_cable
 
   intended = Drawing { networks: [drawing.Network { name: "line", devices: site.drawn }] }
-  with Wire = Referee(plant.parse(line(site.real).file_text())) {
+  with Wire = Referee(intended, plant.parse(line(site.real).file_text())) {
     for _ in 0..2 {
       verdict = report.verdict(commission.run(intended, "register.json"))
       expect Wire.devices() == expected

@@ -1,12 +1,32 @@
-// A Wire for tests that knows the real plant, and fails the test at any request that breaks a rule.
+// A Wire for tests that knows the drawing and the real plant, and fails the test at any request
+// that breaks a rule. It judges what a request did to the devices, whatever kind of request it was.
+import ./drawing { Drawing }
 import ./plant { Device, Plant }
+import ./samples { at_address, drawn, drive, hub, ip, line, socket, switch }
 import ./simulator { Simulator }
 import ./wire { Request, Wire }
-import ./wiring { Address, Name }
+import ./wiring { Address, Name, Socket }
 
-pub shared type Referee { simulator: Simulator, given: Map<Address, Name> = Map() }
+pub shared type Referee {
+  intended: Drawing,
+  simulator: Simulator,
+  given: Map<Address, Name> = Map(),
+}
 
-pub fn Referee.new(real: Plant) -> Referee { Referee { simulator: Simulator(real) } }
+type Foul =
+  | undrawn_network
+  | closed_uplink
+  | changed_address
+  | not_alone
+  | undrawn_address
+  | wrong_type
+  | wrong_place
+  | address_in_use
+  | given_before
+
+pub fn Referee.new(intended: Drawing, real: Plant) -> Referee {
+  Referee { intended, simulator: Simulator(real) }
+}
 
 pub fn Referee.plant(self) -> Plant { @simulator.plant() }
 
@@ -19,25 +39,52 @@ pub fn Referee.rebuild(edit self, real: Plant) { @simulator = Simulator(real) }
 
 pub Referee is Wire {
   fn send(edit self, network: Str, request: Request) -> Wire.send {
-    if @plant().networks.first_where(found => found.name == network) is some(real) {
-      @judge(real.devices, request)
-    }
+    before = @devices()
+    expect @foul_in(network, request) == none
+    reply = @simulator.answer(network, request)
+    expect foul_in_change(before, @devices(), request) == none
 
-    :reply(@simulator.answer(network, request) else return :no_reply)
+    if request is :assign(serial, address) { @given[address] = serial }
+    :reply(reply else return :no_reply)
   }
 }
 
-fn Referee.judge(edit self, devices: [Device], request: Request) {
-  if request is :close(socket) { expect find(devices, socket.device).uplink != socket.port }
-
-  if request is :assign(serial, address) {
-    fresh = devices.filter(device => device.address is none and not device.is_unmanaged)
-    expect fresh.filter(device => is_in_sight(devices, device)).map(device => device.serial)
-      == [serial]
-
-    expect devices.all(device => device.address != address)
-    expect @given.get_or_insert(address, serial) == serial
+// Judges a request before it's carried out.
+fn Referee.foul_in(self, network: Str, request: Request) -> Foul? {
+  plan = @intended.networks.first_where(found => found.name == network) else return :undrawn_network
+  real = @plant()
+  devices = real.networks.first_where(found => found.name == network)?.devices else return none
+  if request is :close(closed) and find(devices, closed.device).uplink == closed.port {
+    return :closed_uplink
   }
+
+  :assign(serial, address) = request else return none
+  fresh = devices.filter(device => device.address is none and not device.is_unmanaged)
+  [device] = fresh.filter(found => is_in_sight(devices, found)) else return :not_alone
+  if device.serial != serial { return :not_alone }
+
+  wanted = plan.devices.first_where(found => found.address == address) else return :undrawn_address
+  if device.model != wanted.model { return :wrong_type }
+  if not is_in_place(devices, device, plan.devices, wanted) { return :wrong_place }
+
+  if @devices().any(other => other.address == address) { return :address_in_use }
+  if @given.get(address) is some(earlier) and earlier != serial { return :given_before }
+  none
+}
+
+// Judges what a request did to the devices.
+fn foul_in_change(before: [Device], after: [Device], request: Request) -> Foul? {
+  for at, was in before {
+    now = after[at]
+    if now.closed.has(now.uplink) and not was.closed.has(was.uplink) { return :closed_uplink }
+
+    is_named = now.address is some(address) and request == :assign(was.serial, address)
+    if now.address != was.address and not (was.address is none and is_named) {
+      return :changed_address
+    }
+  }
+
+  none
 }
 
 fn find(devices: [Device], serial: Name) -> Device {
@@ -46,7 +93,94 @@ fn find(devices: [Device], serial: Name) -> Device {
 
 fn is_in_sight(devices: [Device], device: Device) -> Bool {
   if device.closed.has(device.uplink) { return false }
-  socket = device.on else return true
-  parent = find(devices, socket.device)
-  not parent.closed.has(socket.port) and is_in_sight(devices, parent)
+  on = device.on else return true
+  parent = find(devices, on.device)
+  not parent.closed.has(on.port) and is_in_sight(devices, parent)
+}
+
+// The port that a device is plugged into, looking through unmanaged switches.
+pub fn managed_port(devices: [Device], device: Device) -> Socket? {
+  on = try device.on
+  parent = find(devices, on.device)
+  if parent.is_unmanaged { managed_port(devices, parent) } else { on }
+}
+
+// Follows the real cables and the drawn ones back to the computer, side by side.
+fn is_in_place(
+  devices: [Device],
+  device: Device,
+  plan: [drawing.Device],
+  wanted: drawing.Device,
+) -> Bool {
+  real_on = managed_port(devices, device) else return wanted.on is none
+  drawn_on = wanted.on else return false
+  parent = find(devices, real_on.device)
+  drawn_parent = plan.first_where(found => found.name == drawn_on.device) else return false
+
+  is_swapped =
+    parent.ports == 2 and parent.uplink == drawn_on.port and real_on.port == drawn_parent.uplink
+
+  (real_on.port == drawn_on.port or is_swapped)
+    and parent.address == drawn_parent.address
+    and is_in_place(devices, parent, plan, drawn_parent)
+}
+
+// The rest tests the referee itself, since one that let everything pass would go unnoticed.
+
+// Drive A is the one fresh device in sight. Drive B is behind a closed port.
+fn sample_devices() -> List<Device> {
+  [
+    Device { ..at_address(switch("S"), 1), closed: [3] },
+    hub("H", socket("S", 2)),
+    drive("A", socket("H", 2)),
+    drive("B", socket("S", 3)),
+  ]
+}
+
+fn sample_referee(devices: [Device]) -> Referee {
+  plan: List<drawing.Device> = [
+    drawn("cabinet", "switch", 1),
+    drawn("belt", "drive", 2, socket("cabinet", 2)),
+    drawn("fan", "drive", 3, socket("cabinet", 3)),
+    drawn("eye", "sensor", 4, socket("cabinet", 4)),
+  ]
+
+  Referee(Drawing { networks: [drawing.Network { name: "line", devices: plan }] }, line(devices))
+}
+
+test "the referee judges each request" {
+  var referee = sample_referee(sample_devices())
+  expect referee.foul_in("line", :assign("A", ip(2))) == none
+  expect referee.foul_in("line", :assign("A", ip(3))) == :wrong_place
+  expect referee.foul_in("line", :assign("A", ip(4))) == :wrong_type
+  expect referee.foul_in("line", :assign("A", ip(5))) == :undrawn_address
+  expect referee.foul_in("line", :assign("B", ip(3))) == :not_alone
+  expect referee.foul_in("line", :close(socket("S", 1))) == :closed_uplink
+  expect referee.foul_in("other", :probe) == :undrawn_network
+
+  referee.given[ip(2)] = "old"
+  expect referee.foul_in("line", :assign("A", ip(2))) == :given_before
+
+  var devices = sample_devices()
+  devices[0].closed = []
+  expect sample_referee(devices).foul_in("line", :assign("A", ip(2))) == :not_alone
+  devices[3].address = ip(2)
+  expect sample_referee(devices).foul_in("line", :assign("A", ip(2))) == :address_in_use
+}
+
+test "the referee judges what a request did" {
+  before = sample_devices()
+  var after = copy before
+  after[2].closed = [2]
+  expect foul_in_change(before, after, :isolate_fresh) == none
+  after[2].closed = [1, 2]
+  expect foul_in_change(before, after, :isolate_fresh) == :closed_uplink
+
+  for at in [0, 2, 3] {
+    after = copy before
+    after[at].address = ip(2)
+    expected: Foul? = if at == 2 { none } else { :changed_address }
+    expect foul_in_change(before, after, :assign(if at == 0 { "S" } else { "A" }, ip(2)))
+      == expected
+  }
 }

@@ -1,7 +1,7 @@
 import system { FakeDisk }
 import ./plant
+import ./referee { Referee }
 import ./samples { at_address, drawn, drive, hub, line, socket, switch }
-import ./simulator { Simulator }
 import ./wire { Wire }
 
 with Fs, Disk, FileInfo, FileControl = FakeDisk.new()
@@ -41,7 +41,7 @@ fn word(outcome: Outcome) -> Text {
 
 // Walks `cell` on these real devices, and sums up the findings.
 fn walked(devices: [plant.Device]) -> Text {
-  with Wire = Simulator(line(devices)) {
+  with Wire = Referee(drawing.Drawing { networks: [cell()] }, line(devices)) {
     in_use = wire.roll_call("line").map(found => {
       register.Entry { address: found.address, serial: found.identity.serial }
     })
