@@ -1,15 +1,20 @@
 // Compares whole runs on generated plants with a model that looks straight at the real cables.
 import system { FakeDisk }
-import ./commission
+import ./commission { NetworkResult }
 import ./drawing { Drawing }
-import ./plant { Device }
+import ./plant { Device, Plant }
 import ./referee { Referee }
+import ./register { Entry }
 import ./report
+import ./rules { Outcome }
 import ./samples { drawn, hub, ip, line, socket }
-import ./wire { Wire }
+import ./walk { Finding }
+import ./wire { Identity, Station, Wire }
 import ./wiring { Address, Name, Socket }
 
 with Fs, Disk, FileInfo, FileControl = FakeDisk.new()
+
+const max_ports = 4
 
 // One step in building a drawing and a plant together. Choices wrap around the ones that exist.
 data Step { port: u8, is_switch: Bool, is_configured: Bool, is_hidden: Bool }
@@ -98,30 +103,183 @@ fn Site.insert_hub(edit self, at: Int, serial: Name) {
   @real[at + 1].on = socket(serial, 2)
 }
 
-// The devices on a cable, looking through unmanaged switches.
-fn occupants(real: [Device], on: Socket?) -> List<Device> {
-  device = real.first_where(found => found.on == on) else return []
-  if not device.is_unmanaged { return [device] }
-  ports_of(device).flat_map(port => occupants(real, socket(device.serial, port)))
+// What the plant and the register should be after each run.
+type Model { real: Plant, bound: List<Entry> = [] }
+
+// Whether anything can talk to it, once every port that can be opened is open.
+fn is_reachable(devices: [Device], device: Device) -> Bool {
+  not device.closed.has(device.uplink)
+    and devices.all(other => other.serial != device.on?.device or is_reachable(devices, other))
 }
 
-// Pairs each drawn device with the real one that should end up with its address.
-fn Site.pairs(self, wanted: drawing.Device, on: Socket?) -> List<(drawing.Device, Device)> {
-  found = occupants(@real, on)
-  [device] = found else return []
-  if device.model != wanted.model { return [] }
-  if device.address is some(address) and address != wanted.address { return [] }
-  if @real.any(other => other != device and other.address == wanted.address) { return [] }
+// The devices that answer on a cable, looking through unmanaged switches.
+fn occupants(devices: [Device], on: Socket?) -> List<Device> {
+  device = devices.first_where(found => found.on == on) else return []
+  if device.closed.has(device.uplink) { return [] }
+  if not device.is_unmanaged { return [device] }
+  devices
+    .filter(other => other.on?.device == device.serial)
+    .flat_map(other => { occupants(devices, other.on) })
+}
 
-  var pairs: List<(drawing.Device, Device)> = [(wanted, device)]
-  for child in @drawn {
-    if child.on is some(drawn_on) and drawn_on.device == wanted.name {
-      port = if device.ports == 2 { 3 - device.uplink } else { drawn_on.port }
-      pairs.append(@pairs(child, socket(device.serial, port)))
+fn identity(device: Device) -> Identity { Identity { serial: device.serial, model: device.model } }
+
+fn stations(devices: [Device]) -> List<Station> {
+  devices.filter(device => is_reachable(devices, device)).filter_map(device => {
+    Station { identity: identity(device), address: try device.address }
+  })
+}
+
+fn Model.devices(self, network: Str) -> List<Device>? {
+  @real.networks.first_where(found => found.name == network)?.devices
+}
+
+fn Model.outcome(self, devices: [Device], on: Socket?, wanted: drawing.Device?) -> Outcome {
+  if on is not none and devices.all(device => device.on != on) { return :missing }
+  found = occupants(devices, on)
+  [device] = found else return if found.is_empty() { :silent } else { :crowded }
+  plan = wanted else return :extra(identity(device))
+  if device.model != plan.model { return :wrong_type(identity(device)) }
+  if device.address is some(address) and address != plan.address {
+    return :wrong_address(Station { identity: identity(device), address })
+  }
+
+  for entry in @bound {
+    if entry.address == plan.address and entry.serial != device.serial {
+      return :taken(identity(device), entry.serial)
     }
   }
 
-  pairs
+  if device.address is none { :assigned(identity(device)) } else { :kept(identity(device)) }
+}
+
+// The findings for one place and all that's behind it. `on` is the real port, and `shown` is the
+// same port as the report calls it.
+fn Model.findings(
+  self,
+  plan: drawing.Network,
+  devices: [Device],
+  on: Socket?,
+  shown: Socket?,
+  wanted: drawing.Device?,
+) -> List<Finding> {
+  outcome = @outcome(devices, on, wanted)
+  if outcome is not :assigned(_) | :kept(_) {
+    return [Finding { on: shown, drawn: wanted, outcome }]
+  }
+
+  parent = wanted else panic("only a drawn device is accepted")
+  device = occupants(devices, on)[0]
+  var all: List<Finding> = [Finding { on: shown, drawn: wanted, outcome, uplink: device.uplink }]
+  for port in 1..=max_ports {
+    // The two cables of a two-port device may be swapped.
+    drawn_port = if device.ports != 2 {
+      port
+    } else if port == parent.uplink {
+      device.uplink
+    } else if port == device.uplink {
+      parent.uplink
+    } else {
+      port
+    }
+
+    child = plan.devices.first_where(found => found.on == socket(parent.name, drawn_port))
+    onward = socket(device.serial, port)
+    if child is not none or devices.any(other => other.on == onward) {
+      all.append(@findings(plan, devices, onward, socket(parent.name, port), child))
+    }
+  }
+
+  all
+}
+
+fn Model.result(self, plan: drawing.Network) -> NetworkResult {
+  devices = @devices(plan.name)
+  var findings = List<Finding>(), unplaced = List<Station>()
+  if devices is some(real) {
+    findings = @findings(plan, real, none, none, plan.devices[0])
+    unplaced = stations(real).filter(station => {
+      findings.all(finding => finding.outcome.device() != station.identity)
+    })
+  }
+
+  for wanted in plan.devices {
+    if findings.all(finding => finding.drawn != wanted) {
+      findings.push(Finding { on: wanted.on, drawn: wanted, outcome: :not_reached })
+    }
+  }
+
+  stop: commission.Stop? = if devices is none { :no_answer } else { none }
+  NetworkResult { name: plan.name, findings, unplaced, stop }
+}
+
+fn Model.run(edit self, intended: Drawing) -> List<NetworkResult> {
+  for plan in intended.networks {
+    for station in stations(@devices(plan.name) else []) {
+      @bound.push_unique(Entry { address: station.address, serial: station.identity.serial })
+    }
+  }
+
+  results = intended.networks.map(plan => @result(plan))
+  for edit network in @real.networks {
+    ended = results.first_where(found => found.name == network.name) else continue
+    before = copy network.devices
+    for edit device in network.devices {
+      if is_reachable(before, device) { device.closed = [] }
+      for finding in ended.findings {
+        if finding.outcome == :assigned(identity(device)) and finding.drawn is some(wanted) {
+          device.address = wanted.address
+          @bound.push_unique(Entry { address: wanted.address, serial: device.serial })
+        }
+      }
+    }
+  }
+
+  results
+}
+
+// What "the wiring matches" has to mean, said without findings: the cables of the drawing and of
+// the plant are the same, when each device is known by its address.
+fn Model.is_wired_as(self, plan: drawing.Network) -> Bool {
+  devices = @devices(plan.name) else return false
+  address_of = Map.of(devices, device => (device.serial, device.address))
+  drawn_address_of = Map.of(plan.devices, wanted => (wanted.name, wanted.address))
+
+  answering = devices.filter(device => not device.is_unmanaged and is_reachable(devices, device))
+  has_loose_cable = devices.any(device => {
+    answering.any(parent => device.on?.device == parent.serial)
+      and occupants(devices, device.on).is_empty()
+  })
+
+  not has_loose_cable and answering.size == plan.devices.size and plan.devices.all(wanted => {
+    device = answering.first_where(found => found.address == wanted.address) else return false
+    is_on_drawn_port = match (referee.managed_port(devices, device), wanted.on) {
+      (some(real), some(on)) =>
+        real.port == on.port and address_of[real.device] == drawn_address_of[on.device]
+      (real, on) => real is none and on is none
+    }
+
+    is_on_drawn_port
+      and device.model == wanted.model
+      and device.uplink == wanted.uplink
+      and @bound.all(entry => entry.address != wanted.address or entry.serial == device.serial)
+  })
+}
+
+fn Model.verdict(self, intended: Drawing) -> report.Verdict {
+  if intended.networks.any(plan => @devices(plan.name) is none) { return :unfinished }
+  if intended.networks.all(plan => @is_wired_as(plan)) { :as_drawn } else { :differs }
+}
+
+// Runs the command and the model once each, and compares their findings, registers and verdicts.
+fn check_run(intended: Drawing, edit model: Model) {
+  results = commission.run(intended, "register.json")
+  expect results == model.run(intended)
+
+  saved = register.note_in_file("register.json", []).entries
+  expect saved.size == model.bound.size and model.bound.all(entry => saved.has(entry))
+
+  expect report.verdict(results) == model.verdict(intended)
 }
 
 test "a run agrees with the model" (steps: Steps, mistakes: Mistakes) {
@@ -130,33 +288,12 @@ test "a run agrees with the model" (steps: Steps, mistakes: Mistakes) {
     site.make(Int(choice) % site.real.size, mistake, "H{number}")
   }
 
-  pairs = site.pairs(site.drawn[0], none)
-  expected = site.real.map(device => {
-    pair = pairs.first_where(((_, paired)) => paired == device)
-    Device {
-      ..device,
-      closed: [],
-      address: if pair is some((wanted, _)) { wanted.address } else { device.address },
-    }
-  })
-
-  // An unmanaged switch shows only as a cable to nothing, or as several devices on one port.
-  has_loose_cable = site.real.any(device => {
-    occupants(site.real, device.on).is_empty()
-      and pairs.any(((_, paired)) => device.on?.device == paired.serial)
-  })
-
-  is_as_drawn = pairs.size == site.drawn.size
-    and pairs.size == site.real.count(device => not device.is_unmanaged)
-    and pairs.all(((wanted, device)) => wanted.uplink == device.uplink)
-    and not has_loose_cable
-
   intended = Drawing { networks: [drawing.Network { name: "line", devices: site.drawn }] }
-  with Wire = Referee(intended, plant.parse(line(site.real).file_text())) {
+  var model = Model { real: plant.parse(line(site.real).file_text()) }
+  with Wire = Referee(intended, model.real) {
     for _ in 0..2 {
-      verdict = report.verdict(commission.run(intended, "register.json"))
-      expect Wire.devices() == expected
-      expect verdict == if is_as_drawn { :as_drawn } else { :differs }
+      check_run(intended, edit model)
+      expect Wire.plant() == model.real
     }
   }
 }
