@@ -24,5 +24,6 @@
 - A run opens every port that it can reach, including those that were closed beforehand. It closes the onward ports of configured devices for a while, so it interrupts a line that's running.
 - A request that gets no answer in 2 seconds stops its network. Nothing more is sent there, not even to open the ports, since the request may still arrive. No request outlives its run, as the simulator is part of the command. Real devices would need a pause before the next run.
 - Only the drawing's networks are looked at. An address that somebody else set on any other network, or on one that doesn't answer, isn't known to the register.
+- A device whose own uplink port is closed can't hear any request, so the command can't open that port, or learn of that device or what's behind it. Its place is reported as a cable on which nothing answers. If it shares an unmanaged switch with a device that does answer, it isn't noticed at all.
 - A second run on the same folder is refused while the first is at work.
 - A run that's killed leaves the simulated plant as it was, but what it added to the register stays.

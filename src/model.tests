@@ -3,114 +3,20 @@ import system { FakeDisk }
 import ./commission { NetworkResult }
 import ./drawing { Drawing }
 import ./plant { Device, Plant }
-import ./referee { Referee }
+import ./referee { Referee, is_reachable }
 import ./register { Entry }
 import ./report
 import ./rules { Outcome }
-import ./samples { drawn, hub, ip, line, socket }
+import ./samples { socket }
+import ./sites { Changes, Layouts, Site, max_ports }
 import ./walk { Finding }
 import ./wire { Identity, Station, Wire }
-import ./wiring { Address, Name, Socket }
+import ./wiring { Socket }
 
 with Fs, Disk, FileInfo, FileControl = FakeDisk.new()
 
-const max_ports = 4
-
-// One step in building a drawing and a plant together. Choices wrap around the ones that exist.
-data Step { port: u8, is_switch: Bool, is_configured: Bool, is_hidden: Bool }
-type Steps = List<Step> where it.size <= 12
-
-type Mistake =
-  | wrong_type
-  | swapped_cables
-  | moved(u8)
-  | through_hub
-  | on_hub_with(u8)
-  | removed
-  | undrawn
-  | has_address_of(u8)
-
-type Mistakes = List<(u8, Mistake)> where it.size <= 4
-
-data Site { drawn: List<drawing.Device>, real: List<Device> }
-
-fn ports_of(device: Device) -> List<Int> { List.filled_by(device.ports, at => at + 1) }
-
-fn free_sockets(devices: [Device]) -> List<Socket> {
-  all = devices.flat_map(device => {
-    ports = ports_of(device).filter(port => port != device.uplink)
-    ports.map(port => socket(device.serial, port))
-  })
-
-  all.filter(free => devices.all(device => device.on != free))
-}
-
-fn pick(sockets: [Socket], choice: u8) -> Socket { sockets[Int(choice) % sockets.size] }
-
-// A device's drawn name is the same as its serial number here. The command doesn't know that.
-fn build(steps: [Step]) -> Site {
-  var site = Site { drawn: [], real: [] }
-  for at, step in [Step { port: 0, is_switch: true, is_configured: false, is_hidden: false }]
-      + steps {
-    on: Socket? = if at == 0 { none } else { pick(free_sockets(site.real), step.port) }
-    model: Name = if step.is_switch { "switch" } else { "drive" }
-    site.drawn.push(drawn("D{at}", model, u16(at + 1), on))
-    site.real.push(Device {
-      serial: "D{at}",
-      model,
-      ports: if step.is_switch { 4 } else { 2 },
-      on,
-      address: if step.is_configured { ip(u16(at + 1)) } else { none },
-      closed: if step.is_hidden { [2] } else { [] },
-    })
-  }
-
-  site
-}
-
-fn Site.make(edit self, at: Int, mistake: Mistake, hub_serial: Name) {
-  device = copy @real[at]
-  is_last = @real.all(other => other.on?.device != device.serial)
-  match mistake {
-    :wrong_type => @real[at].model = "sensor"
-    :swapped_cables => if device.uplink == 1 and not device.is_unmanaged {
-      @real[at].uplink = 2
-      @real[at].closed = []
-      for edit other in @real {
-        if other.on == socket(device.serial, 2) { other.on = socket(device.serial, 1) }
-      }
-    }
-    :moved(choice) => {
-      free = free_sockets(@real).filter(spot => @real[..at].any(d => d.serial == spot.device))
-      if not free.is_empty() { @real[at].on = pick(free, choice) }
-    }
-    :through_hub => @insert_hub(at, hub_serial)
-    :on_hub_with(choice) => {
-      @insert_hub(at, hub_serial)
-      other = at + 2 + Int(choice % 3)
-      if other < @real.size { @real[other].on = socket(hub_serial, 3) }
-    }
-    :removed => if is_last and at > 0 { @real.remove(at) }
-    :undrawn => if device.serial != "D0" and @drawn.all(d => d.on?.device != device.serial) {
-      @drawn.retain(d => d.name != device.serial)
-    }
-    :has_address_of(host) => if not device.is_unmanaged { @real[at].address = ip(u16(host % 14)) }
-  }
-}
-
-fn Site.insert_hub(edit self, at: Int, serial: Name) {
-  @real.insert(at, hub(serial, @real[at].on))
-  @real[at + 1].on = socket(serial, 2)
-}
-
 // What the plant and the register should be after each run.
 type Model { real: Plant, bound: List<Entry> = [] }
-
-// Whether anything can talk to it, once every port that can be opened is open.
-fn is_reachable(devices: [Device], device: Device) -> Bool {
-  not device.closed.has(device.uplink)
-    and devices.all(other => other.serial != device.on?.device or is_reachable(devices, other))
-}
 
 // The devices that answer on a cable, looking through unmanaged switches.
 fn occupants(devices: [Device], on: Socket?) -> List<Device> {
@@ -282,17 +188,14 @@ fn check_run(intended: Drawing, edit model: Model) {
   expect report.verdict(results) == model.verdict(intended)
 }
 
-test "a run agrees with the model" (steps: Steps, mistakes: Mistakes) {
-  var site = build(steps)
-  for number, (choice, mistake) in mistakes {
-    site.make(Int(choice) % site.real.size, mistake, "H{number}")
-  }
+test "a run agrees with the model" (layouts: Layouts, mistakes: Changes) {
+  var site = Site(layouts)
+  site.apply(mistakes)
 
-  intended = Drawing { networks: [drawing.Network { name: "line", devices: site.drawn }] }
-  var model = Model { real: plant.parse(line(site.real).file_text()) }
-  with Wire = Referee(intended, model.real) {
+  var model = Model { real: site.plant() }
+  with Wire = Referee(site.drawing(), model.real) {
     for _ in 0..2 {
-      check_run(intended, edit model)
+      check_run(site.drawing(), edit model)
       expect Wire.plant() == model.real
     }
   }

@@ -67,9 +67,18 @@ fn Referee.foul_in(self, network: Str, request: Request) -> Foul? {
   if device.model != wanted.model { return :wrong_type }
   if not is_in_place(devices, device, plan.devices, wanted) { return :wrong_place }
 
-  if @devices().any(other => other.address == address) { return :address_in_use }
+  if @could_be_found(address) { return :address_in_use }
   if @given.get(address) is some(earlier) and earlier != serial { return :given_before }
   none
+}
+
+// Whether a device has this address, on any drawn network, and a request could get to it.
+fn Referee.could_be_found(self, address: Address) -> Bool {
+  @plant().networks.any(network => {
+    @intended.networks.any(plan => plan.name == network.name) and network.devices.any(device => {
+      device.address == address and is_reachable(network.devices, device)
+    })
+  })
 }
 
 // Judges what a request did to the devices.
@@ -96,6 +105,12 @@ fn is_in_sight(devices: [Device], device: Device) -> Bool {
   on = device.on else return true
   parent = find(devices, on.device)
   not parent.closed.has(on.port) and is_in_sight(devices, parent)
+}
+
+// Whether anything can talk to it, once every port that can be opened is open.
+pub fn is_reachable(devices: [Device], device: Device) -> Bool {
+  not device.closed.has(device.uplink)
+    and devices.all(other => other.serial != device.on?.device or is_reachable(devices, other))
 }
 
 // The port that a device is plugged into, looking through unmanaged switches.
