@@ -8,7 +8,7 @@ import ./register { Entry }
 import ./report
 import ./rules { Outcome }
 import ./samples { socket }
-import ./sites { Changes, Layouts, Site, max_ports }
+import ./sites { Change, Changes, Layout, Layouts, Site, Step, Visits, max_ports }
 import ./walk { Finding }
 import ./wire { Identity, Station, Wire }
 import ./wiring { Socket }
@@ -188,15 +188,68 @@ fn check_run(intended: Drawing, edit model: Model) {
   expect report.verdict(results) == model.verdict(intended)
 }
 
-test "a run agrees with the model" (layouts: Layouts, mistakes: Changes) {
+// Each visit's changes are followed by two runs, so the second shows that nothing more happens.
+fn check_history(layouts: Layouts, visits: [Changes]) {
   var site = Site(layouts)
-  site.apply(mistakes)
-
   var model = Model { real: site.plant() }
   with Wire = Referee(site.drawing(), model.real) {
-    for _ in 0..2 {
-      check_run(site.drawing(), edit model)
-      expect Wire.plant() == model.real
+    for changes in visits {
+      site.apply(changes)
+      model.real = site.plant()
+      Wire.rebuild(model.real)
+      Wire.redraw(site.drawing())
+
+      for _ in 0..2 {
+        check_run(site.drawing(), edit model)
+        expect Wire.plant() == model.real
+      }
+
+      site.settle(model.real)
     }
   }
+}
+
+test "runs agree with the model, whatever is changed between them" (
+  layouts: Layouts,
+  mistakes: Changes,
+  later: Visits,
+) {
+  check_history(layouts, [mistakes] + later)
+}
+
+fn step(kind: sites.Kind, port: u8, uplink: u8) -> Step {
+  Step { kind, port, uplink, is_configured: false, is_hidden: false }
+}
+
+// Generated plants tend to be small, so this makes sure that each change meets each kind of place.
+test "any one change to any device, before or after the first run, agrees with the model" {
+  // A switch with a chain of three drives and a sensor, and a chain that starts at the computer.
+  chain: sites.Steps = [step(:drive, 0, 0), step(:drive, 2, 1), step(:drive, 2, 0)]
+  layouts: Layouts = [
+    Layout { first: step(:switch, 0, 2), rest: chain + [step(:sensor, 0, 0)] },
+    Layout { first: step(:drive, 0, 1), rest: [step(:drive, 0, 0), step(:switch, 0, 3)] },
+  ]
+
+  change: Change = each(
+    :other_type(:valve),
+    :swapped_cables(0),
+    :moved(0),
+    :through_hub,
+    :on_hub_with(0),
+    :removed,
+    :undrawn,
+    :has_address_of(2),
+    :closed_port(0),
+    :cut_off,
+    :unplugged,
+    :reset,
+    :replaced,
+    :traded_with(6),
+    :added(:drive, 0),
+    :drawn_with_new_address,
+    :drawn_with_address_of(2),
+  )
+
+  changes: Changes = [(u8(each(0..8)), change)]
+  check_history(layouts, if each(true, false) { [changes] } else { [[], changes] })
 }

@@ -37,6 +37,8 @@ pub fn Referee.devices(self) -> List<Device> {
 // Swaps the plant for another, as a fitter might between two runs. The history stays.
 pub fn Referee.rebuild(edit self, real: Plant) { @simulator = Simulator(real) }
 
+pub fn Referee.redraw(edit self, intended: Drawing) { @intended = intended }
+
 pub Referee is Wire {
   fn send(edit self, network: Str, request: Request) -> Wire.send {
     before = @devices()

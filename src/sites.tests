@@ -8,11 +8,11 @@ import ./wiring { Name, PortNumber, Socket }
 
 pub const max_ports = 4
 
-table Kind | ports: Int {
-  switch   | max_ports
-  drive    | 2
-  valve    | 2
-  sensor   | 1
+pub table Kind | ports: Int {
+  switch       | max_ports
+  drive        | 2
+  valve        | 2
+  sensor       | 1
 }
 
 // Adds one device, both to the drawing and to the plant.
@@ -32,16 +32,25 @@ pub type Change =
   | undrawn
   | has_address_of(u8)
   | closed_port(u8)
-  | cut_off    // Its uplink is closed.
+  | cut_off  // Its uplink is closed.
   | unplugged  // The computer's cable for its network leads to one that isn't drawn, or back again.
+  | reset  // It's factory-fresh again.
+  | replaced  // A fresh one of the same type, with another serial number, takes its place.
+  | traded_with(u8)  // Two devices change places, even between networks.
+  | added(Kind, u8)
+  | drawn_with_new_address
+  | drawn_with_address_of(u8)  // Two devices in the drawing trade addresses.
 
 // Each has the device that it's made to.
 pub type Changes = List<(u8, Change)> where it.size <= 4
 
+// The changes that are made after each run, before the next one.
+pub type Visits = List<Changes> where it.size <= 3
+
 // One network, as it's drawn and as it is.
 data Cell { drawn: List<drawing.Device>, real: List<Device>, is_unplugged: Bool = false }
 
-pub type Site { cells: List<Cell> = [], parts_added: u16 = 0 }
+pub type Site { cells: List<Cell> = [], changes_made: u16 = 0 }
 
 // Each network uses the same names, and most are also the serial number of some other device.
 pub fn Site.new(layouts: [Layout]) -> Site {
@@ -123,9 +132,9 @@ fn Site.choose(self, choice: u8) -> (Int, Int)? {
   if all.is_empty() { none } else { pick(all, choice) }
 }
 
-fn Site.new_serial(edit self) -> Name {
-  @parts_added += 1
-  "N{@parts_added}"
+// Takes over the addresses and the port settings that a run left.
+pub fn Site.settle(edit self, real: Plant) {
+  for at, edit cell in @cells { cell.real = real.networks[at].devices }
 }
 
 pub fn Site.apply(edit self, changes: [(u8, Change)]) {
@@ -135,7 +144,9 @@ pub fn Site.apply(edit self, changes: [(u8, Change)]) {
 }
 
 fn Site.make(edit self, number: Int, at: Int, change: Change) {
-  serial = @new_serial()
+  @changes_made += 1
+  serial: Name = "N{@changes_made}"
+  new_address = ip(1000 + @changes_made)
   addresses = @cells.flat_map(cell => cell.drawn.map(device => device.address)) + [ip(999)]
   edit cell = @cells[number]
   device = copy cell.real[at]
@@ -169,6 +180,56 @@ fn Site.make(edit self, number: Int, at: Int, change: Change) {
     }
     :cut_off => if not device.is_unmanaged { cell.real[at].closed.push_unique(device.uplink) }
     :unplugged => cell.is_unplugged = not cell.is_unplugged
+    :reset => cell.real[at] = Device { ..device, address: none, closed: [] }
+    :replaced => cell.put(at, Device { ..device, serial, address: none })
+    :traded_with(choice) => if @choose(choice) is some((other_number, other_at)) {
+      other = copy @cells[other_number].real[other_at]
+      if not device.is_unmanaged and not other.is_unmanaged {
+        @cells[number].put(at, Device { ..device, serial })  // No serial number is there twice.
+        @cells[other_number].put(other_at, device)
+        @cells[number].put(at, other)
+      }
+    }
+    :added(kind, choice) => {
+      free = free_sockets(cell.real)
+      if not free.is_empty() {
+        cell.real.push(Device {
+          serial,
+          model: kind.name,
+          ports: kind.ports,
+          on: pick(free, choice),
+        })
+      }
+    }
+    :drawn_with_new_address => if at < cell.drawn.size { cell.drawn[at].address = new_address }
+    :drawn_with_address_of(choice) => if at < cell.drawn.size {
+      own = cell.drawn[at].address
+      wanted = pick(addresses, choice)
+      for edit other_cell in @cells {
+        for edit other in other_cell.drawn {
+          if other.address == wanted { other.address = own }
+        }
+      }
+
+      @cells[number].drawn[at].address = wanted
+    }
+  }
+}
+
+// Puts another device in a place. The ports and the cables stay as they are.
+fn Cell.put(edit self, at: Int, other: Device) {
+  old_serial = copy @real[at].serial
+  @real[at] = Device {
+    ..@real[at],
+    serial: other.serial,
+    model: other.model,
+    address: other.address,
+  }
+
+  for edit device in @real {
+    if device.on is some(on) and on.device == old_serial {
+      device.on = socket(other.serial, on.port)
+    }
   }
 }
 
