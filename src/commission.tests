@@ -157,3 +157,49 @@ test "whatever fails, a device's address doesn't pass to its replacement"
   _ = run(drawn_cells([1]), file)
   if had_address { expect Wire.devices()[3].address is none }
 }
+
+fn requests_on_cell_1() -> Int { Wire.send.calls.count(call => call.args.network == "cell 1") }
+
+// Spoils the answer to one request on cell 1. That request still takes effect.
+data Spoiler { spoiled: Int, is_garbled: Bool }
+
+Spoiler is Wire {
+  fn send(self, network: Str, request: wire.Request) -> Wire.send {
+    answer = Wire.send(network, request)
+    if network != "cell 1" or requests_on_cell_1() != @spoiled { return answer }
+    if not @is_garbled { return :no_reply }
+    if answer is :reply(:done) { :reply(:sight(:nobody)) } else { :reply(:done) }
+  }
+}
+
+// Two for the survey, five for the switch, six for each drive, and one to open the ports again.
+const requests_per_cell = 26
+
+test "a missing or garbled answer to any request stops that network, and only that one" {
+  spoiled = each(1..=requests_per_cell)
+  results = with Wire = Spoiler { spoiled, is_garbled: each(false, true) } {
+    run(drawn_cells([1, 2]), file)
+  }
+
+  expect results[0].stop == :no_answer and results[1].stop is none
+  expect requests_on_cell_1() == spoiled
+  check_then_finish(results)
+}
+
+// One drive is behind a refused device, and two share a port through an unmanaged switch.
+test "whatever is lost or late, a miswired plant gets no wrong address" {
+  var real = real_cells([1])
+  edit devices = real.networks[0].devices
+  devices[1].model = "sensor"
+  devices.insert(3, samples.hub("H", socket("S1", 3)))
+  devices[4].on = socket("H", 2)
+  devices.push(at_address(drive("D", socket("H", 3)), 99))
+
+  var finished = copy real
+  finished.networks[0].devices[0].address = ip(10)
+  with Wire = refereed(real) {
+    results = simulate(() => run(drawn_cells([1]), file))
+    if results[0].stop is none { expect Wire.plant() == finished }
+    expect run(drawn_cells([1]), file)[0].stop is none and Wire.plant() == finished
+  }
+}
