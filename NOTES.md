@@ -20,7 +20,7 @@
 - A daisy chain goes on past a two-port device whose cables are swapped. The swap is reported as a difference.
 - If a device is missing from the middle of a chain of one type, the next one is in its place and gets its address. The last one is reported as missing.
 - An unmanaged switch with just one device behind it can't be noticed, and that device counts as plugged in directly.
-- An address that's found on a device is bound to it in the register, even if the drawing has it elsewhere. To free it after a factory reset, delete its entry by hand.
+- An address that's found on a device is bound to it in the register, even if the drawing has it elsewhere. To free it after a factory reset, delete its entry by hand. That only takes effect in the next run, if one is already at work.
 - A run opens every port that it can reach, including those that were closed beforehand. It closes the onward ports of configured devices for a while, so it interrupts a line that's running.
 - A request that gets no answer in 2 seconds stops its network. Nothing more is sent there, not even to open the ports, since the request may still arrive. No request outlives its run, as the simulator is part of the command. Real devices would need a pause before the next run.
 - Only the drawing's networks are looked at. An address that somebody else set on any other network, or on one that doesn't answer, isn't known to the register.

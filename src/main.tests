@@ -186,3 +186,24 @@ test "a register that's damaged during a run stops the assignments" with scenari
     expect saved_devices().all(device => device.closed.is_empty())
   })
 }
+
+test "emptying the register during a run doesn't free an address in use" with scenarios {
+  // The last sensor on the other network has the address that's drawn for the first drive.
+  real = right_plant
+    .replace(`"delay_ms": 20`, `"delay_ms": 1000`)
+    .replace(`"serial": "SE-2975",`, `"serial": "SE-2975", "address": "10.0.1.11",`)
+
+  with_job(real, () => {
+    process = start_command("job")
+    wait(8s)
+    if each(true, false) {
+      scenarios.remove_file("job/register.json")
+    } else {
+      write_file("job/register.json", `{"entries": []}`)
+    }
+
+    expect process.wait_for_exit(1m) == 1
+    expect saved_addresses().filter(line => line.ends_with(" 10.0.1.11")) == ["SE-2975 10.0.1.11"]
+    expect process.stdout().contains("DR-7731  the address belongs to SE-2975\n")
+  })
+}

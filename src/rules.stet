@@ -1,7 +1,7 @@
 // The two actions that can do harm: closing a port, and giving out an address. Each asks the
 // network for the facts just before it acts, so it's safe whatever its caller believes.
 import ./drawing
-import ./register { Taken }
+import ./register { Register, Taken }
 import ./wire { Identity, Station, Wire }
 import ./wiring { Name, Socket }
 
@@ -61,8 +61,14 @@ pub fn close_port(network: Str, socket: Socket) {
   wire.order(network, :close(socket))
 }
 
-// Gives the address of `drawn` to the unconfigured device in sight, if that's allowed.
-pub fn name_device_in_sight(network: Str, drawn: drawing.Device?, register_file: Path) -> Outcome {
+// Gives the address of `drawn` to the unconfigured device in sight, if that's allowed. `known` is
+// the register as it was after the survey.
+pub fn name_device_in_sight(
+  network: Str,
+  drawn: drawing.Device?,
+  register_file: Path,
+  known: Register,
+) -> Outcome {
   claim before Wire.send(to, request) {
     if request is :assign(serial, address) {
       drawn is some(device)
@@ -95,6 +101,9 @@ pub fn name_device_in_sight(network: Str, drawn: drawing.Device?, register_file:
 
   device = drawn else return :extra(seen)
   if seen.model != device.model { return :wrong_type(seen) }
+
+  // The file alone won't do, since somebody may have deleted or edited it during the run.
+  if known.rival(device.address, seen.serial) is some(by) { return :taken(seen, by) }
   register.reserve_in_file(register_file, device.address, seen.serial) catch Taken(taken) {
     return :taken(seen, taken.by)
   }

@@ -17,9 +17,12 @@ const file: Path = "register.json"
 
 fn identity(serial: Name) -> Identity { Identity { serial, model: "drive" } }
 
-fn name_belt() -> Outcome {
-  name_device_in_sight("line", drawn("belt", "drive", 2), file)
+// The register was empty when the run began, so only its file can refuse an address.
+fn name_as(wanted: drawing.Device?) -> Outcome {
+  name_device_in_sight("line", wanted, file, register.note_in_file("empty.json", []))
 }
+
+fn name_belt() -> Outcome { name_as(drawn("belt", "drive", 2)) }
 
 fn configured_count() -> Int { wire.roll_call("line").size }
 
@@ -41,8 +44,8 @@ test "two devices in sight get nothing" {
 
 test "a device that isn't drawn, or is of another type, gets nothing" {
   close_port("line", socket("S", 1))
-  expect name_device_in_sight("line", none, file) == :extra(identity("B"))
-  expect name_device_in_sight("line", drawn("eye", "sensor", 2), file) == :wrong_type(identity("B"))
+  expect name_as(none) == :extra(identity("B"))
+  expect name_as(drawn("eye", "sensor", 2)) == :wrong_type(identity("B"))
   expect configured_count() == 1
 }
 
@@ -55,7 +58,12 @@ test "a second device doesn't get the same address" {
 
 test "nothing is assigned if the register can't be saved" {
   close_port("line", socket("S", 1))
+  known = register.note_in_file("empty.json", [])
   Disk.free_bytes = 0
-  expect name_belt() fails io.Error { reason: :full, .. }
+  expect name_device_in_sight("line", drawn("belt", "drive", 2), file, known) fails io.Error {
+    reason: :full,
+    ..,
+  }
+
   expect configured_count() == 1
 }

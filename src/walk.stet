@@ -90,7 +90,7 @@ fn Walk.expose(self, place: Place) -> Outcome {
   match wire.neighbors(network, place.socket) {
     [] => {
       wire.order(network, :isolate_fresh)
-      rules.name_device_in_sight(network, place.drawn, @register_file)
+      rules.name_device_in_sight(network, place.drawn, @register_file, @known)
     }
     [station] => {
       close_onward_ports(network, station.identity.serial)
