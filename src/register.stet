@@ -52,10 +52,41 @@ pub proof fn never_reserved_twice(register: Register, later: Register, first: En
   claim later.rival(first.address, serial) is not none
 }
 
+// A file with these contents holds this register. A missing file has no entries.
+spec fn reads_as(contents: [u8]?, register: Register) -> Bool {
+  if contents is some(saved) {
+    is_utf8(json.unmarked(saved)) and json.means_as_saved(json.unmarked(saved), register)
+  } else {
+    register.entries.is_empty()
+  }
+}
+
+spec fn Register.keeps(self, earlier: Register) -> Bool {
+  every entry in earlier.entries { @entries.has(entry) }
+}
+
 // Adds the addresses that were found in use to the register in `file`, and returns all of it.
 pub fn note_in_file(file: Path, found: [Entry]) -> Register {
+  claim never uses files except [io.update]
+  claim io.update.calls.size <= 1
+  claim if succeeds { io.update(path: file) returned _ }
+  claim if succeeds {
+    last Register.file_text(saved) returned _ and saved == result
+  }
+
+  claim if succeeds {
+    every entry in found { result.entries.has(entry) }
+  }
+
   var latest = Register { entries: [] }
   io.update(file, contents => {
+    // What's saved has all that the file had, and all that was found.
+    claim if succeeds {
+      reads_as(result, latest)
+        and (every entry in found { latest.entries.has(entry) })
+        and any was: Register { reads_as(contents, was) and latest.keeps(was) }
+    }
+
     latest = parse(contents)
     for entry in found { latest.note(entry) }
     latest.file_text()
@@ -67,13 +98,24 @@ pub fn note_in_file(file: Path, found: [Entry]) -> Register {
 // Binds the address to the serial number, durably. Tasks take turns here, since `io.update` locks
 // the file from the read to the save.
 pub fn reserve_in_file(file: Path, address: Address, serial: Name) {
+  claim never uses files except [io.update]
+  claim io.update.calls.size <= 1
+  claim if succeeds { io.update(path: file) returned _ }
   claim if succeeds {
     Register.reserve(address: address, serial: serial) returned _
   }
 
-  claim if succeeds { io.update returned _ }
-
   io.update(file, contents => {
+    // The file had the address for no other serial number. What's saved has all that the file had,
+    // and the new entry.
+    claim if succeeds {
+      any was: Register {
+        reads_as(contents, was) and was.rival(address, serial) is none and any now: Register {
+          reads_as(result, now) and now.keeps(was) and now.entries.has(Entry { address, serial })
+        }
+      }
+    }
+
     var register = parse(contents)
     register.reserve(address, serial)
     register.file_text()
@@ -82,6 +124,13 @@ pub fn reserve_in_file(file: Path, address: Address, serial: Name) {
 
 // A missing file is a new job's. A damaged one fails, as starting afresh would free its addresses.
 fn parse(contents: [u8]?) -> Register {
+  claim if succeeds { reads_as(contents, result) }
+
+  // A sound file is accepted, and can be read in only one way.
+  claim every register: Register {
+    if reads_as(contents, register) { succeeds and result == register }
+  }
+
   if contents is some(saved) {
     json.decode_saved<Register>(saved)
   } else {
@@ -89,4 +138,8 @@ fn parse(contents: [u8]?) -> Register {
   }
 }
 
-fn Register.file_text(self) -> List<u8> { concat([json.pretty(json.encode(self)), "\n"]) }
+fn Register.file_text(self) -> List<u8> {
+  claim reads_as(result, self)
+
+  concat([json.pretty(json.encode(self)), "\n"])
+}
