@@ -22,15 +22,44 @@ pub data NetworkResult {
 // A network's devices that had an address when the run began.
 type Survey = found(List<Station>) | stopped(Stop)
 
+spec fn Survey.is_recorded_in(self, known: Register) -> Bool {
+  if self is :found(stations) {
+    every station in stations {
+      known.entries.has(Entry { address: station.address, serial: station.identity.serial })
+    }
+  }
+}
+
 pub fn run(drawn: Drawing, register_file: Path) -> List<NetworkResult> {
   claim never uses Wire except [survey, configure]
+  claim never uses files except [register.note_in_file, register.reserve_in_file]
+
+  // No network is configured until each has been surveyed, and all that was found has been saved.
+  claim before configure(_, _, file, known) {
+    file == register_file
+      and (any register.note_in_file(noted_in, _) returned saved {
+        noted_in == file and saved == known
+      })
+      and every network in drawn.networks {
+        any survey(name) returned surveyed {
+          name == network.name and surveyed.is_recorded_in(known)
+        }
+      }
+  }
 
   // An address could be in use on any network, so all are surveyed before any address is given.
   surveys = tasks.map(drawn.networks, network => survey(network.name))
+  prove every at in 0..surveys.size {
+    any survey(name) returned surveyed {
+      name == drawn.networks[at].name and surveyed == surveys[at]
+    }
+  }
+
   known = register.note_in_file(register_file, surveys.flat_map(Survey.entries)) catch e {
     return drawn.networks.map(network => not_started(network, register_failure("{e}")))
   }
 
+  prove every surveyed in surveys { surveyed.is_recorded_in(known) }
   tasks.map_index(drawn.networks.size, at => {
     match surveys[at] {
       :found(stations) => configure(drawn.networks[at], stations, register_file, known)
@@ -41,6 +70,17 @@ pub fn run(drawn: Drawing, register_file: Path) -> List<NetworkResult> {
 
 fn survey(network: Str) -> Survey {
   claim before Wire.send(_, request) { request is :open_all | :roll_call }
+
+  // It gives the network's own answer, from after every port was opened.
+  claim before Wire.send(_, request) {
+    if request is :roll_call {
+      Wire.send(network: network, request: :open_all) returned :reply(:done)
+    }
+  }
+
+  claim if result is :found(found) {
+    Wire.send(network: network, request: :roll_call) returned :reply(:stations(found))
+  }
 
   stations = {
     wire.order(network, :open_all)  // A run that was cut off may have left devices hidden.
@@ -73,6 +113,7 @@ fn configure(
       :close(socket) => rules.is_safe_to_close(to, socket)
       :assign(serial, address) => {
         register.reserve_in_file(file: register_file, address: address, serial: serial) returned _
+          and known.rival(address, serial) is none
           and any device in network.devices {
             device.address == address and rules.is_alone_in_sight(to, serial, device.model)
           }
