@@ -114,11 +114,20 @@ fn configure(
       :assign(serial, address) => {
         register.reserve_in_file(file: register_file, address: address, serial: serial) returned _
           and known.rival(address, serial) is none
-          and any device in network.devices {
-            device.address == address and rules.is_alone_in_sight(to, serial, device.model)
-          }
       }
       else => true
+    }
+  }
+
+  // An address goes to the one unconfigured device in sight. It's the address that's drawn for the
+  // place that was just opened, so two devices of one type can't trade addresses.
+  claim before Wire.send(to, request) {
+    if request is :assign(serial, address) {
+      any device in network.devices {
+        device.address == address
+          and rules.is_alone_in_sight(to, serial, device.model)
+          and rules.is_exposed(network, device)
+      }
     }
   }
 

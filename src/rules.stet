@@ -3,7 +3,7 @@
 import ./drawing
 import ./register { Register, Taken }
 import ./wire { Identity, Station, Wire }
-import ./wiring { Name, Socket }
+import ./wiring { Address, Name, Socket }
 
 // What was found at one place in the wiring, and what was done about it.
 pub type Outcome =
@@ -46,6 +46,53 @@ pub spec fn is_alone_in_sight(network: Str, serial: Str, model: Str) -> Bool {
     and question == :probe
     and seen.serial == serial
     and seen.model == model
+}
+
+// The device confirmed this address when it was given it, or answered with it at its place.
+pub spec fn has_address(serial: Name, address: Address) -> Bool {
+  Wire.send(request: :assign(serial, address)) returned :reply(:done)
+    or any Wire.send(_, question) returned :reply(:stations(stations)) {
+      question is :neighbors(_) and any station in stations {
+        station.identity.serial == serial and station.address == address
+      }
+    }
+}
+
+// The drawing has `device` on this real port. The port's own device is known by its address. If
+// that has two ports, its cables may be swapped.
+pub spec fn is_drawn_on(network: drawing.Network, device: drawing.Device, real: Socket) -> Bool {
+  device.on is some(on) and any parent in network.devices {
+    parent.name == on.device
+      and has_address(real.device, parent.address)
+      and (real.port == on.port
+        or (real.port == parent.uplink and is_entered_at(real.device, on.port)))
+  }
+}
+
+// The device said that it has two ports, and that the command's requests come in on this one.
+pub spec fn is_entered_at(serial: Name, port: Int) -> Bool {
+  any Wire.send(_, question) returned :reply(:status(status)) {
+    question == :status(serial) and status.port_count == 2 and status.uplink == port
+  }
+}
+
+// This port was opened, and no other has been since.
+pub spec fn was_opened_last(real: Socket) -> Bool {
+  Wire.send(request: :open(real)) returned :reply(:done)
+    and after Wire.send(_, request) returned _ {
+      if request is :open(_) | :open_all and request != :open(real) {
+        Wire.send(request: :open(real)) returned :reply(:done)
+      }
+    }
+}
+
+// The drawing has `device` on the port that was opened last. Before any is, it's the first device.
+pub spec fn is_exposed(network: drawing.Network, device: drawing.Device) -> Bool {
+  (device == network.devices[0]
+      and every Wire.send(_, request) returned _ { request is not :open(_) | :open_all })
+    or any Wire.send(_, request) returned _ {
+      request is :open(real) and was_opened_last(real) and is_drawn_on(network, device, real)
+    }
 }
 
 pub fn close_port(network: Str, socket: Socket) {

@@ -32,7 +32,10 @@ type Place {
 
 spec fn are_drawn_in(places: [Place], network: drawing.Network) -> Bool {
   every place in places {
-    if place.drawn is some(device) { network.devices.has(device) }
+    place.socket is some(real)
+      and if place.drawn is some(device) {
+        network.devices.has(device) and rules.is_drawn_on(network, device, real)
+      }
   }
 }
 
@@ -50,8 +53,8 @@ pub fn Walk.new(network: drawing.Network, register_file: Path, known: Register) 
 // All ports have to be open beforehand, and some are left closed. If it fails, what it has found so
 // far is kept.
 pub fn Walk.run(edit self) {
-  var pending = List<Place>()
-  pending.push(Place { socket: none, on: none, drawn: @network.devices[0], has_cable: true })
+  first = Place { socket: none, on: none, drawn: @network.devices[0], has_cable: true }
+  var pending = @visit(first).reversed()
   while pending.pop() is some(place) {
     invariant are_drawn_in(pending, @network) and identical(@network, old @network)
 
@@ -69,6 +72,11 @@ pub fn Walk.comparison(self) -> List<Finding> {
 // Returns the places right behind this one. It only goes on past a device that's as drawn, since
 // the drawing says nothing about what's behind any other.
 fn Walk.visit(edit self, place: Place) -> List<Place> {
+  claim if succeeds
+      and (place.drawn is none or place.drawn is some(device) and @network.devices.has(device)) {
+    are_drawn_in(result, @network)
+  }
+
   outcome = if place.has_cable { @expose(place) } else { :missing }
   @findings.push(Finding { on: place.on, drawn: place.drawn, outcome })
 
@@ -84,6 +92,12 @@ fn Walk.visit(edit self, place: Place) -> List<Place> {
 
 // Opens a place, hides what's behind the device there, and names that device if it's fresh.
 fn Walk.expose(self, place: Place) -> Outcome {
+  claim if succeeds and result is :assigned(found) | :kept(found) {
+    place.drawn is some(drawn)
+      and found.model == drawn.model
+      and rules.has_address(found.serial, drawn.address)
+  }
+
   network = @network.name
   if place.socket is some(socket) { wire.order(network, :open(socket)) }
 
@@ -121,11 +135,25 @@ fn judge(station: Station, drawn: drawing.Device?, known: Register) -> Outcome {
 
 // A place for each port of a device that has a cable leading onward, or is drawn with one.
 fn Walk.places_behind(self, serial: Name, parent: drawing.Device, status: Status) -> List<Place> {
-  claim are_drawn_in(result, @network)
+  claim every place in result {
+    place.socket is some(real)
+      and real.device == serial
+      and if place.drawn is some(device) {
+        @network.devices.has(device)
+          and device.on is some(on)
+          and on.device == parent.name
+          and real.port == real_port(on.port, parent.uplink, status)
+      }
+  }
 
   var children = Map<PortNumber, drawing.Device>()
   for device in @network.devices {
-    invariant every _, child in children { @network.devices.has(child) }
+    invariant every port, child in children {
+      @network.devices.has(child)
+        and child.on is some(on)
+        and on.device == parent.name
+        and port == real_port(on.port, parent.uplink, status)
+    }
 
     if device.on is some(socket) and socket.device == parent.name {
       children[real_port(socket.port, parent.uplink, status)] = device
