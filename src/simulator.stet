@@ -22,6 +22,23 @@ pub fn Simulator.plant(self) -> Plant {
 
 // Carries out a request. It returns none if no device answers.
 pub fn Simulator.answer(edit self, network: Str, request: Request) -> Reply? {
+  // Only this network's devices change, and only in the ways that `is_fair_change` allows.
+  claim every name: Name {
+    if (old @networks).get(name) is some(was) {
+      @networks.get(name) is some(now)
+        and if name == network {
+          are_fair_changes(was.state.devices, now.state.devices, request)
+        } else {
+          now == was
+        }
+    }
+  }
+
+  // A device names its real uplink, which is what the command goes by before it closes a port.
+  claim if request is :status(serial) and result is some(:status(status)) {
+    @networks.get(network) is some(now) and now.has_uplink(serial, status.uplink)
+  }
+
   edit found = @networks.get(network) else return none
   found.answer(request)
 }
@@ -42,7 +59,33 @@ fn Network.new(state: plant.Network) -> Network {
   Network { state, parents }
 }
 
+// All that a request may do to a device. Its cables stay as they are, and so does an address that
+// it has. Its uplink is closed only by a request that names that port, and never by isolating.
+spec fn is_fair_change(was: Device, now: Device, request: Request) -> Bool {
+  now == Device { ..was, address: now.address, closed: now.closed }
+    and (now.address == was.address
+      or (was.address is none
+        and now.address is some(address)
+        and request == :assign(was.serial, address)))
+    and (not now.closed.has(now.uplink)
+      or was.closed.has(was.uplink)
+      or request == :close(Socket { device: was.serial, port: was.uplink }))
+}
+
+spec fn are_fair_changes(was: [Device], now: [Device], request: Request) -> Bool {
+  now.size == was.size and every at in 0..was.size { is_fair_change(was[at], now[at], request) }
+}
+
+spec fn Network.has_uplink(self, serial: Name, port: PortNumber) -> Bool {
+  any device in @state.devices { device.serial == serial and device.uplink == port }
+}
+
 fn Network.answer(edit self, request: Request) -> Reply? {
+  claim are_fair_changes(old @state.devices, @state.devices, request)
+  claim if request is :status(serial) and result is some(:status(status)) {
+    @has_uplink(serial, status.uplink)
+  }
+
   visible = @visible()
   match request {
     :open_all => @open_all()
