@@ -47,6 +47,19 @@ pub fn run(drawn: Drawing, register_file: Path) -> List<NetworkResult> {
       }
   }
 
+  // Each network has its result, with a finding for each drawn device.
+  claim result.size == drawn.networks.size and every at in 0..result.size {
+    result[at].name == drawn.networks[at].name
+      and walk.covers_drawing(result[at].findings, drawn.networks[at])
+  }
+
+  // A network that didn't stop has the result that `configure` gave for it.
+  claim every at in 0..result.size {
+    result[at].stop is not none or any configure(network, _, _, _) returned ended {
+      network == drawn.networks[at] and ended == result[at]
+    }
+  }
+
   // An address could be in use on any network, so all are surveyed before any address is given.
   surveys = tasks.map(drawn.networks, network => survey(network.name))
   prove every at in 0..surveys.size {
@@ -139,6 +152,16 @@ fn configure(
   // However the walk ends, the last request opens every port, or else the result says it stopped.
   claim if result.stop is none {
     last Wire.send(_, request) returned :reply(:done) and request == :open_all
+  }
+
+  claim result.name == network.name and walk.covers_drawing(result.findings, network)
+
+  // A configured device that the survey found is in a finding, or else is listed as having no
+  // place.
+  claim every station in stations {
+    result.unplaced.has(station) or any finding in result.findings {
+      finding.outcome.device()?.serial == station.identity.serial
+    }
   }
 
   var progress = Walk(network, register_file, known), stop: Stop? = none

@@ -50,6 +50,13 @@ fn read_job(folder: Path) -> Job {
 }
 
 fn run(job: Job, is_verbose: Bool) -> u8 {
+  // Success is only reported for the results of a run on this drawing, and only if they match it.
+  claim if result == 0 {
+    any commission.run(drawn, _) returned results {
+      drawn == job.drawn and report.verdict(results) is :as_drawn
+    }
+  }
+
   var devices = Simulator(job.real)
   results = with Wire = edit devices, Wire = Delays(job.real), Wire = Tracer { is_on: is_verbose } {
     commission.run(job.drawn, job.register_file)

@@ -22,6 +22,13 @@ pub fn Finding.not_reached(drawn: drawing.Device) -> Finding {
   Finding { on: drawn.on, drawn, outcome: :not_reached }
 }
 
+// No drawn device is left out.
+pub spec fn covers_drawing(findings: [Finding], network: drawing.Network) -> Bool {
+  every device in network.devices {
+    any finding in findings { finding.drawn == device }
+  }
+}
+
 // A place that's still to be visited.
 type Place {
   socket: Socket?,  // The port that exposes it, by serial number. The computer has none to switch.
@@ -64,8 +71,10 @@ pub fn Walk.run(edit self) {
 
 // The findings in the order of the walk, and then one for each drawn device that it didn't get to.
 pub fn Walk.comparison(self) -> List<Finding> {
-  visited = Set.of(@findings.filter_map(finding => finding.drawn?.name))
-  unvisited = @network.devices.filter(device => not visited.has(device.name))
+  claim covers_drawing(result, @network)
+
+  visited = Set.of(@findings.filter_map(finding => finding.drawn))
+  unvisited = @network.devices.filter(device => not visited.has(device))
   @findings + unvisited.map(Finding.not_reached)
 }
 
