@@ -156,6 +156,13 @@ fn configure(
 
   claim result.name == network.name and walk.covers_drawing(result.findings, network)
 
+  // What's reported as configured is what the devices said. Unless the network stopped, each of
+  // their cables has a finding too, whether or not it's drawn.
+  claim every finding in result.findings { walk.is_confirmed(finding) }
+  claim if result.stop is none {
+    every finding in result.findings { walk.lists_its_cables(finding, result.findings) }
+  }
+
   // A configured device that the survey found is in a finding, or else is listed as having no
   // place.
   claim every station in stations {

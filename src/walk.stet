@@ -6,7 +6,7 @@
 import ./drawing
 import ./register { Register }
 import ./rules { Outcome }
-import ./wire { Identity, Station, Status }
+import ./wire { Identity, Station, Status, Wire }
 import ./wiring { Name, PortNumber, Socket }
 
 // One line of the comparison between the drawing and the real wiring.
@@ -27,6 +27,39 @@ pub spec fn covers_drawing(findings: [Finding], network: drawing.Network) -> Boo
   every device in network.devices {
     any finding in findings { finding.drawn == device }
   }
+}
+
+// A device that's reported as configured is of the drawn type, and has the drawn address.
+pub spec fn is_confirmed(finding: Finding) -> Bool {
+  if finding.outcome is :assigned(found) | :kept(found) {
+    finding.drawn is some(drawn)
+      and found.model == drawn.model
+      and rules.has_address(found.serial, drawn.address)
+  }
+}
+
+// Such a device was asked for its ports. Its finding has the uplink that it named, and each of its
+// other cables has a finding too.
+pub spec fn lists_its_cables(finding: Finding, findings: [Finding]) -> Bool {
+  will_list_its_cables(finding, findings, [])
+}
+
+// The same, where a cable may still be among the `pending` places.
+spec fn will_list_its_cables(finding: Finding, findings: [Finding], pending: [Place]) -> Bool {
+  if finding.outcome is :assigned(found) | :kept(found) and finding.drawn is some(drawn) {
+    any Wire.send(_, question) returned :reply(:status(status)) {
+      question == :status(found.serial)
+        and finding.uplink == status.uplink
+        and every port in status.linked {
+          port == status.uplink or is_listed(Socket { device: drawn.name, port }, findings, pending)
+        }
+    }
+  }
+}
+
+spec fn is_listed(on: Socket, findings: [Finding], pending: [Place]) -> Bool {
+  opaque
+  (any finding in findings { finding.on == on }) or any place in pending { place.on == on }
 }
 
 // A place that's still to be visited.
@@ -60,18 +93,40 @@ pub fn Walk.new(network: drawing.Network, register_file: Path, known: Register) 
 // All ports have to be open beforehand, and some are left closed. If it fails, what it has found so
 // far is kept.
 pub fn Walk.run(edit self) {
+  proved require @findings.is_empty()
+  claim identical(@network, old @network)
+  claim every finding in @findings { is_confirmed(finding) }
+  claim if succeeds {
+    every finding in @findings { lists_its_cables(finding, @findings) }
+  }
+
   first = Place { socket: none, on: none, drawn: @network.devices[0], has_cable: true }
   var pending = @visit(first).reversed()
   while pending.pop() is some(place) {
     invariant are_drawn_in(pending, @network) and identical(@network, old @network)
+    invariant every finding in @findings { is_confirmed(finding) }
+    invariant every finding in @findings { will_list_its_cables(finding, @findings, pending) }
 
-    pending.append(@visit(place).reversed())
+    spec earlier = @findings
+    spec rest = pending
+    behind = @visit(place)
+    pending.append(behind.reversed())
+    prove every on: Socket {
+      if is_listed(on, earlier, rest + [place]) or is_listed(on, [], behind) {
+        is_listed(on, @findings, pending)
+      }
+    }
+
+    prove every finding in earlier { will_list_its_cables(finding, @findings, pending) }
+    prove will_list_its_cables(@findings[@findings.size - 1], @findings, pending)
   }
 }
 
 // The findings in the order of the walk, and then one for each drawn device that it didn't get to.
 pub fn Walk.comparison(self) -> List<Finding> {
   claim covers_drawing(result, @network)
+  claim every finding in @findings { result.has(finding) }
+  claim every finding in result { @findings.has(finding) or finding.outcome is :not_reached }
 
   visited = Set.of(@findings.filter_map(finding => finding.drawn))
   unvisited = @network.devices.filter(device => not visited.has(device))
@@ -84,6 +139,22 @@ fn Walk.visit(edit self, place: Place) -> List<Place> {
   claim if succeeds
       and (place.drawn is none or place.drawn is some(device) and @network.devices.has(device)) {
     are_drawn_in(result, @network)
+  }
+
+  claim identical(@network, old @network)
+  claim if fails {
+    @findings == old @findings
+      or (@findings == old @findings + [@findings[@findings.size - 1]]
+        and is_confirmed(@findings[@findings.size - 1]))
+  }
+
+  claim if succeeds {
+    @findings.last() is some(added)
+      and @findings == old @findings + [added]
+      and added.on == place.on
+      and added.drawn == place.drawn
+      and is_confirmed(added)
+      and will_list_its_cables(added, [], result)
   }
 
   outcome = if place.has_cable { @expose(place) } else { :missing }
@@ -153,6 +224,11 @@ fn Walk.places_behind(self, serial: Name, parent: drawing.Device, status: Status
           and on.device == parent.name
           and real.port == real_port(on.port, parent.uplink, status)
       }
+  }
+
+  claim every port in status.linked {
+    port == status.uplink
+      or any place in result { place.on == Socket { device: parent.name, port } }
   }
 
   var children = Map<PortNumber, drawing.Device>()
