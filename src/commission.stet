@@ -160,7 +160,14 @@ fn configure(
   // their cables has a finding too, whether or not it's drawn.
   claim every finding in result.findings { walk.is_confirmed(finding) }
   claim if result.stop is none {
-    every finding in result.findings { walk.lists_its_cables(finding, result.findings) }
+    every finding in result.findings {
+      walk.is_kept_in_place(finding, network) and walk.lists_its_cables(finding, result.findings)
+    }
+  }
+
+  // What the integrator takes "the wiring matches" to mean.
+  claim if result.stop is none and walk.are_as_drawn(result.findings) {
+    every device in network.devices { walk.is_cabled_as_drawn(device, network) }
   }
 
   // A configured device that the survey found is in a finding, or else is listed as having no

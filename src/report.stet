@@ -15,11 +15,7 @@ pub fn verdict(results: [NetworkResult]) -> Verdict {
   // It only says that all is well if every finding is a drawn device, configured and cabled as
   // drawn.
   claim (result is :as_drawn) == every network in results {
-    network.stop is none and network.unplaced.is_empty() and every finding in network.findings {
-      finding.outcome is :assigned(_) | :kept(_)
-        and finding.drawn is some(drawn)
-        and finding.uplink == drawn.uplink
-    }
+    network.stop is none and network.unplaced.is_empty() and walk.are_as_drawn(network.findings)
   }
 
   if results.any(network => network.stop is not none) { return :unfinished }

@@ -3,6 +3,8 @@
 // Between two places, no unconfigured device is in sight: each port that leads onward from a
 // finished device is closed until its turn, and is closed again if its device is refused. So
 // whatever appears when a port is opened has to be plugged into that port.
+part evidence
+
 import ./drawing
 import ./register { Register }
 import ./rules { Outcome }
@@ -22,61 +24,12 @@ pub fn Finding.not_reached(drawn: drawing.Device) -> Finding {
   Finding { on: drawn.on, drawn, outcome: :not_reached }
 }
 
-// No drawn device is left out.
-pub spec fn covers_drawing(findings: [Finding], network: drawing.Network) -> Bool {
-  every device in network.devices {
-    any finding in findings { finding.drawn == device }
-  }
-}
-
-// A device that's reported as configured is of the drawn type, and has the drawn address.
-pub spec fn is_confirmed(finding: Finding) -> Bool {
-  if finding.outcome is :assigned(found) | :kept(found) {
-    finding.drawn is some(drawn)
-      and found.model == drawn.model
-      and rules.has_address(found.serial, drawn.address)
-  }
-}
-
-// Such a device was asked for its ports. Its finding has the uplink that it named, and each of its
-// other cables has a finding too.
-pub spec fn lists_its_cables(finding: Finding, findings: [Finding]) -> Bool {
-  will_list_its_cables(finding, findings, [])
-}
-
-// The same, where a cable may still be among the `pending` places.
-spec fn will_list_its_cables(finding: Finding, findings: [Finding], pending: [Place]) -> Bool {
-  if finding.outcome is :assigned(found) | :kept(found) and finding.drawn is some(drawn) {
-    any Wire.send(_, question) returned :reply(:status(status)) {
-      question == :status(found.serial)
-        and finding.uplink == status.uplink
-        and every port in status.linked {
-          port == status.uplink or is_listed(Socket { device: drawn.name, port }, findings, pending)
-        }
-    }
-  }
-}
-
-spec fn is_listed(on: Socket, findings: [Finding], pending: [Place]) -> Bool {
-  opaque
-  (any finding in findings { finding.on == on }) or any place in pending { place.on == on }
-}
-
 // A place that's still to be visited.
 type Place {
   socket: Socket?,  // The port that exposes it, by serial number. The computer has none to switch.
   on: Socket?,      // The same port, as in a Finding.
   drawn: drawing.Device?,
   has_cable: Bool,
-}
-
-spec fn are_drawn_in(places: [Place], network: drawing.Network) -> Bool {
-  every place in places {
-    place.socket is some(real)
-      and if place.drawn is some(device) {
-        network.devices.has(device) and rules.is_drawn_on(network, device, real)
-      }
-  }
 }
 
 pub type Walk {
@@ -97,7 +50,15 @@ pub fn Walk.run(edit self) {
   claim identical(@network, old @network)
   claim every finding in @findings { is_confirmed(finding) }
   claim if succeeds {
-    every finding in @findings { lists_its_cables(finding, @findings) }
+    every finding in @findings {
+      is_kept_in_place(finding, @network) and lists_its_cables(finding, @findings)
+    }
+  }
+
+  claim if succeeds and are_as_drawn(@findings) {
+    every finding in @findings {
+      finding.drawn is some(drawn) and is_cabled_as_drawn(drawn, @network)
+    }
   }
 
   first = Place { socket: none, on: none, drawn: @network.devices[0], has_cable: true }
@@ -105,7 +66,12 @@ pub fn Walk.run(edit self) {
   while pending.pop() is some(place) {
     invariant are_drawn_in(pending, @network) and identical(@network, old @network)
     invariant every finding in @findings { is_confirmed(finding) }
+    invariant every finding in @findings { is_kept_in_place(finding, @network) }
     invariant every finding in @findings { will_list_its_cables(finding, @findings, pending) }
+    invariant has_other_uplink(@findings)
+      or every finding in @findings { is_drawn_port(finding.on, finding.drawn, @network) }
+    invariant has_other_uplink(@findings)
+      or every next in pending { is_drawn_port(next.on, next.drawn, @network) }
 
     spec earlier = @findings
     spec rest = pending
@@ -120,13 +86,25 @@ pub fn Walk.run(edit self) {
     prove every finding in earlier { will_list_its_cables(finding, @findings, pending) }
     prove will_list_its_cables(@findings[@findings.size - 1], @findings, pending)
   }
+
+  // If all is as drawn, then each port that has a finding is one that the drawing uses.
+  prove if are_as_drawn(@findings) {
+    every on: Socket {
+      if is_listed(on, @findings, []) {
+        any child in @network.devices { child.on == on }
+      }
+    }
+  }
 }
 
 // The findings in the order of the walk, and then one for each drawn device that it didn't get to.
 pub fn Walk.comparison(self) -> List<Finding> {
   claim covers_drawing(result, @network)
   claim every finding in @findings { result.has(finding) }
-  claim every finding in result { @findings.has(finding) or finding.outcome is :not_reached }
+  claim every finding in result {
+    @findings.has(finding)
+      or any device in @network.devices { finding == Finding.not_reached(device) }
+  }
 
   visited = Set.of(@findings.filter_map(finding => finding.drawn))
   unvisited = @network.devices.filter(device => not visited.has(device))
@@ -136,25 +114,22 @@ pub fn Walk.comparison(self) -> List<Finding> {
 // Returns the places right behind this one. It only goes on past a device that's as drawn, since
 // the drawing says nothing about what's behind any other.
 fn Walk.visit(edit self, place: Place) -> List<Place> {
-  claim if succeeds
-      and (place.drawn is none or place.drawn is some(device) and @network.devices.has(device)) {
+  claim if succeeds and (if place.drawn is some(drawn) { @network.devices.has(drawn) }) {
     are_drawn_in(result, @network)
   }
 
   claim identical(@network, old @network)
-  claim if fails {
-    @findings == old @findings
-      or (@findings == old @findings + [@findings[@findings.size - 1]]
-        and is_confirmed(@findings[@findings.size - 1]))
-  }
-
+  claim every finding in @findings { (old @findings).has(finding) or is_confirmed(finding) }
   claim if succeeds {
     @findings.last() is some(added)
       and @findings == old @findings + [added]
       and added.on == place.on
       and added.drawn == place.drawn
       and is_confirmed(added)
+      and (if added.outcome is :kept(found) { answered_alone(found, place.socket) })
       and will_list_its_cables(added, [], result)
+      and (has_other_uplink([added])
+        or every next in result { is_drawn_port(next.on, next.drawn, @network) })
   }
 
   outcome = if place.has_cable { @expose(place) } else { :missing }
@@ -177,6 +152,8 @@ fn Walk.expose(self, place: Place) -> Outcome {
       and found.model == drawn.model
       and rules.has_address(found.serial, drawn.address)
   }
+
+  claim if succeeds and result is :kept(found) { answered_alone(found, place.socket) }
 
   network = @network.name
   if place.socket is some(socket) { wire.order(network, :open(socket)) }
@@ -218,6 +195,7 @@ fn Walk.places_behind(self, serial: Name, parent: drawing.Device, status: Status
   claim every place in result {
     place.socket is some(real)
       and real.device == serial
+      and place.on == Socket { device: parent.name, port: real.port }
       and if place.drawn is some(device) {
         @network.devices.has(device)
           and device.on is some(on)
