@@ -57,6 +57,11 @@ fn run(job: Job, is_verbose: Bool) -> u8 {
     }
   }
 
+  // What's printed is the report on that run.
+  claim before io.write_stdout(printed) {
+    any commission.run(_, _) returned results { printed == report.text(results).bytes }
+  }
+
   var devices = Simulator(job.real)
   results = with Wire = edit devices, Wire = Delays(job.real), Wire = Tracer { is_on: is_verbose } {
     commission.run(job.drawn, job.register_file)

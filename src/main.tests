@@ -84,6 +84,7 @@ test "a network that's too slow is reported, and the other is finished" with sce
     expect ended.exit_code == 3
     expect ended.stdout.contains("Network packing (stopped: a request got no answer)\n")
     expect saved_addresses() == right_addresses[..5]
+    expect ended.stdout.ends_with("some ports may be closed. Run the command again.\n")
   })
 }
 

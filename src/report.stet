@@ -32,6 +32,9 @@ fn is_as_drawn(finding: Finding) -> Bool {
 }
 
 pub fn text(results: [NetworkResult]) -> Text {
+  // Its last line is the verdict.
+  claim result.ends_with("{verdict(results).summary}\n")
+
   var output = ""
   for network in results { output.add("{network_text(network)}\n") }
 
