@@ -1,4 +1,8 @@
 // Configures all of a drawing's networks at the same time, each in a task of its own.
+
+// A panic on one network would end the work on all of them, and leave their ports closed.
+must only panic explicitly
+
 import io
 import json
 import tasks
@@ -31,6 +35,7 @@ spec fn Survey.is_recorded_in(self, known: Register) -> Bool {
 }
 
 pub fn run(drawn: Drawing, register_file: Path) -> List<NetworkResult> {
+  claim succeeds  // A failure in one network's task would cancel the others.
   claim never uses Wire except [survey, configure]
   claim never uses files except [register.note_in_file, register.reserve_in_file]
 

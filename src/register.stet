@@ -1,4 +1,6 @@
 // The lasting record of which serial number has had which address. All networks share it.
+must only panic explicitly
+
 import io
 import json { Json }
 import ./wiring { Address, Name }

@@ -1,5 +1,7 @@
 // The two actions that can do harm: closing a port, and giving out an address. Each asks the
 // network for the facts just before it acts, so it's safe whatever its caller believes.
+must only panic explicitly
+
 import ./drawing
 import ./register { Register, Taken }
 import ./wire { Identity, Station, Wire }

@@ -3,6 +3,8 @@
 // Between two places, no unconfigured device is in sight: each port that leads onward from a
 // finished device is closed until its turn, and is closed again if its device is refused. So
 // whatever appears when a port is opened has to be plugged into that port.
+must only panic explicitly
+
 part evidence
 
 import ./drawing

@@ -1,4 +1,6 @@
 // What the command can say to the devices on a network, and what it can hear back.
+must only panic explicitly
+
 import tasks
 import ./wiring { Address, Name, PortNumber, Socket }
 
