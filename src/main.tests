@@ -208,3 +208,12 @@ test "emptying the register during a run doesn't free an address in use" with sc
     expect process.stdout().contains("DR-7731  the address belongs to SE-2975\n")
   })
 }
+
+test "a run goes on after Ctrl-Z and fg" with scenarios {
+  with_job(right_plant, () => {
+    process = start_command("job")
+    wait(200ms)
+    scenarios.main_host().pause(3s)
+    expect process.wait_for_exit(1m) == 0 and saved_addresses() == right_addresses
+  })
+}
