@@ -4,6 +4,7 @@ import ./plant { Plant }
 import ./referee { Referee }
 import ./samples { at_address, drawn, drive, ip, socket, switch }
 import ./simulator { Delays }
+import ./tracing { Tracer }
 import ./wire { Wire }
 
 with Wire = refereed(real_cells([1, 2]))
@@ -201,5 +202,32 @@ test "whatever is lost or late, a miswired plant gets no wrong address" {
     results = simulate(() => run(drawn_cells([1]), file))
     if results[0].stop is none { expect Wire.plant() == finished }
     expect run(drawn_cells([1]), file)[0].stop is none and Wire.plant() == finished
+  }
+}
+
+// Standard error, with a reader that stops for a minute at one line. No task runs meanwhile.
+shared type StalledLog { lines_to_go: Int }
+
+StalledLog is Log {
+  forward record, is_enabled
+
+  fn line(edit self, _line: LogLine) {
+    @lines_to_go -= 1
+    if @lines_to_go == 0 { sim.block_core(1m) }
+  }
+}
+
+// Two to open every port, two for the switch, and three for each drive.
+const changes_per_cell = 13
+
+test "whichever line of the log has to wait for its reader, every network is finished" {
+  with Log = StalledLog { lines_to_go: each(1..=2 * changes_per_cell) } {
+    results = with Wire = Delays(real_cells([1, 2])), Wire = Tracer { is_on: true } {
+      run(drawn_cells([1, 2]), file)
+    }
+
+    expect Log.line.calls.size == 2 * changes_per_cell
+    expect results.all(ended => ended.stop is none)
+    expect Wire.plant().networks == [finished_cell(1), finished_cell(2)]
   }
 }

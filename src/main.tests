@@ -217,3 +217,18 @@ test "a run goes on after Ctrl-Z and fg" with scenarios {
     expect process.wait_for_exit(1m) == 0 and saved_addresses() == right_addresses
   })
 }
+
+test "whenever the command is held up, and for however long, it ends the same way" with scenarios {
+  with_job(miswired_plant, () => {
+    undisturbed = run_command("job")
+    saved = read_file("job/plant.json")
+    write_file("job/plant.json", miswired_plant)
+    scenarios.remove_file("job/register.json")
+
+    process = start_command("job")
+    wait(15ms * each(0..60))
+    scenarios.main_host().pause(each(1990ms, 1h))
+    expect process.wait_for_exit(2h) == undisturbed.exit_code
+    expect process.stdout() == undisturbed.stdout and read_file("job/plant.json") == saved
+  })
+}
