@@ -203,7 +203,16 @@ pub fn Delays.new(real: Plant) -> Delays {
 pub Delays is Wire {
   fn send(self, network: Str, request: Request) -> Wire.send {
     delay = @by_network.get(network) else return :no_reply
-    if tasks.sleep(delay) is not :woke { return :canceled }
-    Wire.send(network, request)
+    if delay >= wire.time_limit {
+      _ = tasks.sleep(wire.time_limit)
+      return :no_reply
+    }
+
+    // These devices answer in time. They share the command's process, so if that's held up, as by
+    // Ctrl-Z, the clock would say that they hadn't.
+    tasks.uncanceled(forever, () => {
+      _ = tasks.sleep(delay)
+      Wire.send(network, request)
+    })
   }
 }

@@ -91,3 +91,14 @@ test "a request takes its network's time, and a slow or unknown network doesn't 
     expect wire.probe(each("slow", "unknown")) fails wire.NoAnswer {}
   }
 }
+
+test "a request takes effect only if its network's delay is under 2 seconds" {
+  delay_ms = each(0, 1999, 2000, 2001)
+  var real = cell()
+  real.networks[0].delay_ms = delay_ms
+  with Wire = Simulator(real) {
+    answer = with Wire = Delays(real) { Wire.send("line", :close(socket("S", 2))) }
+    expect (answer is :reply(:done)) == (delay_ms < 2000)
+    expect Wire.plant().networks[0].devices[0].closed.has(2) == (delay_ms < 2000)
+  }
+}

@@ -1,5 +1,6 @@
 // Shows each change on standard error as it's made, so that the integrator can follow the work.
 import system
+import tasks
 import ./wire { Request, Wire }
 
 pub data Tracer { is_on: Bool }
@@ -10,7 +11,8 @@ pub Tracer is Wire {
       Log.line(system.unquoted_line("{network}: {change}"))
     }
 
-    Wire.send(network, request)
+    // The log may have waited for its reader, so the request's time limit starts afresh.
+    tasks.uncanceled(forever, () => Wire.send(network, request))
   }
 }
 

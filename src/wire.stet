@@ -4,9 +4,12 @@ must only panic explicitly
 import tasks
 import ./wiring { Address, Name, PortNumber, Socket }
 
+// How long the devices have to answer a request.
+pub const time_limit = 2s
+
 // The computer has a cable to each network. A message only travels through open ports.
 pub port Wire {
-  send(network: Str, request: Request) within 2s -> reply(Reply) | no_reply
+  send(network: Str, request: Request) within time_limit -> reply(Reply) | no_reply
 }
 
 // A Socket names its device by serial number here. Only a device with an address answers for one.
