@@ -1,5 +1,7 @@
 // These tests run the real main on a simulated machine.
-import server/scenarios { CommandResult, read_file, run_command, start_command, wait, write_file }
+import server/scenarios {
+  CommandResult, read_file, read_file_bytes, run_command, start_command, wait, write_file,
+}
 
 const example_drawing: [u8] = embed "../examples/as-drawn/drawing.json"
 const right_plant: [u8] = embed "../examples/as-drawn/plant.json"
@@ -232,5 +234,16 @@ test "whenever the command is held up, it ends the same way" with scenarios {
     scenarios.main_host().pause(each(1990ms, 29s))
     expect process.wait_for_exit(1m) == undisturbed.exit_code
     expect process.stdout() == undisturbed.stdout and read_file("job/plant.json") == saved
+  })
+}
+
+test "wiring that's mended during a run isn't undone" with scenarios {
+  with_job(miswired_plant, () => {
+    process = start_command("job")
+    wait(200ms)
+    write_file("job/plant.json", right_plant)
+    exit_code = process.wait_for_exit(1m)
+    expect read_file_bytes("job/plant.json") == copy right_plant
+    expect exit_code == 3
   })
 }
