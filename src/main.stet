@@ -2,6 +2,7 @@
 //
 // Reads a job's folder, connects the command to the simulated plant, and prints the comparison.
 import cli
+import file_changes { Snapshot }
 import io
 import json
 import sockets
@@ -19,6 +20,15 @@ import ./wiring { Invalid }
 
 // Nothing talks to the devices but a run, which keeps the rules that are claimed of it.
 claim never uses Wire except [commission.run]
+
+// The integrator may edit a file during a run, so each save goes by what the file holds just then.
+claim never uses files except [
+  io.lock,
+  io.read,
+  io.update,
+  file_changes.snapshot,
+  Snapshot.replace_if_unchanged,
+]
 
 // Gives factory-fresh devices the addresses in a drawing, and compares the wiring with it.
 data Options {

@@ -247,3 +247,24 @@ test "wiring that's mended during a run isn't undone" with scenarios {
     expect exit_code == 3
   })
 }
+
+test "whenever one of the job's files is edited, the edit is kept" with scenarios {
+  spare_network = `"networks": [{"name": "EDITED", "devices": []},`
+  (file, edited) = each(
+    ("job/drawing.json", example_drawing.replace(`"gate"`, `"EDITED"`)),
+    ("job/plant.json", right_plant.replace(`"networks": [`, spare_network)),
+    ("job/register.json", concat([`{"entries": [{"address": "10.9.9.9", "serial": "EDITED"}]}`])),
+  )
+
+  with_job(right_plant, () => {
+    process = start_command("job")
+    wait(20ms * each(1..45))
+    write_file(file, edited)
+
+    // A run only fails if the edit has cost it the plant's new settings.
+    exit_code = process.wait_for_exit(1m)
+    expect exit_code == if saved_addresses() == right_addresses { 0 } else { 3 }
+    expect read_file(file) is some(saved) and saved.contains("EDITED")
+    expect run_command("job").exit_code == 0 and saved_addresses() == right_addresses
+  })
+}
