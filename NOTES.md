@@ -27,4 +27,5 @@
 - A device whose own uplink port is closed can't hear any request, so the command can't open that port, or learn of that device or what's behind it. Its place is reported as a cable on which nothing answers. If it shares an unmanaged switch with a device that does answer, it isn't noticed at all.
 - Time for which the command itself is held up, as by Ctrl-Z or a pager that stops reading `--verbose`, doesn't count toward those 2 seconds. The run just waits.
 - A second run on the same folder is refused while the first is at work.
-- A run that's killed leaves the simulated plant as it was, but what it added to the register stays.
+- A run goes by drawing.json and plant.json as they were when it began. If it has new settings to save, and plant.json has been changed or removed meanwhile, it leaves that file alone and exits with 3, with a message in place of the report.
+- A run that's killed, or can't save plant.json, leaves the simulated plant as it was, but what it added to the register stays.

@@ -38,7 +38,13 @@ data Options {
 
 Options is cli.Cli { job as "JOB", verbose as "-v --verbose" }
 
-type Job { drawn: Drawing, real: Plant, plant_file: Path, register_file: Path }
+type Job {
+  drawn: Drawing,
+  real: Plant,
+  plant_file: Path,
+  plant_as_read: Snapshot,
+  register_file: Path,
+}
 
 fn read_job(folder: Path) -> Job {
   drawn = drawing.parse(io.read("{folder}/drawing.json")) catch Invalid(invalid) {
@@ -46,7 +52,9 @@ fn read_job(folder: Path) -> Job {
   }
 
   plant_file: Path = "{folder}/plant.json"
-  real = plant.parse(io.read(plant_file)) catch Invalid(invalid) {
+  plant_as_read = file_changes.snapshot(plant_file)
+  plant_source = plant_as_read.bytes else fail io.error(plant_file, :missing)
+  real = plant.parse(plant_source) catch Invalid(invalid) {
     fail Invalid { message: "plant.json: {invalid.message}" }
   }
 
@@ -56,7 +64,7 @@ fn read_job(folder: Path) -> Job {
     fail Invalid { message: "register.json: {error}" }
   }
 
-  Job { drawn, real, plant_file, register_file }
+  Job { drawn, real, plant_file, plant_as_read, register_file }
 }
 
 fn run(job: Job, is_verbose: Bool) -> u8 {
@@ -79,8 +87,14 @@ fn run(job: Job, is_verbose: Bool) -> u8 {
 
   after = devices.plant()
   if after != job.real {
-    tasks.uncanceled(forever, () => io.save(job.plant_file, after.file_text())) catch e {
-      return complain(3, "the plant's new settings may not be saved: {e.unquoted()}")
+    tasks.uncanceled(forever, () => {
+      job.plant_as_read.replace_if_unchanged(job.plant_file, after.file_text())
+    }) catch e {
+      return if e.reason is :changed {
+        complain(3, "plant.json was changed during the run, so its new settings aren't saved")
+      } else {
+        complain(3, "the plant's new settings may not be saved: {e.unquoted()}")
+      }
     }
   }
 

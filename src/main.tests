@@ -102,6 +102,14 @@ test "a file that can't be used is refused" with scenarios {
   })
 }
 
+test "a job needs its drawing and its plant" with scenarios {
+  with_job(right_plant, () => {
+    name = each("drawing.json", "plant.json")
+    scenarios.remove_file("job/{name}")
+    expect run_command("job") == refusal("job/{name}: no such file or folder")
+  })
+}
+
 test "a second run is refused while the first is at work" with scenarios {
   with_job(right_plant, () => {
     first = start_command("job")
@@ -245,6 +253,7 @@ test "wiring that's mended during a run isn't undone" with scenarios {
     exit_code = process.wait_for_exit(1m)
     expect read_file_bytes("job/plant.json") == copy right_plant
     expect exit_code == 3
+    expect process.stderr().starts_with("name-devices: plant.json was changed during the run")
   })
 }
 
@@ -259,11 +268,11 @@ test "whenever one of the job's files is edited, the edit is kept" with scenario
   with_job(right_plant, () => {
     process = start_command("job")
     wait(20ms * each(1..45))
+    is_in_the_way = file == "job/plant.json" and saved_addresses() != right_addresses
     write_file(file, edited)
 
-    // A run only fails if the edit has cost it the plant's new settings.
-    exit_code = process.wait_for_exit(1m)
-    expect exit_code == if saved_addresses() == right_addresses { 0 } else { 3 }
+    // Only an edit to a plant whose new settings are still to be saved makes the run fail.
+    expect process.wait_for_exit(1m) == if is_in_the_way { 3 } else { 0 }
     expect read_file(file) is some(saved) and saved.contains("EDITED")
     expect run_command("job").exit_code == 0 and saved_addresses() == right_addresses
   })
