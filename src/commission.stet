@@ -52,6 +52,11 @@ pub fn run(drawn: Drawing, register_file: Path) -> List<NetworkResult> {
       }
   }
 
+  // Each is compared with all that its own survey found.
+  claim before configure(network, stations, _, _) {
+    any survey(name) returned :found(found) { name == network.name and found == stations }
+  }
+
   // Each network has its result, with a finding for each drawn device.
   claim result.size == drawn.networks.size and every at in 0..result.size {
     result[at].name == drawn.networks[at].name
@@ -98,6 +103,11 @@ fn survey(network: Str) -> Survey {
 
   claim if result is :found(found) {
     Wire.send(network: network, request: :roll_call) returned :reply(:stations(found))
+  }
+
+  // An answer is never dropped, or its addresses would be missing from the register.
+  claim every Wire.send(_, request) returned answer {
+    if request is :roll_call and answer is :reply(:stations(found)) { result == :found(found) }
   }
 
   stations = {

@@ -110,6 +110,9 @@ fn complain(exit_code: u8, message: Str) -> u8 {
 }
 
 fn main() -> u8 {
+  // Apart from --help, success comes only from a run.
+  claim if result == 0 { cli.report returned 0 or run returned 0 }
+
   options = cli.read<Options>("name-devices") catch e { return cli.report(e) }
   folder = options.job.path()
 
