@@ -153,7 +153,7 @@ fn configure(
     if request is :assign(serial, address) {
       any device in network.devices {
         device.address == address
-          and rules.is_alone_in_sight(to, serial, device.model)
+          and rules.is_alone_in_sight(to, serial, device)
           and rules.is_exposed(network, device)
       }
     }

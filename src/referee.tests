@@ -20,6 +20,7 @@ type Foul =
   | not_alone
   | undrawn_address
   | wrong_type
+  | wrong_uplink
   | wrong_place
   | address_in_use
   | given_before
@@ -67,6 +68,7 @@ fn Referee.foul_in(self, network: Str, request: Request) -> Foul? {
 
   wanted = plan.devices.first_where(found => found.address == address) else return :undrawn_address
   if device.model != wanted.model { return :wrong_type }
+  if device.uplink != wanted.uplink { return :wrong_uplink }
   if not is_in_place(devices, device, plan.devices, wanted) { return :wrong_place }
 
   if @could_be_found(address) { return :address_in_use }
@@ -179,6 +181,10 @@ test "the referee judges each request" {
   expect referee.foul_in("line", :assign("A", ip(2))) == :given_before
 
   var devices = sample_devices()
+  devices[2].uplink = 2
+  expect sample_referee(devices).foul_in("line", :assign("A", ip(2))) == :wrong_uplink
+
+  devices = sample_devices()
   devices[0].closed = []
   expect sample_referee(devices).foul_in("line", :assign("A", ip(2))) == :not_alone
   devices[3].address = ip(2)

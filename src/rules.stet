@@ -41,13 +41,15 @@ pub spec fn is_safe_to_close(network: Str, socket: Socket) -> Bool {
     and status.uplink != socket.port
 }
 
-// The latest request found exactly one unconfigured device, with this serial number and type.
-pub spec fn is_alone_in_sight(network: Str, serial: Str, model: Str) -> Bool {
-  last Wire.send(asked, question) returned :reply(:sight(:one(seen)))
+// The latest request found exactly one unconfigured device, with this serial number. It has the
+// drawn type, and its cable comes in on the drawn uplink.
+pub spec fn is_alone_in_sight(network: Str, serial: Str, drawn: drawing.Device) -> Bool {
+  last Wire.send(asked, question) returned :reply(:sight(:one(seen, uplink)))
     and asked == network
     and question == :probe
     and seen.serial == serial
-    and seen.model == model
+    and seen.model == drawn.model
+    and uplink == drawn.uplink
 }
 
 // The device confirmed this address when it was given it, or answered with it at its place.
@@ -120,9 +122,7 @@ pub fn name_device_in_sight(
 ) -> Outcome {
   claim before Wire.send(to, request) {
     if request is :assign(serial, address) {
-      drawn is some(device)
-        and address == device.address
-        and is_alone_in_sight(to, serial, device.model)
+      drawn is some(device) and address == device.address and is_alone_in_sight(to, serial, device)
     }
   }
 
@@ -145,7 +145,7 @@ pub fn name_device_in_sight(
   seen = match wire.probe(network) {
     :nobody => return :silent
     :several => return :crowded
-    :one(identity) => identity
+    :one(identity, _) => identity
   }
 
   device = drawn else return :extra(seen)

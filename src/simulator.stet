@@ -39,6 +39,11 @@ pub fn Simulator.answer(edit self, network: Str, request: Request) -> Reply? {
     @networks.get(network) is some(now) and now.has_uplink(serial, status.uplink)
   }
 
+  // So does a fresh one, which is what the command goes by before it gives an address.
+  claim if result is some(:sight(:one(seen, uplink))) {
+    @networks.get(network) is some(now) and now.has_uplink(seen.serial, uplink)
+  }
+
   edit found = @networks.get(network) else return none
   found.answer(request)
 }
@@ -85,6 +90,8 @@ fn Network.answer(edit self, request: Request) -> Reply? {
   claim if request is :status(serial) and result is some(:status(status)) {
     @has_uplink(serial, status.uplink)
   }
+
+  claim if result is some(:sight(:one(seen, uplink))) { @has_uplink(seen.serial, uplink) }
 
   visible = @visible()
   match request {
@@ -158,7 +165,7 @@ fn Network.fresh(self, among: [Int]) -> List<Int> {
 fn Network.sight(self, visible: [Int]) -> Sight {
   match @fresh(visible) {
     [] => :nobody
-    [at] => :one(identity(@state.devices[at]))
+    [at] => :one(identity(@state.devices[at]), @state.devices[at].uplink)
     else => :several
   }
 }

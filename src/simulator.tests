@@ -11,7 +11,7 @@ fn cell() -> Plant {
   ])
 }
 
-fn one_drive(serial: Name) -> Sight { :one(Identity { serial, model: "drive" }) }
+fn one_drive(serial: Name) -> Sight { :one(Identity { serial, model: "drive" }, 1) }
 
 fn serials(stations: [Station]) -> Text {
   stations.map(each_one => each_one.identity.serial).join(" ")

@@ -38,8 +38,9 @@ pub data Status {
   linked: List<PortNumber>,  // Every port that has a cable, in order, whether it's open or closed.
 }
 
-// The unconfigured devices in sight. Several garble each other's answers.
-pub type Sight = nobody | one(Identity) | several
+// The unconfigured devices in sight. One that's alone names the port on which it heard the request.
+// Several garble each other's answers.
+pub type Sight = nobody | one(Identity, uplink: PortNumber) | several
 
 // A request got no usable reply. It may have taken effect, and it may still do so.
 pub data NoAnswer {}
