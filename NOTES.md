@@ -3,7 +3,7 @@
 ## Open questions about the spec
 - **May a replacement device take over the address of the one that it replaces?** The spec says that no address is *ever* given to two serial numbers, so it may not, even in a later run. The integrator has to draw a new address, or delete the old entry from the register by hand.
 - **May two separate networks use the same address?** By the same sentence they may not, so a drawing that repeats an address is refused.
-- **Should a chain be named when it may be miswired?** Today it is. If a drive is missing from the middle of a chain of one type, each later one gets its neighbor's address, and the last is reported as missing. A chain that's fed from its far end gets its addresses in reverse, and each device is reported as having the wrong uplink. Mending the cables isn't enough then: those devices have to be reset, and their entries deleted from the register. Stopping at a swapped uplink would spare all but the first device of a reversed chain. A missing device can't be seen in advance.
+- **Should a chain be named when it may be miswired?** Today it is. If a drive is missing from the middle of a chain of one type, each later one gets its neighbor's address, and the last is reported as missing. Mending the cables isn't enough then: those devices have to be reset, and their entries deleted from the register. A missing device can't be seen in advance.
 - **Should a run give out addresses while part of the plant can't be heard?** Today it does, for the sake of rule 7. So an address that somebody else set on a silent network, or on a device whose uplink is closed, can also go to a fresh device. The alternative is to assign nothing until all of it answers.
 - **May "matches" leave out what the command can't see?** Today a plant matches even with an undrawn network, an unmanaged switch in front of one device, or a device on such a switch whose uplink is closed. A drawing with no networks matches any plant. The alternative is for the verdict to say what wasn't looked at.
 - **May a run disturb a line that's already configured?** Today it opens ports that somebody closed on purpose, leaves them open and doesn't say so. It also cuts off configured devices for a while. The alternative is to restore the closed ports, and to close only those that hide a fresh device.
@@ -16,12 +16,14 @@
 5. The report says that the wiring matches my drawing only if it does.
 6. When the command ends, the ports are open again, or it tells me that they may not be.
 7. Trouble on one network doesn't stop the others.
+8. A fresh device whose cable comes in on another port than I drew gets no address.
 
 ## Other rules
 - The factory address is 192.168.1.250. A drawn address has to be an IPv4 address for one device, other than that.
 - A network is a tree. Rings can't be drawn or simulated.
 - The command only goes on past a device of the drawn type that now has the drawn address, and shares it with no other serial number. What's drawn behind any other device is "not reached".
-- A daisy chain goes on past a two-port device whose cables are swapped. The swap is reported as a difference.
+- A fresh device with the wrong uplink stays out of the register. "Wrong type" is reported before "wrong uplink", and that before "the address belongs to".
+- A daisy chain goes on past a two-port device whose cables are swapped, if it already has its address. The swap is reported as a difference.
 - An unmanaged switch with just one device behind it can't be noticed, and that device counts as plugged in directly.
 - An address that's found on a device is bound to it in the register, even if the drawing has it elsewhere. To free it after a factory reset, delete its entry by hand. That only takes effect in the next run, if one is already at work.
 - An address is bound to a device just before it's sent. So after a run that stopped, it may be bound to a device that's still fresh, and reported as "not reached".

@@ -159,6 +159,13 @@ fn configure(
     }
   }
 
+  // Nothing enters the register for a device that's refused for its type or its uplink.
+  claim before register.reserve_in_file(_, address, serial) {
+    any device in network.devices {
+      device.address == address and rules.is_alone_in_sight(network.name, serial, device)
+    }
+  }
+
   // Nothing follows a request that may still be on its way.
   claim before Wire.send(_, _) {
     every Wire.send(_, _) returned answer { answer is :reply(_) }

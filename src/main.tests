@@ -64,10 +64,10 @@ test "a miswired plant is compared with the drawing" with scenarios {
        PLACE       NAME      TYPE    ADDRESS    SERIAL   RESULT
        computer    cabinet   switch  10.0.1.1   SW-4410  assigned
        cabinet:2   infeed    drive   10.0.1.11  DR-7731  assigned
-    !  infeed:2    carousel  drive   10.0.1.12  DR-0284  assigned, but its uplink is port 2, not 1
-       carousel:1  outfeed   drive   10.0.1.13  DR-5509  assigned
+    !  infeed:2    carousel  drive   10.0.1.12  DR-0284  wrong uplink: port 2, not 1
     !  cabinet:3   level     sensor  10.0.1.21  -        missing
     !  cabinet:4   -         -       -          SE-1163  not in the drawing: found sensor
+    !  carousel:2  outfeed   drive   10.0.1.13  -        not reached
 
     Network packing
        PLACE      NAME     TYPE    ADDRESS    SERIAL   RESULT
@@ -76,7 +76,7 @@ test "a miswired plant is compared with the drawing" with scenarios {
        cabinet:3  gate     sensor  10.0.2.21  SE-2975  assigned
     !  belt:2     lift     drive   10.0.2.12  -        not reached
 
-    9 devices drawn: 6 assigned now, 0 already configured, 3 not.
+    9 devices drawn: 4 assigned now, 0 already configured, 5 not.
     The wiring differs from the drawing.
     """
 

@@ -46,6 +46,10 @@ fn Model.outcome(self, devices: [Device], on: Socket?, wanted: drawing.Device?) 
   [device] = found else return if found.is_empty() { :silent } else { :crowded }
   plan = wanted else return :extra(identity(device))
   if device.model != plan.model { return :wrong_type(identity(device)) }
+  if device.address is none and device.uplink != plan.uplink {
+    return :wrong_uplink(identity(device), device.uplink, plan.uplink)
+  }
+
   if device.address is some(address) and address != plan.address {
     return :wrong_address(Station { identity: identity(device), address })
   }

@@ -83,6 +83,7 @@ fn outcome_text(finding: Finding) -> Text {
     :crowded => "several devices share this port"
     :extra(found) => "not in the drawing: found {found.model}"
     :wrong_type(found) => "wrong type: found {found.model}"
+    :wrong_uplink(_, real, drawn) => "wrong uplink: port {real}, not {drawn}"
     :wrong_address(found) => "wrong address: it already has {found.address}"
     :taken(_, by) => "the address belongs to {by}"
     :not_reached => "not reached"

@@ -5,7 +5,7 @@ must only panic explicitly
 import ./drawing
 import ./register { Register, Taken }
 import ./wire { Identity, Station, Wire }
-import ./wiring { Address, Name, Socket }
+import ./wiring { Address, Name, PortNumber, Socket }
 
 // What was found at one place in the wiring, and what was done about it.
 pub type Outcome =
@@ -16,6 +16,7 @@ pub type Outcome =
   | crowded          // Several devices answer, and no port can separate them.
   | extra(Identity)  // Nothing is drawn here.
   | wrong_type(Identity)
+  | wrong_uplink(Identity, real: PortNumber, drawn: PortNumber)  // It's fresh, and stays so.
   | wrong_address(Station)
   | taken(Identity, by: Name)
   | not_reached
@@ -24,6 +25,7 @@ pub type Outcome =
 pub fn Outcome.device(self) -> Identity? {
   match self {
     :assigned(found) | :kept(found) | :extra(found) | :wrong_type(found) | :taken(found, _) => found
+    :wrong_uplink(found, _, _) => found
     :wrong_address(station) => station.identity
     :missing | :silent | :crowded | :not_reached => none
   }
@@ -142,14 +144,17 @@ pub fn name_device_in_sight(
       ) returned :reply(:done)
   }
 
-  seen = match wire.probe(network) {
+  (seen, uplink) = match wire.probe(network) {
     :nobody => return :silent
     :several => return :crowded
-    :one(identity, _) => identity
+    :one(identity, port) => (identity, port)
   }
 
   device = drawn else return :extra(seen)
   if seen.model != device.model { return :wrong_type(seen) }
+
+  // It may be the last device of a chain that's fed from its far end.
+  if uplink != device.uplink { return :wrong_uplink(seen, uplink, device.uplink) }
 
   // The file alone won't do, since somebody may have deleted or edited it during the run.
   if known.rival(device.address, seen.serial) is some(by) { return :taken(seen, by) }

@@ -30,6 +30,7 @@ fn word(outcome: Outcome) -> Text {
     :kept(found) => "kept {found.serial}"
     :extra(found) => "extra {found.serial}"
     :wrong_type(found) => "wrong type {found.serial}"
+    :wrong_uplink(found, _, _) => "wrong uplink {found.serial}"
     :wrong_address(found) => "wrong address {found.identity.serial}"
     :taken(found, by) => "{found.serial} loses to {by}"
     :missing => "missing"
@@ -82,18 +83,25 @@ test "a cable in the wrong port is one missing device and one extra" {
   expect walked(devices) == "cabinet =S, belt =A, lift =B, fan missing, ? extra C"
 }
 
-test "a chain goes on past a device whose two cables are swapped" {
+test "a chain goes on past a device whose two cables are swapped, unless it's fresh" {
   var devices = as_drawn()
   devices[1].uplink = 2
   devices[2].on = socket("A", 1)
-  expect walked(devices) == "cabinet =S, belt =A, lift =B, fan =C"
+  expect walked(devices) == "cabinet =S, belt wrong uplink A, fan =C, lift not reached"
+
+  devices[1] = at_address(devices[1], 2)
+  expect walked(devices) == "cabinet =S, belt kept A, lift =B, fan =C"
 }
 
 test "the computer is plugged into a port that's drawn for a device" {
   var devices = as_drawn()
   devices[0].uplink = 3
   devices[3].on = socket("S", 1)
-  expect walked(devices) == "cabinet =S, ? extra C, belt =A, lift =B, fan missing"
+  expect walked(devices)
+    == "cabinet wrong uplink S, belt not reached, lift not reached, fan not reached"
+
+  devices[0] = at_address(devices[0], 1)
+  expect walked(devices) == "cabinet kept S, ? extra C, belt =A, lift =B, fan missing"
 }
 
 test "devices that share a port through an unmanaged switch get nothing" {
