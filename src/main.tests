@@ -441,3 +441,18 @@ test "a network's first device needs its drawn uplink too" with scenarios {
     expect run_command("job") == CommandResult { exit_code: 1, stdout: "{expected}\n" }
   })
 }
+
+test "a line that needs nothing isn't cut off, whatever the other network needs" with scenarios {
+  with_job(right_plant, () => {
+    _ = run_command("job")
+    saved = read_file("job/plant.json") else panic("the plant is gone")
+    var real = plant.parse(saved)
+    real.networks[0].devices[2].address = none
+    write_file("job/plant.json", real.file_text())
+
+    ended = run_command("--verbose job")
+    expect ended.exit_code == 0 and ended.stdout.contains("1 assigned now, 8 already configured")
+    changes = ended.stderr.lines().filter(line => line.starts_with("packing: "))
+    expect changes.all(line => line == "packing: open every port")
+  })
+}
