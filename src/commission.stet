@@ -147,6 +147,11 @@ fn configure(
     }
   }
 
+  // The survey left every port open, and none is closed until an unconfigured device has been seen.
+  claim before Wire.send(_, request) {
+    if request is :close(_) | :isolate_fresh { rules.has_seen_fresh_device() }
+  }
+
   // An address goes to the one unconfigured device in sight. It's the address that's drawn for the
   // place that was just opened, so two devices of one type can't trade addresses.
   claim before Wire.send(to, request) {

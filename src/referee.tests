@@ -11,11 +11,13 @@ pub shared type Referee {
   intended: Drawing,
   simulator: Simulator,
   given: Map<Address, Name> = Map(),
+  running: Set<Text> = Set(),  // The networks that needed nothing when every port was last opened.
 }
 
 type Foul =
   | undrawn_network
   | closed_uplink
+  | cut_off_running_line
   | changed_address
   | not_alone
   | undrawn_address
@@ -46,7 +48,9 @@ pub Referee is Wire {
     expect @foul_in(network, request) == none
     reply = @simulator.answer(network, request)
     expect foul_in_change(before, @devices(), request) == none
+    expect @foul_on_running_line(network, before, @devices()) == none
 
+    if request is :open_all { @note_if_running(network) }
     if request is :assign(serial, address) { @given[address] = serial }
     :reply(reply else return :no_reply)
   }
@@ -62,8 +66,7 @@ fn Referee.foul_in(self, network: Str, request: Request) -> Foul? {
   }
 
   :assign(serial, address) = request else return none
-  fresh = devices.filter(device => device.address is none and not device.is_unmanaged)
-  [device] = fresh.filter(found => is_in_sight(devices, found)) else return :not_alone
+  [device] = fresh_in_sight(devices) else return :not_alone
   if device.serial != serial { return :not_alone }
 
   wanted = plan.devices.first_where(found => found.address == address) else return :undrawn_address
@@ -98,6 +101,32 @@ fn foul_in_change(before: [Device], after: [Device], request: Request) -> Foul? 
   }
 
   none
+}
+
+// Every port that can be opened has to be open.
+fn Referee.note_if_running(edit self, network: Str) {
+  real = @plant()
+  devices = real.networks.first_where(found => found.name == network)?.devices else return
+  if fresh_in_sight(devices).is_empty() {
+    @running.add(network)
+  } else {
+    @running.swap_remove(network)
+  }
+}
+
+fn Referee.foul_on_running_line(self, network: Str, before: [Device], after: [Device]) -> Foul? {
+  if not @running.has(network) { return none }
+  for at, was in before {
+    if after[at].closed.any(port => not was.closed.has(port)) { return :cut_off_running_line }
+  }
+
+  none
+}
+
+fn fresh_in_sight(devices: [Device]) -> List<Device> {
+  devices.filter(device => {
+    device.address is none and not device.is_unmanaged and is_in_sight(devices, device)
+  })
 }
 
 fn find(devices: [Device], serial: Name) -> Device {
@@ -206,4 +235,15 @@ test "the referee judges what a request did" {
     expect foul_in_change(before, after, :assign(if at == 0 { "S" } else { "A" }, ip(2)))
       == expected
   }
+}
+
+test "the referee lets no port be closed on a network that needs nothing" {
+  is_running = each(true, false)
+  belt = drive("A", socket("S", 2))
+  before = [at_address(switch("S"), 1), if is_running { at_address(belt, 2) } else { belt }]
+  var referee = sample_referee(before), after = copy before
+  referee.note_if_running("line")
+  after[0].closed = [2]
+  expected: Foul? = if is_running { :cut_off_running_line } else { none }
+  expect referee.foul_on_running_line("line", before, after) == expected
 }

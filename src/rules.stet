@@ -43,6 +43,13 @@ pub spec fn is_safe_to_close(network: Str, socket: Socket) -> Bool {
     and status.uplink != socket.port
 }
 
+// Some request found one or more unconfigured devices in sight.
+pub spec fn has_seen_fresh_device() -> Bool {
+  any Wire.send(_, question) returned :reply(:sight(sight)) {
+    question == :probe and sight is not :nobody
+  }
+}
+
 // The latest request found exactly one unconfigured device, with this serial number. It has the
 // drawn type, and its cable comes in on the drawn uplink.
 pub spec fn is_alone_in_sight(network: Str, serial: Str, drawn: drawing.Device) -> Bool {

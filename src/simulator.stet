@@ -65,16 +65,19 @@ fn Network.new(state: plant.Network) -> Network {
 }
 
 // All that a request may do to a device. Its cables stay as they are, and so does an address that
-// it has. Its uplink is closed only by a request that names that port, and never by isolating.
+// it has. A port is closed only by a request that names it, or by isolating a fresh device, which
+// spares its uplink.
 spec fn is_fair_change(was: Device, now: Device, request: Request) -> Bool {
   now == Device { ..was, address: now.address, closed: now.closed }
     and (now.address == was.address
       or (was.address is none
         and now.address is some(address)
         and request == :assign(was.serial, address)))
-    and (not now.closed.has(now.uplink)
-      or was.closed.has(was.uplink)
-      or request == :close(Socket { device: was.serial, port: was.uplink }))
+    and every port in now.closed {
+      was.closed.has(port)
+        or request == :close(Socket { device: was.serial, port })
+        or (request == :isolate_fresh and was.address is none and port != was.uplink)
+    }
 }
 
 spec fn are_fair_changes(was: [Device], now: [Device], request: Request) -> Bool {
