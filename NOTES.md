@@ -6,7 +6,7 @@
 - **Should a chain be named when it may be miswired?** Today it is. If a drive is missing from the middle of a chain of one type, each later one gets its neighbor's address, and the last is reported as missing. Mending the cables isn't enough then: those devices have to be reset, and their entries deleted from the register. A missing device can't be seen in advance.
 - **Should a run give out addresses while part of the plant can't be heard?** Today it does, for the sake of rule 7. So an address that somebody else set on a silent network, or on a device whose uplink is closed, can also go to a fresh device. The alternative is to assign nothing until all of it answers.
 - **May "matches" leave out what the command can't see?** Today a plant matches even with an undrawn network, an unmanaged switch in front of one device, or a device on such a switch whose uplink is closed. A drawing with no networks matches any plant. The alternative is for the verdict to say what wasn't looked at.
-- **May a run disturb a line that's already configured?** Today it opens ports that somebody closed on purpose, leaves them open and doesn't say so. It also cuts off configured devices for a while. The alternative is to restore the closed ports, and to close only those that hide a fresh device.
+- **May a run disturb a line that's already configured?** Today it opens ports that somebody closed on purpose, leaves them open and doesn't say so. The alternative is to restore the closed ports.
 
 ## Rules that must always hold
 1. A device gets an address only when it's the one unconfigured device in sight, and it's of the type that I drew.
@@ -17,6 +17,7 @@
 6. When the command ends, the ports are open again, or it tells me that they may not be.
 7. Trouble on one network doesn't stop the others.
 8. A fresh device whose cable comes in on another port than I drew gets no address.
+9. No port is ever closed on a network that has no unconfigured device in sight. That's judged for each network, once in a run, with all its ports open.
 
 ## Other rules
 - The factory address is 192.168.1.250. A drawn address has to be an IPv4 address for one device, other than that.

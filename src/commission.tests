@@ -126,13 +126,13 @@ test "whatever is lost or late, no address is wrong, and another run finishes th
 
 test "an assignment that arrives late still finds its device alone" {
   results =
-    simulate(replay: "late_request(Wire.send, 6, 1001ms)", () => run(drawn_cells([1]), file))
+    simulate(replay: "late_request(Wire.send, 7, 1001ms)", () => run(drawn_cells([1]), file))
   expect results[0].stop == :no_answer and Wire.devices()[0].address == ip(10)
 }
 
 test "a run that's canceled opens the ports again" {
   results = with Wire = Delays(real_cells([1, 2])) {
-    tasks.limit_waits(70ms * each(0..36), () => run(drawn_cells([1, 2]), file))
+    tasks.limit_waits(70ms * each(0..38), () => run(drawn_cells([1, 2]), file))
   }
 
   expect results.all(ended => ended.stop == :interrupted)
@@ -173,8 +173,9 @@ Spoiler is Wire {
   }
 }
 
-// Two for the survey, five for the switch, six for each drive, and one to open the ports again.
-const requests_per_cell = 26
+// Two for the survey, one to look for fresh devices, five for the switch, six for each drive, and
+// one to open the ports again.
+const requests_per_cell = 27
 
 test "a missing or garbled answer to any request stops that network, and only that one" {
   spoiled = each(1..=requests_per_cell)

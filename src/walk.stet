@@ -3,6 +3,9 @@
 // Between two places, no unconfigured device is in sight: each port that leads onward from a
 // finished device is closed until its turn, and is closed again if its device is refused. So
 // whatever appears when a port is opened has to be plugged into that port.
+//
+// A network with no unconfigured device may be a running line. It has nothing to hide, so the walk
+// only asks questions there.
 must only panic explicitly
 
 part evidence
@@ -63,8 +66,9 @@ pub fn Walk.run(edit self) {
     }
   }
 
+  is_running = wire.probe(@network.name) is :nobody
   first = Place { socket: none, on: none, drawn: @network.devices[0], has_cable: true }
-  var pending = @visit(first).reversed()
+  var pending = @visit(first, is_running).reversed()
   while pending.pop() is some(place) {
     invariant are_drawn_in(pending, @network) and identical(@network, old @network)
     invariant every finding in @findings { is_confirmed(finding) }
@@ -77,7 +81,7 @@ pub fn Walk.run(edit self) {
 
     spec earlier = @findings
     spec rest = pending
-    behind = @visit(place)
+    behind = @visit(place, is_running)
     pending.append(behind.reversed())
     prove every on: Socket {
       if is_listed(on, earlier, rest + [place]) or is_listed(on, [], behind) {
@@ -115,7 +119,7 @@ pub fn Walk.comparison(self) -> List<Finding> {
 
 // Returns the places right behind this one. It only goes on past a device that's as drawn, since
 // the drawing says nothing about what's behind any other.
-fn Walk.visit(edit self, place: Place) -> List<Place> {
+fn Walk.visit(edit self, place: Place, is_running: Bool) -> List<Place> {
   claim if succeeds and (if place.drawn is some(drawn) { @network.devices.has(drawn) }) {
     are_drawn_in(result, @network)
   }
@@ -134,7 +138,14 @@ fn Walk.visit(edit self, place: Place) -> List<Place> {
         or every next in result { is_drawn_port(next.on, next.drawn, @network) })
   }
 
-  outcome = if place.has_cable { @expose(place) } else { :missing }
+  outcome: Outcome = if not place.has_cable {
+    :missing
+  } else if is_running {
+    @look_at(place)
+  } else {
+    @expose(place)
+  }
+
   @findings.push(Finding { on: place.on, drawn: place.drawn, outcome })
 
   if outcome is :assigned(identity) | :kept(identity) and place.drawn is some(drawn) {
@@ -143,8 +154,20 @@ fn Walk.visit(edit self, place: Place) -> List<Place> {
     return @places_behind(identity.serial, drawn, status)
   }
 
-  if place.has_cable and place.socket is some(socket) { rules.close_port(@network.name, socket) }
+  if not is_running and place.has_cable and place.socket is some(socket) {
+    rules.close_port(@network.name, socket)
+  }
+
   []
+}
+
+// Finds what's at a place without changing anything. No unconfigured device may be in sight.
+fn Walk.look_at(self, place: Place) -> Outcome {
+  match wire.neighbors(@network.name, place.socket) {
+    [] => :silent
+    [station] => judge(station, place.drawn, @known)
+    else => :crowded
+  }
 }
 
 // Opens a place, hides what's behind the device there, and names that device if it's fresh.
