@@ -2,6 +2,7 @@ import sim
 import system { FakeDisk }
 import ./plant { Plant }
 import ./referee { Referee }
+import ./report
 import ./samples { at_address, drawn, drive, ip, socket, switch }
 import ./simulator { Delays }
 import ./tracing { Tracer }
@@ -186,6 +187,39 @@ test "a missing or garbled answer to any request stops that network, and only th
   expect results[0].stop == :no_answer and results[1].stop is none
   expect requests_on_cell_1() == spoiled
   check_then_finish(results)
+}
+
+// Cell 1, whose switch already has its address, and a spare port that somebody closed.
+fn with_closed_port() -> Referee {
+  var real = real_cells([1])
+  real.networks[0].devices[0].address = ip(10)
+  real.networks[0].devices[0].closed = [5]
+  refereed(real)
+}
+
+fn is_opening_reported(results: [NetworkResult]) -> Bool {
+  report.text(results).contains("\nOpened S1:5, which was closed.\n\n")
+}
+
+test "an opened port is reported, whichever later request gets no answer"
+    with Wire = with_closed_port() {
+  spoiled = each(2..=requests_per_cell + 3)  // A configured switch takes three more.
+  results = with Wire = Spoiler { spoiled, is_garbled: false } { run(drawn_cells([1]), file) }
+  expect results[0].stop == :no_answer and is_opening_reported(results)
+}
+
+test "an opened port is reported, whenever the run is canceled" with Wire = with_closed_port() {
+  results = with Wire = Delays(real_cells([1])) {
+    tasks.limit_waits(70ms * each(0..45), () => run(drawn_cells([1]), file))
+  }
+
+  expect is_opening_reported(results) == Wire.devices()[0].closed.is_empty()
+}
+
+test "an opened port is reported if the register can't be saved" with Wire = with_closed_port() {
+  Disk.free_bytes = 0
+  results = run(drawn_cells([1]), file)
+  expect results[0].stop is some(:register_failed(_)) and is_opening_reported(results)
 }
 
 // One drive is behind a refused device, and two share a port through an unmanaged switch.

@@ -181,10 +181,38 @@ fn Model.verdict(self, intended: Drawing) -> report.Verdict {
   if intended.networks.all(plan => @is_wired_as(plan)) { :as_drawn } else { :differs }
 }
 
+// The ports of configured devices that were closed before a run, and are open after it.
+fn opened_ports(before: [Device], after: [Device]) -> List<Socket> {
+  var ports = List<Socket>()
+  for was in before.sorted_by(device => device.serial[..]) {
+    now = after.first_where(device => device.serial == was.serial) else panic("a device is gone")
+    for port in 1..=was.ports {
+      if was.address is not none and was.closed.has(port) and not now.closed.has(port) {
+        ports.push(socket(was.serial, port))
+      }
+    }
+  }
+
+  ports
+}
+
+// Each network's part of the report has to end with the ports that the run opened there.
+fn check_opened_lines(results: [NetworkResult], before: Model, after: Model) {
+  sections = report.text(results).split_text("\n\n").list()
+  for at, network in results {
+    opened = opened_ports(before.devices(network.name) else [], after.devices(network.name) else [])
+    below_table = sections[at].lines()[2 + network.findings.size + network.unplaced.size..]
+    expect below_table.join("\n")
+      == opened.map(port => "Opened {port.device}:{port.port}, which was closed.").join("\n")
+  }
+}
+
 // Runs the command and the model once each, and compares their findings, registers and verdicts.
 fn check_run(intended: Drawing, edit model: Model) {
+  before = copy model
   results = commission.run(intended, "register.json")
   expect results == model.run(intended)
+  check_opened_lines(results, before, model)
 
   saved = register.note_in_file("register.json", []).entries
   expect saved.size == model.bound.size and model.bound.all(entry => saved.has(entry))
