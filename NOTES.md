@@ -6,7 +6,6 @@
 - **Should a chain be named when it may be miswired?** Today it is. If a drive is missing from the middle of a chain of one type, each later one gets its neighbor's address, and the last is reported as missing. Mending the cables isn't enough then: those devices have to be reset, and their entries deleted from the register. A missing device can't be seen in advance.
 - **Should a run give out addresses while part of the plant can't be heard?** Today it does, for the sake of rule 7. So an address that somebody else set on a silent network, or on a device whose uplink is closed, can also go to a fresh device. The alternative is to assign nothing until all of it answers.
 - **May "matches" leave out what the command can't see?** Today a plant matches even with an undrawn network, an unmanaged switch in front of one device, or a device on such a switch whose uplink is closed. A drawing with no networks matches any plant. The alternative is for the verdict to say what wasn't looked at.
-- **May a run disturb a line that's already configured?** Today it opens ports that somebody closed on purpose, leaves them open and doesn't say so. The alternative is to restore the closed ports.
 
 ## Rules that must always hold
 1. A device gets an address only when it's the one unconfigured device in sight, and it's of the type that I drew.
@@ -18,6 +17,7 @@
 7. Trouble on one network doesn't stop the others.
 8. A fresh device whose cable comes in on another port than I drew gets no address.
 9. No port is ever closed on a network that has no unconfigured device in sight. That's judged for each network, once in a run, with all its ports open.
+10. If a run opens a port that was closed on a configured device, and the network answers its survey, the report tells me.
 
 ## Other rules
 - The factory address is 192.168.1.250. A drawn address has to be an IPv4 address for one device, other than that.
@@ -29,6 +29,7 @@
 - An address that's found on a device is bound to it in the register, even if the drawing has it elsewhere. To free it after a factory reset, delete its entry by hand. That only takes effect in the next run, if one is already at work.
 - An address is bound to a device just before it's sent. So after a run that stopped, it may be bound to a device that's still fresh, and reported as "not reached".
 - A request that gets no answer in 2 seconds stops its network. Nothing more is sent there, not even to open the ports, since the request may still arrive. No request outlives its run, as the simulator is part of the command. Real devices would need a pause before the next run.
+- The "Opened" lines list each port once, by serial number as text and then by port number, whether or not the device is drawn or the port has a cable. They're printed however the network stops, once it has answered the request to open its ports. They change neither the verdict nor the exit code.
 - Only the drawing's networks are looked at. An address that somebody else set on any other network, or on one that doesn't answer, isn't known to the register.
 - A device whose own uplink port is closed can't hear any request, so the command can't open that port, or learn of that device or what's behind it. Its place is reported as a cable on which nothing answers. If it shares an unmanaged switch with a device that does answer, it isn't noticed at all.
 - Time for which the command itself is held up, as by Ctrl-Z or a pager that stops reading `--verbose`, doesn't count toward those 2 seconds. The run just waits.

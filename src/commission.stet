@@ -11,7 +11,7 @@ import ./register { Entry, Register }
 import ./rules { OwnConnection }
 import ./walk { Finding, Walk }
 import ./wire { Interrupted, NoAnswer, Station, Wire }
-import ./wiring { Name }
+import ./wiring { Name, Socket }
 
 // Why the work on a network ended early.
 pub type Stop = no_answer | interrupted | own_connection | register_failed(Text)
@@ -20,14 +20,18 @@ pub data NetworkResult {
   name: Name,
   findings: List<Finding>,
   unplaced: List<Station>,  // Configured devices that are somewhere where the walk didn't get to.
+  opened: List<Socket>,     // Configured devices' ports that were closed until the survey.
   stop: Stop?,
 }
 
+// Ports stay opened even if the roll call that follows them gets no answer.
+data Survey { opened: List<Socket>, roll_call: RollCall }
+
 // A network's devices that had an address when the run began.
-type Survey = found(List<Station>) | stopped(Stop)
+type RollCall = found(List<Station>) | stopped(Stop)
 
 spec fn Survey.is_recorded_in(self, known: Register) -> Bool {
-  if self is :found(stations) {
+  if @roll_call is :found(stations) {
     every station in stations {
       known.entries.has(Entry { address: station.address, serial: station.identity.serial })
     }
@@ -40,7 +44,7 @@ pub fn run(drawn: Drawing, register_file: Path) -> List<NetworkResult> {
   claim never uses files except [register.note_in_file, register.reserve_in_file]
 
   // No network is configured until each has been surveyed, and all that was found has been saved.
-  claim before configure(_, _, file, known) {
+  claim before configure(_, _, _, file, known) {
     file == register_file
       and (any register.note_in_file(noted_in, _) returned saved {
         noted_in == file and saved == known
@@ -53,8 +57,10 @@ pub fn run(drawn: Drawing, register_file: Path) -> List<NetworkResult> {
   }
 
   // Each is compared with all that its own survey found.
-  claim before configure(network, stations, _, _) {
-    any survey(name) returned :found(found) { name == network.name and found == stations }
+  claim before configure(network, stations, _, _, _) {
+    any survey(name) returned surveyed {
+      name == network.name and surveyed.roll_call == :found(stations)
+    }
   }
 
   // Each network has its result, with a finding for each drawn device.
@@ -65,7 +71,7 @@ pub fn run(drawn: Drawing, register_file: Path) -> List<NetworkResult> {
 
   // A network that didn't stop has the result that `configure` gave for it.
   claim every at in 0..result.size {
-    result[at].stop is not none or any configure(network, _, _, _) returned ended {
+    result[at].stop is not none or any configure(network, _, _, _, _) returned ended {
       network == drawn.networks[at] and ended == result[at]
     }
   }
@@ -79,14 +85,17 @@ pub fn run(drawn: Drawing, register_file: Path) -> List<NetworkResult> {
   }
 
   known = register.note_in_file(register_file, surveys.flat_map(Survey.entries)) catch e {
-    return drawn.networks.map(network => not_started(network, register_failure("{e}")))
+    return List.filled_by(surveys.size, at => {
+      not_started(drawn.networks[at], surveys[at].opened, register_failure("{e}"))
+    })
   }
 
   prove every surveyed in surveys { surveyed.is_recorded_in(known) }
   tasks.map_index(drawn.networks.size, at => {
-    match surveys[at] {
-      :found(stations) => configure(drawn.networks[at], stations, register_file, known)
-      :stopped(stop) => not_started(drawn.networks[at], stop)
+    Survey { opened, roll_call } = surveys[at]
+    match roll_call {
+      :found(stations) => configure(drawn.networks[at], stations, opened, register_file, known)
+      :stopped(stop) => not_started(drawn.networks[at], opened, stop)
     }
   })
 }
@@ -97,34 +106,39 @@ fn survey(network: Str) -> Survey {
   // It gives the network's own answer, from after every port was opened.
   claim before Wire.send(_, request) {
     if request is :roll_call {
-      Wire.send(network: network, request: :open_all) returned :reply(:done)
+      Wire.send(network: network, request: :open_all) returned :reply(:opened(_))
     }
   }
 
-  claim if result is :found(found) {
+  claim if result.roll_call is :found(found) {
     Wire.send(network: network, request: :roll_call) returned :reply(:stations(found))
   }
 
   // An answer is never dropped, or its addresses would be missing from the register.
   claim every Wire.send(_, request) returned answer {
-    if request is :roll_call and answer is :reply(:stations(found)) { result == :found(found) }
+    if request is :roll_call and answer is :reply(:stations(found)) {
+      result.roll_call == :found(found)
+    }
   }
 
-  stations = {
-    wire.order(network, :open_all)  // A run that was cut off may have left devices hidden.
-    wire.roll_call(network)
+  var opened = List<Socket>()
+  roll_call = {
+    opened = wire.open_all(network)  // A run that was cut off may have left devices hidden.
+    RollCall.found(wire.roll_call(network))
   } catch e {
-    return :stopped(match e {
+    RollCall.stopped(match e {
       NoAnswer(_) => :no_answer
       Interrupted(_) => :interrupted
     })
   }
 
-  :found(stations)
+  opened.sort_by(socket => (socket.device[..], socket.port))
+  opened.dedup()
+  Survey { opened, roll_call }
 }
 
 fn Survey.entries(self) -> List<Entry> {
-  :found(stations) = self else return []
+  :found(stations) = @roll_call else return []
   stations.map(station => Entry { address: station.address, serial: station.identity.serial })
 }
 
@@ -132,6 +146,7 @@ fn Survey.entries(self) -> List<Entry> {
 fn configure(
   network: drawing.Network,
   stations: [Station],
+  opened: [Socket],
   register_file: Path,
   known: Register,
 ) -> NetworkResult {
@@ -178,7 +193,7 @@ fn configure(
 
   // However the walk ends, the last request opens every port, or else the result says it stopped.
   claim if result.stop is none {
-    last Wire.send(_, request) returned :reply(:done) and request == :open_all
+    last Wire.send(_, request) returned :reply(:opened(_)) and request == :open_all
   }
 
   claim result.name == network.name and walk.covers_drawing(result.findings, network)
@@ -218,18 +233,18 @@ fn configure(
 
   // An unanswered assignment may still arrive, and opening the ports would show it other devices.
   if stop != :no_answer {
-    tasks.uncanceled(5s, () => wire.order(network.name, :open_all)) catch _ { stop = :no_answer }
+    _ = tasks.uncanceled(5s, () => wire.open_all(network.name)) catch _ { stop = :no_answer }
   }
 
   findings = progress.comparison()
   placed = Set.of(findings.filter_map(finding => finding.outcome.device()?.serial))
   unplaced = stations.filter(station => not placed.has(station.identity.serial))
-  NetworkResult { name: network.name, findings, unplaced, stop }
+  NetworkResult { name: network.name, findings, unplaced, opened, stop }
 }
 
-fn not_started(network: drawing.Network, stop: Stop) -> NetworkResult {
+fn not_started(network: drawing.Network, opened: [Socket], stop: Stop) -> NetworkResult {
   findings = network.devices.map(Finding.not_reached)
-  NetworkResult { name: network.name, findings, unplaced: [], stop }
+  NetworkResult { name: network.name, findings, unplaced: [], opened, stop }
 }
 
 // After a cancel every save fails, and that's not the disk's fault.

@@ -222,6 +222,21 @@ test "an opened port is reported if the register can't be saved" with Wire = wit
   expect results[0].stop is some(:register_failed(_)) and is_opening_reported(results)
 }
 
+test "an opened port is listed once, by serial number as text and then by port number" {
+  var real = real_cells([1])
+  edit devices = real.networks[0].devices
+  devices[0] = plant.Device { ..at_address(devices[0], 10), ports: 12, closed: [10, 5, 10, 2] }
+  for (serial, port) in [("X9", 6), ("X10", 7)] {
+    spare = at_address(drive(Name(serial), socket("S1", port)), u16(90 + port))
+    devices.push(plant.Device { ..spare, closed: [2] })
+  }
+
+  with Wire = refereed(real) {
+    opened = run(drawn_cells([1]), file)[0].opened
+    expect opened.map(port => "{port.device}:{port.port}").join(" ") == "S1:2 S1:5 S1:10 X10:2 X9:2"
+  }
+}
+
 // One drive is behind a refused device, and two share a port through an unmanaged switch.
 test "whatever is lost or late, a miswired plant gets no wrong address" {
   var real = real_cells([1])

@@ -36,6 +36,13 @@ fn stations(devices: [Device]) -> List<Station> {
   })
 }
 
+fn with_ports_open(devices: [Device]) -> List<Device> {
+  devices.map(device => Device {
+    ..device,
+    closed: if is_reachable(devices, device) { [] } else { device.closed },
+  })
+}
+
 fn Model.devices(self, network: Str) -> List<Device>? {
   @real.networks.first_where(found => found.name == network)?.devices
 }
@@ -105,8 +112,9 @@ fn Model.findings(
 
 fn Model.result(self, plan: drawing.Network) -> NetworkResult {
   devices = @devices(plan.name)
-  var findings = List<Finding>(), unplaced = List<Station>()
+  var findings = List<Finding>(), unplaced = List<Station>(), opened = List<Socket>()
   if devices is some(real) {
+    opened = opened_ports(real, with_ports_open(real))
     findings = @findings(plan, real, none, none, plan.devices[0])
     unplaced = stations(real).filter(station => {
       findings.all(finding => finding.outcome.device() != station.identity)
@@ -120,7 +128,7 @@ fn Model.result(self, plan: drawing.Network) -> NetworkResult {
   }
 
   stop: commission.Stop? = if devices is none { :no_answer } else { none }
-  NetworkResult { name: plan.name, findings, unplaced, stop }
+  NetworkResult { name: plan.name, findings, unplaced, opened, stop }
 }
 
 fn Model.run(edit self, intended: Drawing) -> List<NetworkResult> {
@@ -133,9 +141,8 @@ fn Model.run(edit self, intended: Drawing) -> List<NetworkResult> {
   results = intended.networks.map(plan => @result(plan))
   for edit network in @real.networks {
     ended = results.first_where(found => found.name == network.name) else continue
-    before = copy network.devices
+    network.devices = with_ports_open(network.devices)
     for edit device in network.devices {
-      if is_reachable(before, device) { device.closed = [] }
       for finding in ended.findings {
         if finding.outcome == :assigned(identity(device)) and finding.drawn is some(wanted) {
           device.address = wanted.address

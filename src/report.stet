@@ -2,6 +2,7 @@
 import unicode
 import ./commission { NetworkResult, Stop }
 import ./walk { Finding }
+import ./wiring { Socket }
 
 pub table Verdict | exit_code: u8 | summary: Str {
   as_drawn        | 0             | "The wiring matches the drawing."
@@ -58,7 +59,13 @@ fn network_text(network: NetworkResult) -> Text {
   }
 
   stopped = if network.stop is some(stop) { " (stopped: {stop_text(stop)})" } else { "" }
-  "Network {network.name}{stopped}\n{unicode.format_table(rows, [])}"
+  var output = "Network {network.name}{stopped}\n{unicode.format_table(rows, [])}"
+  for socket in network.opened { output.add(opened_line(socket)) }
+  output
+}
+
+fn opened_line(socket: Socket) -> Text {
+  "Opened {socket.device}:{socket.port}, which was closed.\n"
 }
 
 // The name, the type and the address are the drawing's.

@@ -98,7 +98,7 @@ fn Network.answer(edit self, request: Request) -> Reply? {
 
   visible = @visible()
   match request {
-    :open_all => @open_all()
+    :open_all => return :opened(@open_all())
     :roll_call => return :stations(@stations(visible))
     :neighbors(socket) => return :stations(@stations(visible.filter(at => @place(at) == socket)))
     :status(serial) => return :status(@status(try @find_station(visible, serial)))
@@ -140,13 +140,21 @@ fn Network.visible(self) -> List<Int> {
   visible
 }
 
-fn Network.open_all(edit self) {
-  var has_heard = List<Bool>()
+// Returns the ports that it opened on devices that have an address.
+fn Network.open_all(edit self) -> List<Socket> {
+  var has_heard = List<Bool>(), opened = List<Socket>()
   for at, edit device in @state.devices {
     is_fed = if @parents[at] is some(parent) { has_heard[parent] } else { true }
     has_heard.push(is_fed and not device.closed.has(device.uplink))
-    if has_heard[at] { device.closed.clear() }
+    if not has_heard[at] { continue }
+    if device.address is not none {
+      opened.append(device.closed.map(port => Socket { device: device.serial, port }))
+    }
+
+    device.closed.clear()
   }
+
+  opened
 }
 
 fn Network.close(edit self, at: Int, port: PortNumber) {

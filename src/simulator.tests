@@ -50,13 +50,13 @@ test "only a configured device reports its ports" with Wire = Simulator(cell()) 
 test "open_all reaches past closed ports" with Wire = Simulator(cell()) {
   wire.order("line", :isolate_fresh)
   wire.order("line", :close(socket("S", 2)))
-  wire.order("line", :open_all)
+  expect wire.open_all("line") == [socket("S", 2)]  // A:2 is opened too, but A is fresh.
   expect Wire.plant() == cell()
 }
 
 test "a closed uplink cuts a device off for good" with Wire = Simulator(cell()) {
   wire.order("line", :close(socket("S", 1)))
-  wire.order("line", :open_all)
+  expect wire.open_all("line").is_empty()
   expect wire.roll_call("line").is_empty() and wire.probe("line") == :nobody
 }
 

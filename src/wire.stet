@@ -25,7 +25,12 @@ pub type Request =
   | probe
   | assign(serial: Name, address: Address)
 
-pub type Reply = done | stations(List<Station>) | status(Status) | sight(Sight)
+pub type Reply =
+  | done
+  | opened(List<Socket>)  // The ports that `open_all` found closed, on devices with an address.
+  | stations(List<Station>)
+  | status(Status)
+  | sight(Sight)
 
 pub data Identity { serial: Name, model: Name }
 
@@ -58,6 +63,12 @@ fn ask(network: Str, request: Request) -> Reply {
 // Sends a request that changes something, and waits for its confirmation.
 pub fn order(network: Str, request: Request) {
   if ask(network, request) is not :done { fail NoAnswer {} }
+}
+
+// Returns the ports of configured devices that were closed until now.
+pub fn open_all(network: Str) -> List<Socket> {
+  :opened(opened) = ask(network, :open_all) else fail NoAnswer {}
+  opened
 }
 
 pub fn roll_call(network: Str) -> List<Station> {
