@@ -76,6 +76,13 @@ pub fn run(drawn: Drawing, register_file: Path) -> List<NetworkResult> {
     }
   }
 
+  // Stopped or not, each has the ports that its survey opened.
+  claim every at in 0..result.size {
+    any survey(name) returned surveyed {
+      name == drawn.networks[at].name and surveyed.opened == result[at].opened
+    }
+  }
+
   // An address could be in use on any network, so all are surveyed before any address is given.
   surveys = tasks.map(drawn.networks, network => survey(network.name))
   prove every at in 0..surveys.size {
@@ -119,6 +126,14 @@ fn survey(network: Str) -> Survey {
     if request is :roll_call and answer is :reply(:stations(found)) {
       result.roll_call == :found(found)
     }
+  }
+
+  // It has just the ports that the devices said they opened, whatever happens after that.
+  claim every socket: Socket {
+    result.opened.has(socket)
+      == any Wire.send(_, request) returned :reply(:opened(sockets)) {
+        request is :open_all and sockets.has(socket)
+      }
   }
 
   var opened = List<Socket>()
@@ -196,6 +211,7 @@ fn configure(
     last Wire.send(_, request) returned :reply(:opened(_)) and request == :open_all
   }
 
+  claim result.opened == opened
   claim result.name == network.name and walk.covers_drawing(result.findings, network)
 
   // What's reported as configured is what the devices said. Unless the network stopped, each of

@@ -36,8 +36,19 @@ pub fn text(results: [NetworkResult]) -> Text {
   // Its last line is the verdict.
   claim result.ends_with("{verdict(results).summary}\n")
 
+  // It has a line for each port that was opened.
+  claim every network in results {
+    every socket in network.opened { result.contains(opened_line(socket)) }
+  }
+
   var output = ""
-  for network in results { output.add("{network_text(network)}\n") }
+  for at, network in results {
+    invariant every done in results[..at] {
+      every socket in done.opened { output.contains(opened_line(socket)) }
+    }
+
+    output.add("{network_text(network)}\n")
+  }
 
   findings = results.flat_map(network => network.findings)
   drawn = findings.count(finding => finding.drawn is not none)
@@ -50,6 +61,8 @@ pub fn text(results: [NetworkResult]) -> Text {
 }
 
 fn network_text(network: NetworkResult) -> Text {
+  claim every socket in network.opened { result.contains(opened_line(socket)) }
+
   var rows: List<List<Text>> = [["", "PLACE", "NAME", "TYPE", "ADDRESS", "SERIAL", "RESULT"]]
   for finding in network.findings { rows.push(row(finding)) }
 
@@ -60,7 +73,12 @@ fn network_text(network: NetworkResult) -> Text {
 
   stopped = if network.stop is some(stop) { " (stopped: {stop_text(stop)})" } else { "" }
   var output = "Network {network.name}{stopped}\n{unicode.format_table(rows, [])}"
-  for socket in network.opened { output.add(opened_line(socket)) }
+  for at, socket in network.opened {
+    invariant every done in network.opened[..at] { output.contains(opened_line(done)) }
+
+    output.add(opened_line(socket))
+  }
+
   output
 }
 

@@ -44,6 +44,13 @@ pub fn Simulator.answer(edit self, network: Str, request: Request) -> Reply? {
     @networks.get(network) is some(now) and now.has_uplink(seen.serial, uplink)
   }
 
+  // The answer to `open_all` has each port that it opened on a device with an address.
+  claim if request is :open_all and (old @networks).get(network) is some(was) {
+    result is some(:opened(opened))
+      and @networks.get(network) is some(now)
+      and lists_opened_ports(was.state.devices, now.state.devices, opened)
+  }
+
   edit found = @networks.get(network) else return none
   found.answer(request)
 }
@@ -84,6 +91,14 @@ spec fn are_fair_changes(was: [Device], now: [Device], request: Request) -> Bool
   now.size == was.size and every at in 0..was.size { is_fair_change(was[at], now[at], request) }
 }
 
+spec fn lists_opened_ports(was: [Device], now: [Device], opened: [Socket]) -> Bool {
+  now.size == was.size and every at in 0..was.size {
+    was[at].address is none or every port in was[at].closed {
+      now[at].closed.has(port) or opened.has(Socket { device: was[at].serial, port })
+    }
+  }
+}
+
 spec fn Network.has_uplink(self, serial: Name, port: PortNumber) -> Bool {
   any device in @state.devices { device.serial == serial and device.uplink == port }
 }
@@ -95,6 +110,10 @@ fn Network.answer(edit self, request: Request) -> Reply? {
   }
 
   claim if result is some(:sight(:one(seen, uplink))) { @has_uplink(seen.serial, uplink) }
+  claim if request is :open_all {
+    result is some(:opened(opened))
+      and lists_opened_ports(old @state.devices, @state.devices, opened)
+  }
 
   visible = @visible()
   match request {
