@@ -548,3 +548,16 @@ test "a port isn't listed if its device was fresh, or if it stays closed" with s
     expect run_command("job") == CommandResult { exit_code: 1, stdout: "{expected}\n" }
   })
 }
+
+test "a drawing with no networks is refused, and nothing is written" with scenarios {
+  real = `
+    {"networks": [{"name": "line", "devices": [{"serial": "SW-1", "type": "switch", "ports": 8}]}]}
+    `
+
+  with_files(`{"networks": []}`, real, () => {
+    ended = run_command("job")
+    expect ended.exit_code == 2 and ended.stdout == ""
+    expect ended.stderr.starts_with("name-devices: drawing.json: ")
+    expect read_file("job/plant.json") == real and read_file("job/register.json") is none
+  })
+}
