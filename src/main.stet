@@ -75,6 +75,15 @@ fn run(job: Job, is_verbose: Bool) -> u8 {
     }
   }
 
+  // Nor is it reported for a run that found nothing: some device is there, and has its address.
+  claim if result == 0 {
+    any commission.run(_, _) returned results {
+      any network in results {
+        any finding in network.findings { finding.outcome is :assigned(_) | :kept(_) }
+      }
+    }
+  }
+
   // What's printed is the report on that run.
   claim before io.write_stdout(printed) {
     any commission.run(_, _) returned results { printed == report.text(results).bytes }
