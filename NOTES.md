@@ -5,7 +5,7 @@
 - **May two separate networks use the same address?** By the same sentence they may not, so a drawing that repeats an address is refused.
 - **Should a chain be named when it may be miswired?** Today it is. If a drive is missing from the middle of a chain of one type, each later one gets its neighbor's address, and the last is reported as missing. Mending the cables isn't enough then: those devices have to be reset, and their entries deleted from the register. A missing device can't be seen in advance.
 - **Should a run give out addresses while part of the plant can't be heard?** Today it does, for the sake of rule 7. So an address that somebody else set on a silent network, or on a device whose uplink is closed, can also go to a fresh device. The alternative is to assign nothing until all of it answers.
-- **May "matches" leave out what the command can't see?** Today a plant matches even with an undrawn network, an unmanaged switch in front of one device, or a device on such a switch whose uplink is closed. A drawing with no networks matches any plant. The alternative is for the verdict to say what wasn't looked at.
+- **May "matches" leave out what the command can't see?** Today a plant matches even with an undrawn network, an unmanaged switch in front of one device, or a device on such a switch whose uplink is closed. The alternative is for the verdict to say what wasn't looked at.
 
 ## Rules that must always hold
 1. A device gets an address only when it's the one unconfigured device in sight, and it's of the type that I drew.

@@ -2,7 +2,8 @@
 import json { Json }
 import ./wiring { Address, Cable, Invalid, Name, PortNumber, Socket }
 
-pub data Drawing { networks: List<Network> }
+pub data Drawing { networks: Networks }
+pub type Networks = List<Network> where it.size > 0, "can't be empty"
 pub data Network { name: Name, devices: Devices }
 pub type Devices = List<Device> where it.size > 0, "can't be empty"
 
