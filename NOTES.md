@@ -1,11 +1,7 @@
 # Notes
 
 ## Open questions about the spec
-- **May a replacement device take over the address of the one that it replaces?** The spec says that no address is *ever* given to two serial numbers, so it may not, even in a later run. The integrator has to draw a new address, or delete the old entry from the register by hand.
-- **May two separate networks use the same address?** By the same sentence they may not, so a drawing that repeats an address is refused.
-- **Should a chain be named when it may be miswired?** Today it is. If a drive is missing from the middle of a chain of one type, each later one gets its neighbor's address, and the last is reported as missing. Mending the cables isn't enough then: those devices have to be reset, and their entries deleted from the register. A missing device can't be seen in advance.
-- **Should a run give out addresses while part of the plant can't be heard?** Today it does, for the sake of rule 7. So an address that somebody else set on a silent network, or on a device whose uplink is closed, can also go to a fresh device. The alternative is to assign nothing until all of it answers.
-- **May "matches" leave out what the command can't see?** Today a plant matches even with an undrawn network, an unmanaged switch in front of one device, or a device on such a switch whose uplink is closed. The alternative is for the verdict to say what wasn't looked at.
+- **Should a run stop closing ports as soon as it has named a network's last fresh device?** Today it doesn't. Rule 9 is judged once, before the walk, so a network with even one fresh device is interrupted throughout. The alternative is to look again before each port is closed, which takes a request each time.
 
 ## Rules that must always hold
 1. A device gets an address only when it's the one unconfigured device in sight, and it's of the type that I drew.
@@ -20,17 +16,22 @@
 10. If a run opens a port that was closed on a configured device, and the network answers its survey, the report tells me.
 
 ## Other rules
+- A replacement doesn't take over an address, and separate networks don't share one.
+- Addresses are given out while part of the plant can't be heard. One that somebody else set there isn't known to the register.
+- "Matches" covers only the drawn networks, and only devices that can answer.
+- A device that's missing from the middle of a chain of one type isn't noticed in time, so those behind it get their neighbors' addresses. README.md says how to recover.
 - The factory address is 192.168.1.250. A drawn address has to be an IPv4 address for one device, other than that.
 - A network is a tree. Rings can't be drawn or simulated.
 - The command only goes on past a device of the drawn type that now has the drawn address, and shares it with no other serial number. What's drawn behind any other device is "not reached".
 - A fresh device with the wrong uplink stays out of the register. "Wrong type" is reported before "wrong uplink", and that before "the address belongs to".
+- A chain that's fed from its far end is only noticed by its uplink. If its last device is drawn the other way round from its first, that device looks right in the first one's place, and gets its address.
 - A daisy chain goes on past a two-port device whose cables are swapped, if it already has its address. The swap is reported as a difference.
 - An unmanaged switch with just one device behind it can't be noticed, and that device counts as plugged in directly.
 - An address that's found on a device is bound to it in the register, even if the drawing has it elsewhere. To free it after a factory reset, delete its entry by hand. That only takes effect in the next run, if one is already at work.
 - An address is bound to a device just before it's sent. So after a run that stopped, it may be bound to a device that's still fresh, and reported as "not reached".
 - A request that gets no answer in 2 seconds stops its network. Nothing more is sent there, not even to open the ports, since the request may still arrive. No request outlives its run, as the simulator is part of the command. Real devices would need a pause before the next run.
 - The "Opened" lines list each port once, by serial number as text and then by port number, whether or not the device is drawn or the port has a cable. They're printed however the network stops, once it has answered the request to open its ports. They change neither the verdict nor the exit code.
-- Only the drawing's networks are looked at. An address that somebody else set on any other network, or on one that doesn't answer, isn't known to the register.
+- Only the drawing's networks are looked at.
 - A device whose own uplink port is closed can't hear any request, so the command can't open that port, or learn of that device or what's behind it. Its place is reported as a cable on which nothing answers. If it shares an unmanaged switch with a device that does answer, it isn't noticed at all.
 - Time for which the command itself is held up, as by Ctrl-Z or a pager that stops reading `--verbose`, doesn't count toward those 2 seconds. The run just waits.
 - A second run on the same folder is refused while the first is at work.

@@ -23,9 +23,9 @@ fn saved_addresses() -> List<Text> {
   saved_devices().filter_map(device => "{device.serial} {try device.address}")
 }
 
-fn registered_serials() -> List<Text> {
+fn saved_entries() -> List<register.Entry> {
   saved = read_file("job/register.json") else panic("there's no register")
-  json.decode_saved<register.Register>(saved).entries.map(entry => entry.serial)
+  json.decode_saved<register.Register>(saved).entries
 }
 
 const right_addresses: List<Text> = [
@@ -345,7 +345,7 @@ test "a chain that's fed from its far end stays fresh until its cable is moved" 
   with_files(drawn, real, () => {
     expect run_command("job") == CommandResult { exit_code: 1, stdout: "{expected}\n" }
     expect saved_addresses() == ["SW-1 10.0.1.1", "SE-1 10.0.1.21"]
-    expect registered_serials() == ["SW-1", "SE-1"]
+    expect saved_entries().map(entry => entry.serial) == ["SW-1", "SE-1"]
 
     write_file("job/plant.json", mended)
     expect run_command("job") == CommandResult { exit_code: 0, stdout: "{expected_once_mended}\n" }
@@ -559,5 +559,27 @@ test "a drawing with no networks is refused, and nothing is written" with scenar
     expect ended.exit_code == 2 and ended.stdout == ""
     expect ended.stderr.starts_with("name-devices: drawing.json: ")
     expect read_file("job/plant.json") == real and read_file("job/register.json") is none
+  })
+}
+
+test "README.md's steps recover from a drive that was missing in mid-chain" with scenarios {
+  complete = plant.parse(right_plant)
+  var real = copy complete
+  carousel = real.networks[0].devices.remove(2)
+  real.networks[0].devices[2].on = carousel.on
+
+  with_job(real.file_text(), () => {
+    expect run_command("job").exit_code == 1 and saved_addresses().has("DR-5509 10.0.1.12")
+
+    // Fit the missing drive, reset the one behind it, and delete that one's entry.
+    var mended = plant.parse(read_file("job/plant.json") else panic("the plant is gone"))
+    mended.networks[0].devices[2] = complete.networks[0].devices[3]
+    mended.networks[0].devices.insert(2, carousel)
+    write_file("job/plant.json", mended.file_text())
+    kept = saved_entries().filter(entry => entry.serial != "DR-5509")
+    rows = kept.map(entry => "\{\"address\": \"{entry.address}\", \"serial\": \"{entry.serial}\"}")
+    write_file("job/register.json", "\{\"entries\": [{rows.join(", ")}]}")
+
+    expect run_command("job").exit_code == 0 and saved_addresses() == right_addresses
   })
 }
