@@ -42,6 +42,7 @@ pub fn run(drawn: Drawing, register_file: Path) -> List<NetworkResult> {
   claim succeeds  // A failure in one network's task would cancel the others.
   claim never uses Wire except [survey, configure]
   claim never uses files except [register.note_in_file, register.reserve_in_file]
+  claim never uses register.reserve_in_file except [configure]
 
   // No network is configured until each has been surveyed, and all that was found has been saved.
   claim before configure(_, _, _, file, known) {
@@ -82,6 +83,8 @@ pub fn run(drawn: Drawing, register_file: Path) -> List<NetworkResult> {
       name == drawn.networks[at].name and surveyed.opened == result[at].opened
     }
   }
+
+  claim survey.calls.size <= drawn.networks.size  // A second one would find those ports open.
 
   // An address could be in use on any network, so all are surveyed before any address is given.
   surveys = tasks.map(drawn.networks, network => survey(network.name))
