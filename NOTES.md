@@ -1,31 +1,42 @@
 # Notes
 
 ## Open questions about the spec
-- **Should a run stop closing ports as soon as it has named a network's last fresh device?** Today it doesn't. Rule 9 is judged once, before the walk, so a network with even one fresh device is interrupted throughout. The alternative is to look again before each port is closed, which takes a request each time.
+- **Should a chain be counted if its first place holds a one-port device?** Today it isn't, as the ticket only names two-port devices. So if a two-port sensor is drawn in front of a one-port sensor, and is missing, the one-port sensor gets its address.
+- **Which lengths should a device show if it's in two counted chains, and both are wrong?** That happens when a real chain runs on past the start of the next drawn one. Today it shows those of the chain that starts nearer the computer. It stays fresh either way.
 
 ## Rules that must always hold
-1. A device gets an address only when it's the one unconfigured device in sight, and it's of the type that I drew.
+1. A device gets an address only when it's the one unconfigured device in sight, and it's of the type that I drew. A quiet device still counts as in sight.
 2. No address is ever given to two serial numbers, whether on another network, in a later run or after a crash.
 3. The command never closes a port that carries its own connection.
 4. A device gets the address that I drew for the place where it's plugged in, and one that already has an address keeps it.
-5. The report says that the wiring matches my drawing only if it does.
+5. The report says that the wiring matches my drawing only if it does, leaving out what I marked as not fitted.
 6. When the command ends, the ports are open again, or it tells me that they may not be.
 7. Trouble on one network doesn't stop the others.
 8. A fresh device whose cable comes in on another port than I drew gets no address.
-9. No port is ever closed on a network that has no unconfigured device in sight. That's judged for each network, once in a run, with all its ports open.
+9. No port is ever closed on a network that has no unconfigured device in sight. That's judged for each network, once in a run, with all its ports open. Any other network may be interrupted for the whole run.
 10. If a run opens a port that was closed on a configured device, and the network answers its survey, the report tells me.
+11. Looking gives no address, and leaves the register as it was.
+12. After a look, a run on the same files names exactly the devices that were ready, unless one of the two stops.
+13. No device gets an address in a counted chain of the wrong length, or behind a device that's refused or held back.
 
 ## Other rules
 - A replacement doesn't take over an address, and separate networks don't share one.
 - Addresses are given out while part of the plant can't be heard. One that somebody else set there isn't known to the register.
 - "Matches" covers only the drawn networks, and only devices that can answer.
-- A device that's missing from the middle of a chain of one type isn't noticed in time, so those behind it get their neighbors' addresses. README.md says how to recover.
+- A chain is a longest series of devices of one type, perhaps just one, each on the only onward cable of the one before. It's counted where a drawn chain's first place holds a two-port device of its type, even a refused one. The count includes configured devices, and a silent or shared place ends it.
+- A gap among devices with more than two ports, or one that an extra device makes up for, can still shift addresses.
 - The factory address is 192.168.1.250. A drawn address has to be an IPv4 address for one device, other than that.
 - A network is a tree. Rings can't be drawn or simulated.
-- The command only goes on past a device of the drawn type that now has the drawn address, and shares it with no other serial number. What's drawn behind any other device is "not reached".
-- A fresh device with the wrong uplink stays out of the register. "Wrong type" is reported before "wrong uplink", and that before "the address belongs to".
+- The comparison goes on past any device that can be told apart. Behind an undrawn one, PLACE has that device's serial number. A drawn device is "not reached" only behind a missing, silent or shared place, or on a network that stops.
+- A fresh device behind one that's neither assigned nor already configured is "held back by" the first such device from the computer. A configured one there is judged as it would be anywhere.
+- A fresh device that's refused or held back stays out of the register. The reasons come in this order: "wrong type", "wrong uplink", "the address belongs to", the chain's length, and "held back by".
+- A fresh device takes requests by serial number once it has been heard alone. If it's told to keep quiet, that lasts until all ports are opened, and is never saved.
+- A device that's not fitted is compared as if it weren't drawn. The one that's drawn on it moves up to its place, and keeps its own uplink. The drawing still has to be a tree as it's written, so nothing else can be drawn on that place.
+- On a network that stops, a fresh device that wasn't named, refused or held back by then is "not reached". None is held back or ready until the whole network has been seen.
+- If a place no longer holds just the fresh device that was seen there when its turn comes to be named, that network stops.
+- A look judges by register.json and the addresses that it finds, and records none of them. It refuses a damaged register as a run does, but doesn't find out whether the register could be saved.
 - A chain that's fed from its far end is only noticed by its uplink. If its last device is drawn the other way round from its first, that device looks right in the first one's place, and gets its address.
-- A daisy chain goes on past a two-port device whose cables are swapped, if it already has its address. The swap is reported as a difference.
+- A daisy chain goes on past a two-port device whose cables are swapped, and the swap is reported as a difference. Fresh devices behind it are named only if it's already configured.
 - An unmanaged switch with just one device behind it can't be noticed, and that device counts as plugged in directly.
 - An address that's found on a device is bound to it in the register, even if the drawing has it elsewhere. To free it after a factory reset, delete its entry by hand. That only takes effect in the next run, if one is already at work.
 - An address is bound to a device just before it's sent. So after a run that stopped, it may be bound to a device that's still fresh, and reported as "not reached".
