@@ -7,8 +7,13 @@ import ./wiring { Name, PortNumber, Socket }
 
 pub shared type Simulator { networks: Map<Name, Network> }
 
-// `parents` has the position of the device that each one is plugged into, which is an earlier one.
-type Network { state: plant.Network, parents: List<Int?> }
+// Devices are known by their positions. Only `state` is saved.
+type Network {
+  state: plant.Network,
+  parents: List<Int?>,  // The device that each one is plugged into, which is an earlier one.
+  heard_alone: Set<Int> = Set(),
+  quiet: Set<Int> = Set(),
+}
 
 // The plant's cables have to have passed `wiring.check_tree`.
 pub fn Simulator.new(real: Plant) -> Simulator {
@@ -120,19 +125,20 @@ fn Network.answer(edit self, request: Request) -> Reply? {
     :open_all => return :opened(@open_all())
     :roll_call => return :stations(@stations(visible))
     :neighbors(socket) => return :stations(@stations(visible.filter(at => @place(at) == socket)))
-    :status(serial) => return :status(@status(try @find_station(visible, serial)))
+    :status(serial) => return :status(@status(try @find_by_serial(visible, serial)))
     :open(socket) => {
-      at = try @find_station(visible, socket.device)
+      at = try @find_by_serial(visible, socket.device)
       @state.devices[at].closed.retain(port => port != socket.port)
     }
-    :close(socket) => @close(try @find_station(visible, socket.device), socket.port)
+    :close(socket) => @close(try @find_by_serial(visible, socket.device), socket.port)
+    :keep_quiet(serial) => { @quiet.add(try @find_by_serial(visible, serial)) }
     :isolate_fresh => for at in @fresh(visible) {
       status = @status(at)
       for port in status.linked {
         if port != status.uplink { @close(at, port) }
       }
     }
-    :probe => return :sight(@sight(visible))
+    :probe => return :sight(@probe(visible))
     :assign(serial, address) => {
       at = try @fresh(visible).first_where(at => @state.devices[at].serial == serial)
       @state.devices[at].address = address
@@ -171,6 +177,7 @@ fn Network.open_all(edit self) -> List<Socket> {
     }
 
     device.closed.clear()
+    @quiet.swap_remove(at)
   }
 
   opened
@@ -192,10 +199,13 @@ fn Network.fresh(self, among: [Int]) -> List<Int> {
   among.filter(at => @state.devices[at].address is none)
 }
 
-fn Network.sight(self, visible: [Int]) -> Sight {
-  match @fresh(visible) {
+fn Network.probe(edit self, visible: [Int]) -> Sight {
+  match @fresh(visible).filter(at => not @quiet.has(at)) {
     [] => :nobody
-    [at] => :one(identity(@state.devices[at]), @state.devices[at].uplink)
+    [at] => {
+      @heard_alone.add(at)
+      :one(identity(@state.devices[at]), @state.devices[at].uplink)
+    }
     else => :several
   }
 }
@@ -207,9 +217,10 @@ fn Network.stations(self, among: [Int]) -> List<Station> {
   })
 }
 
-fn Network.find_station(self, among: [Int], serial: Str) -> Int? {
+fn Network.find_by_serial(self, among: [Int], serial: Str) -> Int? {
   among.first_where(at => {
-    @state.devices[at].serial == serial and @state.devices[at].address is not none
+    device = @state.devices[at]
+    device.serial == serial and (device.address is not none or @heard_alone.has(at))
   })
 }
 

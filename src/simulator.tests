@@ -42,9 +42,45 @@ test "only a fresh device in sight takes an address" with Wire = Simulator(cell(
   expect wire.order("line", :assign(each("A", "S"), ip(2))) fails wire.NoAnswer {}
 }
 
-test "only a configured device reports its ports" with Wire = Simulator(cell()) {
+test "a configured device reports its ports" with Wire = Simulator(cell()) {
   expect wire.status("line", "S") == Status { port_count: 8, uplink: 1, linked: [1, 2, 3] }
-  expect wire.status("line", "A") fails wire.NoAnswer {}
+}
+
+test "a fresh device takes no request by serial number until it has been alone in sight"
+    with Wire = Simulator(cell()) {
+  expect wire.probe("line") == :several
+  port = socket("A", 2)
+  request: Request = each(:status("A"), :open(port), :close(port), :keep_quiet("A"))
+  expect Wire.send("line", request) is :no_reply
+}
+
+// Leaves drive A alone in sight, with its onward port closed.
+fn single_out_first_drive() {
+  wire.order("line", :isolate_fresh)
+  wire.order("line", :close(socket("S", 3)))
+  expect wire.probe("line") == one_drive("A")
+}
+
+test "a fresh device that has been alone in sight can be looked past"
+    with Wire = Simulator(cell()) {
+  single_out_first_drive()
+  expect wire.status("line", "A") == Status { port_count: 2, uplink: 1, linked: [1, 2] }
+  wire.order("line", :open(socket("A", 2)))
+  expect wire.probe("line") == :several
+  wire.order("line", :keep_quiet("A"))
+  expect wire.probe("line") == one_drive("B")
+  wire.order("line", :close(socket("A", 2)))
+  expect wire.probe("line") == :nobody
+}
+
+test "the quiet isn't saved, and opening all ports ends it" with Wire = Simulator(cell()) {
+  single_out_first_drive()
+  before = Wire.plant()
+  wire.order("line", :keep_quiet("A"))
+  expect wire.probe("line") == :nobody and Wire.plant() == before
+
+  _ = wire.open_all("line")
+  single_out_first_drive()
 }
 
 test "open_all reaches past closed ports" with Wire = Simulator(cell()) {

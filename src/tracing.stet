@@ -21,6 +21,7 @@ fn describe_change(request: Request) -> Text? {
     :open_all => "open every port"
     :open(socket) => "open {socket.device}:{socket.port}"
     :close(socket) => "close {socket.device}:{socket.port}"
+    :keep_quiet(serial) => "have {serial} keep quiet"
     :isolate_fresh => "have fresh devices close their onward ports"
     :assign(serial, address) => "assign {address} to {serial}"
     :roll_call | :neighbors(_) | :status(_) | :probe => none

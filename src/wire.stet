@@ -12,16 +12,18 @@ pub port Wire {
   send(network: Str, request: Request) within time_limit -> reply(Reply) | no_reply
 }
 
-// A Socket names its device by serial number here. Only a device with an address answers for one.
+// A Socket names its device by serial number here. A device answers to its serial number if it has
+// an address, or once a probe has heard it alone.
 pub type Request =
-  | open_all            // Each device opens all of its ports, and then passes the request on.
-  | roll_call           // Each device that has an address answers.
+  | open_all  // Each device opens all its ports, ends its quiet and passes the request on.
+  | roll_call  // Each device that has an address answers.
   | neighbors(Socket?)  // The same, for those right behind this port, or next to the computer.
   | status(Name)
   | open(Socket)
   | close(Socket)
+  | keep_quiet(Name)  // It stops answering probes, so that the next fresh device can be heard.
   // The last three go to the factory address, so every unconfigured device in sight hears them.
-  | isolate_fresh  // Each closes its ports, apart from the one on which it heard the request.
+  | isolate_fresh     // Each closes its ports, apart from the one on which it heard the request.
   | probe
   | assign(serial: Name, address: Address)
 
@@ -43,8 +45,8 @@ pub data Status {
   linked: List<PortNumber>,  // Every port that has a cable, in order, whether it's open or closed.
 }
 
-// The unconfigured devices in sight. One that's alone names the port on which it heard the request.
-// Several garble each other's answers.
+// The unconfigured devices in sight, apart from quiet ones. One that's alone names the port on
+// which it heard the request. Several garble each other's answers.
 pub type Sight = nobody | one(Identity, uplink: PortNumber) | several
 
 // A request got no usable reply. It may have taken effect, and it may still do so.
