@@ -8,13 +8,13 @@ import json
 import tasks
 import ./drawing { Drawing }
 import ./register { Entry, Register }
-import ./rules { OwnConnection }
+import ./rules { OwnConnection, WiringChanged }
 import ./walk { Finding, Walk }
 import ./wire { Interrupted, NoAnswer, Station, Wire }
 import ./wiring { Name, Socket }
 
 // Why the work on a network ended early.
-pub type Stop = no_answer | interrupted | own_connection | register_failed(Text)
+pub type Stop = no_answer | interrupted | own_connection | wiring_changed | register_failed(Text)
 
 pub data NetworkResult {
   name: Name,
@@ -239,12 +239,16 @@ fn configure(
     }
   }
 
-  var progress = Walk(network, register_file, known), stop: Stop? = none
-  progress.run() catch e {
+  var progress = Walk(network, known), stop: Stop? = none
+  {
+    progress.look()
+    progress.name_ready_devices(register_file)
+  } catch e {
     stop = match e {
       NoAnswer(_) => :no_answer
       Interrupted(_) => :interrupted
       OwnConnection(_) => :own_connection
+      WiringChanged(_) => :wiring_changed
       io.Error(error) => register_failure("{error}")
       json.Error(error) => register_failure("{error}")
     }

@@ -127,13 +127,13 @@ test "whatever is lost or late, no address is wrong, and another run finishes th
 
 test "an assignment that arrives late still finds its device alone" {
   results =
-    simulate(replay: "late_request(Wire.send, 7, 1001ms)", () => run(drawn_cells([1]), file))
+    simulate(replay: "late_request(Wire.send, 27, 1001ms)", () => run(drawn_cells([1]), file))
   expect results[0].stop == :no_answer and Wire.devices()[0].address == ip(10)
 }
 
 test "a run that's canceled opens the ports again" {
   results = with Wire = Delays(real_cells([1, 2])) {
-    tasks.limit_waits(70ms * each(0..38), () => run(drawn_cells([1, 2]), file))
+    tasks.limit_waits(70ms * each(0..52), () => run(drawn_cells([1, 2]), file))
   }
 
   expect results.all(ended => ended.stop == :interrupted)
@@ -174,9 +174,9 @@ Spoiler is Wire {
   }
 }
 
-// Two for the survey, one to look for fresh devices, five for the switch, six for each drive, and
-// one to open the ports again.
-const requests_per_cell = 27
+// Two for the survey and two to start the look, which takes four for the switch and five for each
+// drive. Two to start naming, two for the switch, three for each drive, and one to open the ports.
+const requests_per_cell = 37
 
 test "a missing or garbled answer to any request stops that network, and only that one" {
   spoiled = each(1..=requests_per_cell)
@@ -203,14 +203,14 @@ fn is_opening_reported(results: [NetworkResult]) -> Bool {
 
 test "an opened port is reported, whichever later request gets no answer"
     with Wire = with_closed_port() {
-  spoiled = each(2..=requests_per_cell + 3)  // A configured switch takes three more.
+  spoiled = each(2..=requests_per_cell + 7)  // A configured switch takes seven more.
   results = with Wire = Spoiler { spoiled, is_garbled: false } { run(drawn_cells([1]), file) }
   expect results[0].stop == :no_answer and is_opening_reported(results)
 }
 
 test "an opened port is reported, whenever the run is canceled" with Wire = with_closed_port() {
   results = with Wire = Delays(real_cells([1])) {
-    tasks.limit_waits(70ms * each(0..45), () => run(drawn_cells([1]), file))
+    tasks.limit_waits(70ms * each(0..65), () => run(drawn_cells([1]), file))
   }
 
   expect is_opening_reported(results) == Wire.devices()[0].closed.is_empty()
@@ -255,6 +255,36 @@ test "whatever is lost or late, a miswired plant gets no wrong address" {
   }
 }
 
+test "no address is given until all of a network has been seen" {
+  _ = run(drawn_cells([1]), file)
+  requests = Wire.send.calls.map(call => call.args.request)
+  first = requests.find_where(request => request is :assign(_, _)) else panic("none was given")
+  expect requests[..first].count(request => request is :keep_quiet(_)) == 4
+}
+
+// Puts another drive in the place of B1, once the look is over.
+data Fitter {}
+
+Fitter is Wire {
+  fn send(self, network: Str, request: wire.Request) -> Wire.send {
+    if request is :assign("S1", _) {
+      var real = Wire.plant()
+      real.networks[0].devices[2].serial = "new"
+      Wire.rebuild(real)
+    }
+
+    Wire.send(network, request)
+  }
+}
+
+test "a device that's replaced after it was seen stops its network" {
+  results = with Wire = Fitter {} { run(drawn_cells([1]), file) }
+  expect results[0].stop == :wiring_changed
+  expect Wire.devices()[..4].map(device => device.address) == [ip(10), ip(11), none, none]
+  expect results[0].findings[2..].all(finding => finding.outcome is :not_reached)
+  expect Wire.devices().all(device => device.closed.is_empty())
+}
+
 // Standard error, with a reader that stops for a minute at one line. No task runs meanwhile.
 shared type StalledLog { lines_to_go: Int }
 
@@ -267,8 +297,8 @@ StalledLog is Log {
   }
 }
 
-// Two to open every port, two for the switch, and three for each drive.
-const changes_per_cell = 13
+// Three to open every port, two to isolate, two for the switch, and four for each drive.
+const changes_per_cell = 19
 
 test "whichever line of the log has to wait for its reader, every network is finished" {
   with Log = StalledLog { lines_to_go: each(1..=2 * changes_per_cell) } {

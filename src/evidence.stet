@@ -48,7 +48,15 @@ spec fn answered_alone(found: Identity, socket: Socket?) -> Bool {
 // Such a device was asked for its ports. Its finding has the uplink that it named, and each of its
 // other cables has a finding too.
 pub spec fn lists_its_cables(finding: Finding, findings: [Finding]) -> Bool {
-  will_list_its_cables(finding, findings, [])
+  if finding.outcome is :assigned(found) | :kept(found) and finding.drawn is some(drawn) {
+    any Wire.send(_, question) returned :reply(:status(status)) {
+      question == :status(found.serial)
+        and finding.uplink == status.uplink
+        and every port in status.linked {
+          port == status.uplink or is_listed(Socket { device: drawn.name, port }, findings)
+        }
+    }
+  }
 }
 
 // The device with this one's address said that it has the drawn uplink, and no cable that isn't
@@ -65,43 +73,6 @@ pub spec fn is_cabled_as_drawn(device: drawing.Device, network: drawing.Network)
   }
 }
 
-// The rest is for the walk's own proof.
-
-// Like `lists_its_cables`, where a cable may still be among the `pending` places.
-spec fn will_list_its_cables(finding: Finding, findings: [Finding], pending: [Place]) -> Bool {
-  if finding.outcome is :assigned(found) | :kept(found) and finding.drawn is some(drawn) {
-    any Wire.send(_, question) returned :reply(:status(status)) {
-      question == :status(found.serial)
-        and finding.uplink == status.uplink
-        and every port in status.linked {
-          port == status.uplink or is_listed(Socket { device: drawn.name, port }, findings, pending)
-        }
-    }
-  }
-}
-
-spec fn is_listed(on: Socket, findings: [Finding], pending: [Place]) -> Bool {
-  opaque
-  (any finding in findings { finding.on == on }) or any place in pending { place.on == on }
-}
-
-// Each pending place has a port, and that's where its device is drawn.
-spec fn are_drawn_in(places: [Place], network: drawing.Network) -> Bool {
-  every place in places {
-    place.socket is some(real)
-      and if place.drawn is some(device) {
-        network.devices.has(device) and rules.is_drawn_on(network, device, real)
-      }
-  }
-}
-
-// Some device's cables were found swapped, so a finding's port may not be the drawn one.
-spec fn has_other_uplink(findings: [Finding]) -> Bool {
-  any finding in findings {
-    finding.uplink is some(real) and finding.drawn is some(drawn) and real != drawn.uplink
-  }
-}
-
-spec fn is_drawn_port(on: Socket?, drawn: drawing.Device?, network: drawing.Network) -> Bool {
-  if on is not none and drawn is some(device) { network.devices.has(device) and on == device.on }
+spec fn is_listed(on: Socket, findings: [Finding]) -> Bool {
+  any finding in findings { finding.on == on }
 }

@@ -147,7 +147,7 @@ test "--verbose shows the networks being worked on side by side" with scenarios 
 test "Ctrl-C opens the ports, and keeps and reports what was done" with scenarios {
   with_job(right_plant.replace(`"delay_ms": 20`, `"delay_ms": 1000`), () => {
     process = start_command("job")
-    wait(15s)
+    wait(32.5s)
     process.signal(:int)
     expect process.wait_for_exit(10s) == 130
     expect process.stdout().contains("Network filling (stopped: interrupted)\n")
@@ -196,11 +196,11 @@ test "the report explains every other kind of trouble" with scenarios {
 test "a register that's damaged during a run stops the assignments" with scenarios {
   with_job(right_plant.replace(`"delay_ms": 20`, `"delay_ms": 1000`), () => {
     process = start_command("job")
-    wait(8s)
+    wait(31.5s)
     write_file("job/register.json", "[]")
     expect process.wait_for_exit(1m) == 3
     expect process.stdout().contains("Network filling (stopped: the register couldn't be updated: ")
-    expect saved_addresses() == ["SW-4410 10.0.1.1", "SW-9052 10.0.2.1"]
+    expect saved_addresses() == ["SW-4410 10.0.1.1", "SW-9052 10.0.2.1", "DR-3318 10.0.2.11"]
     expect saved_devices().all(device => device.closed.is_empty())
   })
 }
@@ -243,7 +243,7 @@ test "whenever the command is held up, it ends the same way" with scenarios {
     scenarios.remove_file("job/register.json")
 
     process = start_command("job")
-    wait(15ms * each(0..60))
+    wait(15ms * each(0..76))
 
     // After 30 s, the simulated disk would fail a file call that the pause falls in.
     scenarios.main_host().pause(each(1990ms, 29s))
@@ -274,7 +274,7 @@ test "whenever one of the job's files is edited, the edit is kept" with scenario
 
   with_job(right_plant, () => {
     process = start_command("job")
-    wait(20ms * each(1..45))
+    wait(20ms * each(1..57))
     is_in_the_way = file == "job/plant.json" and saved_addresses() != right_addresses
     write_file(file, edited)
 

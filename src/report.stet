@@ -102,6 +102,7 @@ fn row(finding: Finding) -> List<Text> {
 fn outcome_text(finding: Finding) -> Text {
   match finding.outcome {
     :assigned(_) => "assigned"
+    :ready(_) => "ready"
     :kept(_) => "already configured"
     :missing => "missing"
     :silent => "there's a cable, but nothing answers"
@@ -128,6 +129,7 @@ fn stop_text(stop: Stop) -> Text {
     :no_answer => "a request got no answer"
     :interrupted => "interrupted"
     :own_connection => "going on would have closed the command's own connection"
+    :wiring_changed => "the wiring changed during the run"
     :register_failed(reason) => "the register couldn't be updated: {reason}"
   }
 }

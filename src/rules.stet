@@ -10,6 +10,7 @@ import ./wiring { Address, Name, PortNumber, Socket }
 // What was found at one place in the wiring, and what was done about it.
 pub type Outcome =
   | assigned(Identity)
+  | ready(Identity)  // It's fresh, and nothing stands in the way of naming it.
   | kept(Identity)   // It already had the right address.
   | missing          // The port has no cable that leads onward.
   | silent           // There's a cable, but nothing answers.
@@ -25,11 +26,17 @@ pub type Outcome =
 pub fn Outcome.device(self) -> Identity? {
   match self {
     :assigned(found) | :kept(found) | :extra(found) | :wrong_type(found) | :taken(found, _) => found
-    :wrong_uplink(found, _, _) => found
+    :ready(found) | :wrong_uplink(found, _, _) => found
     :wrong_address(station) => station.identity
     :missing | :silent | :crowded | :not_reached => none
   }
 }
+
+// The device has its drawn address, or is about to get it.
+pub fn Outcome.is_accepted(self) -> Bool { self is :assigned(_) | :ready(_) | :kept(_) }
+
+// A place no longer holds just the fresh device that was found there.
+pub data WiringChanged {}
 
 // The command was about to close the port that it's connected through.
 pub data OwnConnection {}
@@ -50,8 +57,8 @@ pub spec fn has_seen_fresh_device() -> Bool {
   }
 }
 
-// The latest request found exactly one unconfigured device, with this serial number. It has the
-// drawn type, and its cable comes in on the drawn uplink.
+// The latest request found exactly one unconfigured device, with this serial number, and none is
+// quiet. It has the drawn type, and its cable comes in on the drawn uplink.
 pub spec fn is_alone_in_sight(network: Str, serial: Str, drawn: drawing.Device) -> Bool {
   last Wire.send(asked, question) returned :reply(:sight(:one(seen, uplink)))
     and asked == network
@@ -59,6 +66,14 @@ pub spec fn is_alone_in_sight(network: Str, serial: Str, drawn: drawing.Device) 
     and seen.serial == serial
     and seen.model == drawn.model
     and uplink == drawn.uplink
+    and is_none_quiet()
+}
+
+// Each request to keep quiet has been followed by one that opened every port.
+pub spec fn is_none_quiet() -> Bool {
+  after Wire.send(_, request) returned _ {
+    if request is :keep_quiet(_) { Wire.send(request: :open_all) returned :reply(:opened(_)) }
+  }
 }
 
 // The device confirmed this address when it was given it, or answered with it at its place.
@@ -99,10 +114,16 @@ pub spec fn was_opened_last(real: Socket) -> Bool {
     }
 }
 
+// No port has been opened by itself since all of them were.
+pub spec fn is_at_computer() -> Bool {
+  after Wire.send(_, request) returned _ {
+    if request is :open(_) { Wire.send(request: :open_all) returned :reply(:opened(_)) }
+  }
+}
+
 // The drawing has `device` on the port that was opened last. Before any is, it's the first device.
 pub spec fn is_exposed(network: drawing.Network, device: drawing.Device) -> Bool {
-  (device == network.devices[0]
-      and every Wire.send(_, request) returned _ { request is not :open(_) | :open_all })
+  (device == network.devices[0] and is_at_computer())
     or any Wire.send(_, request) returned _ {
       request is :open(real) and was_opened_last(real) and is_drawn_on(network, device, real)
     }
@@ -121,36 +142,9 @@ pub fn close_port(network: Str, socket: Socket) {
   wire.order(network, :close(socket))
 }
 
-// Gives the address of `drawn` to the unconfigured device in sight, if that's allowed. `known` is
-// the register as it was after the survey.
-pub fn name_device_in_sight(
-  network: Str,
-  drawn: drawing.Device?,
-  register_file: Path,
-  known: Register,
-) -> Outcome {
-  claim before Wire.send(to, request) {
-    if request is :assign(serial, address) {
-      drawn is some(device) and address == device.address and is_alone_in_sight(to, serial, device)
-    }
-  }
-
-  // The register has the address first, since a request that gets no reply may still take effect.
-  claim before Wire.send(_, request) {
-    if request is :assign(serial, address) {
-      register.reserve_in_file(file: register_file, address: address, serial: serial) returned _
-    }
-  }
-
-  // It only reports an assignment that the device confirmed.
-  claim if succeeds and result is :assigned(named) {
-    drawn is some(device)
-      and Wire.send(
-        network: network,
-        request: :assign(named.serial, device.address),
-      ) returned :reply(:done)
-  }
-
+// Compares the unconfigured device that can be heard with the one that's drawn in its place.
+// `known` is the register as it was after the survey.
+pub fn judge_device_in_sight(network: Str, drawn: drawing.Device?, known: Register) -> Outcome {
   (seen, uplink) = match wire.probe(network) {
     :nobody => return :silent
     :several => return :crowded
@@ -165,10 +159,43 @@ pub fn name_device_in_sight(
 
   // The file alone won't do, since somebody may have deleted or edited it during the run.
   if known.rival(device.address, seen.serial) is some(by) { return :taken(seen, by) }
-  register.reserve_in_file(register_file, device.address, seen.serial) catch Taken(taken) {
-    return :taken(seen, taken.by)
+  :ready(seen)
+}
+
+// Gives the address of `drawn` to a device that was found ready, if it's alone in sight and that's
+// still allowed. No device may be quiet.
+pub fn name_device_in_sight(
+  network: Str,
+  ready: Identity,
+  drawn: drawing.Device,
+  register_file: Path,
+  known: Register,
+) -> Outcome {
+  claim before Wire.send(to, request) {
+    if request is :assign(serial, address) {
+      address == drawn.address and is_alone_in_sight(to, serial, drawn)
+    }
   }
 
-  wire.order(network, :assign(seen.serial, device.address))
-  :assigned(seen)
+  // The register has the address first, since a request that gets no reply may still take effect.
+  claim before Wire.send(_, request) {
+    if request is :assign(serial, address) {
+      register.reserve_in_file(file: register_file, address: address, serial: serial) returned _
+    }
+  }
+
+  // It only reports an assignment that the device confirmed.
+  claim if succeeds and result is :assigned(named) {
+    Wire.send(network: network, request: :assign(named.serial, drawn.address)) returned :reply(
+      :done
+    )
+  }
+
+  if judge_device_in_sight(network, drawn, known) != :ready(ready) { fail WiringChanged {} }
+  register.reserve_in_file(register_file, drawn.address, ready.serial) catch Taken(taken) {
+    return :taken(ready, taken.by)
+  }
+
+  wire.order(network, :assign(ready.serial, drawn.address))
+  :assigned(ready)
 }

@@ -18,11 +18,15 @@ const file: Path = "register.json"
 fn identity(serial: Name) -> Identity { Identity { serial, model: "drive" } }
 
 // The register was empty when the run began, so only its file can refuse an address.
-fn name_as(wanted: drawing.Device?) -> Outcome {
-  name_device_in_sight("line", wanted, file, register.note_in_file("empty.json", []))
-}
+fn known() -> Register { register.note_in_file("empty.json", []) }
 
-fn name_belt() -> Outcome { name_as(drawn("belt", "drive", 2)) }
+fn belt() -> drawing.Device { drawn("belt", "drive", 2) }
+
+fn judge_as(wanted: drawing.Device?) -> Outcome { judge_device_in_sight("line", wanted, known()) }
+
+fn name_as(serial: Name, wanted: drawing.Device) -> Outcome {
+  name_device_in_sight("line", identity(serial), wanted, file, known())
+}
 
 fn configured_count() -> Int { wire.roll_call("line").size }
 
@@ -33,34 +37,44 @@ test "the port that leads to the computer stays open" {
 
 test "the one device in sight gets its address" {
   close_port("line", socket("S", 1))
-  expect name_belt() == :assigned(identity("B"))
+  expect judge_as(belt()) == :ready(identity("B"))
+  expect name_as("B", belt()) == :assigned(identity("B"))
   expect wire.roll_call("line").has(Station { identity: identity("B"), address: ip(2) })
-  expect name_belt() == :silent
+  expect judge_as(belt()) == :silent
 }
 
 test "two devices in sight get nothing" {
-  expect name_belt() == :crowded and configured_count() == 1
+  expect judge_as(belt()) == :crowded
+  expect name_as("B", belt()) fails WiringChanged {}
+  expect configured_count() == 1
 }
 
 test "a device that isn't drawn, or is of another type, gets nothing" {
   close_port("line", socket("S", 1))
-  expect name_as(none) == :extra(identity("B"))
-  expect name_as(drawn("eye", "sensor", 2)) == :wrong_type(identity("B"))
+  expect judge_as(none) == :extra(identity("B"))
+  expect judge_as(drawn("eye", "sensor", 2)) == :wrong_type(identity("B"))
+  expect name_as("B", drawn("eye", "sensor", 2)) fails WiringChanged {}
+  expect configured_count() == 1
+}
+
+test "a device that has taken the place of the one that was ready gets nothing" {
+  close_port("line", socket("S", 1))
+  expect name_as("A", belt()) fails WiringChanged {}
   expect configured_count() == 1
 }
 
 test "a second device doesn't get the same address" {
   close_port("line", socket("S", 1))
-  _ = name_belt()
+  _ = name_as("B", belt())
   wire.order("line", :open(socket("S", 1)))
-  expect name_belt() == :taken(identity("A"), "B") and configured_count() == 2
+  expect name_as("A", belt()) == :taken(identity("A"), "B") and configured_count() == 2
 }
 
 test "nothing is assigned if the register can't be saved" {
   close_port("line", socket("S", 1))
-  known = register.note_in_file("empty.json", [])
+  empty = known()
   Disk.free_bytes = 0
-  expect name_device_in_sight("line", drawn("belt", "drive", 2), file, known) fails io.Error {
+  expect name_device_in_sight("line", identity("B"), belt(), file, empty) fails io.Error {
     reason: :full,
     ..,
   }

@@ -1,14 +1,15 @@
-// Works through one network from the computer outward, exposing one place at a time.
+// Works through one network from the computer outward, exposing one place at a time. It does so
+// twice: first to see all of the wiring, and then to name the devices that are ready.
 //
-// Between two places, no unconfigured device is in sight: each port that leads onward from a
-// finished device is closed until its turn, and is closed again if its device is refused. So
-// whatever appears when a port is opened has to be plugged into that port.
+// Between two places, no unconfigured device can be heard: each port that leads onward from a
+// finished device is closed until its turn, and each fresh device that was found is quiet or has
+// been named. So whatever appears when a port is opened has to be plugged into that port.
 //
 // A network with no unconfigured device may be a running line. It has nothing to hide, so the walk
 // only asks questions there.
 must only panic explicitly
 
-part evidence
+part evidence, naming
 
 import ./drawing
 import ./register { Register }
@@ -22,122 +23,74 @@ pub data Finding {
   on: Socket?,
   drawn: drawing.Device?,
   outcome: Outcome,
-  uplink: PortNumber? = none,  // The device's real uplink port, if it could be asked.
+  uplink: PortNumber? = none,  // The device's real uplink port, unless it's refused.
 }
 
 pub fn Finding.not_reached(drawn: drawing.Device) -> Finding {
   Finding { on: drawn.on, drawn, outcome: :not_reached }
 }
 
-// A place that's still to be visited.
 type Place {
+  parent: Int?,     // The position of the visit to the device that has the port.
   socket: Socket?,  // The port that exposes it, by serial number. The computer has none to switch.
   on: Socket?,      // The same port, as in a Finding.
   drawn: drawing.Device?,
   has_cable: Bool,
 }
 
+// What was found at one place.
+type Visit {
+  place: Place,
+  outcome: Outcome,
+  status: Status? = none,  // The ports of the device there, if the walk went on past it.
+  blocker: Name? = none,   // The first device on the way from the computer that isn't accepted.
+}
+
+fn Visit.finding(self) -> Finding {
+  uplink: PortNumber? = if @outcome.is_accepted() { @status?.uplink } else { none }
+  Finding { on: @place.on, drawn: @place.drawn, outcome: @outcome, uplink }
+}
+
 pub type Walk {
   network: read drawing.Network,
-  register_file: Path,
   known: read Register,  // The register, with every address that was in use when the run began.
-  findings: List<Finding> = [],
+  visits: List<Visit> = [],
 }
 
-pub fn Walk.new(network: drawing.Network, register_file: Path, known: Register) -> Walk {
-  Walk { network, register_file, known }
-}
+pub fn Walk.new(network: drawing.Network, known: Register) -> Walk { Walk { network, known } }
 
-// All ports have to be open beforehand, and some are left closed. If it fails, what it has found so
-// far is kept.
-pub fn Walk.run(edit self) {
-  proved require @findings.is_empty()
-  claim identical(@network, old @network)
-  claim every finding in @findings { is_confirmed(finding) }
-  claim if succeeds {
-    every finding in @findings {
-      is_kept_in_place(finding, @network) and lists_its_cables(finding, @findings)
-    }
-  }
-
-  claim if succeeds and are_as_drawn(@findings) {
-    every finding in @findings {
-      finding.drawn is some(drawn) and is_cabled_as_drawn(drawn, @network)
-    }
-  }
-
+// Compares the wiring with the drawing, and gives no address. All ports have to be open beforehand,
+// and some are left closed. If it fails, what it has found so far is kept.
+pub fn Walk.look(edit self) {
   is_running = wire.probe(@network.name) is :nobody
-  first = Place { socket: none, on: none, drawn: @network.devices[0], has_cable: true }
-  var pending = @visit(first, is_running).reversed()
-  while pending.pop() is some(place) {
-    invariant are_drawn_in(pending, @network) and identical(@network, old @network)
-    invariant every finding in @findings { is_confirmed(finding) }
-    invariant every finding in @findings { is_kept_in_place(finding, @network) }
-    invariant every finding in @findings { will_list_its_cables(finding, @findings, pending) }
-    invariant has_other_uplink(@findings)
-      or every finding in @findings { is_drawn_port(finding.on, finding.drawn, @network) }
-    invariant has_other_uplink(@findings)
-      or every next in pending { is_drawn_port(next.on, next.drawn, @network) }
+  if not is_running { wire.order(@network.name, :isolate_fresh) }
 
-    spec earlier = @findings
-    spec rest = pending
-    behind = @visit(place, is_running)
-    pending.append(behind.reversed())
-    prove every on: Socket {
-      if is_listed(on, earlier, rest + [place]) or is_listed(on, [], behind) {
-        is_listed(on, @findings, pending)
-      }
-    }
-
-    prove every finding in earlier { will_list_its_cables(finding, @findings, pending) }
-    prove will_list_its_cables(@findings[@findings.size - 1], @findings, pending)
+  first = Place {
+    parent: none,
+    socket: none,
+    on: none,
+    drawn: @network.devices[0],
+    has_cable: true,
   }
 
-  // If all is as drawn, then each port that has a finding is one that the drawing uses.
-  prove if are_as_drawn(@findings) {
-    every on: Socket {
-      if is_listed(on, @findings, []) {
-        any child in @network.devices { child.on == on }
-      }
-    }
-  }
+  var pending: List<Place> = [first]
+  while pending.pop() is some(place) { pending.append(@visit(place, is_running).reversed()) }
 }
 
 // The findings in the order of the walk, and then one for each drawn device that it didn't get to.
+// That includes any that was ready, but wasn't named.
 pub fn Walk.comparison(self) -> List<Finding> {
   claim covers_drawing(result, @network)
-  claim every finding in @findings { result.has(finding) }
-  claim every finding in result {
-    @findings.has(finding)
-      or any device in @network.devices { finding == Finding.not_reached(device) }
-  }
 
-  visited = Set.of(@findings.filter_map(finding => finding.drawn))
+  findings = @visits.filter(visit => visit.outcome is not :ready(_)).map(Visit.finding)
+  visited = Set.of(findings.filter_map(finding => finding.drawn))
   unvisited = @network.devices.filter(device => not visited.has(device))
-  @findings + unvisited.map(Finding.not_reached)
+  findings + unvisited.map(Finding.not_reached)
 }
 
-// Returns the places right behind this one. It only goes on past a device that's as drawn, since
-// the drawing says nothing about what's behind any other.
+// Returns the places right behind this one. It only goes on past a device that's as drawn.
 fn Walk.visit(edit self, place: Place, is_running: Bool) -> List<Place> {
-  claim if succeeds and (if place.drawn is some(drawn) { @network.devices.has(drawn) }) {
-    are_drawn_in(result, @network)
-  }
-
-  claim identical(@network, old @network)
-  claim every finding in @findings { (old @findings).has(finding) or is_confirmed(finding) }
-  claim if succeeds {
-    @findings.last() is some(added)
-      and @findings == old @findings + [added]
-      and added.on == place.on
-      and added.drawn == place.drawn
-      and is_confirmed(added)
-      and (if added.outcome is :kept(found) { answered_alone(found, place.socket) })
-      and will_list_its_cables(added, [], result)
-      and (has_other_uplink([added])
-        or every next in result { is_drawn_port(next.on, next.drawn, @network) })
-  }
-
+  network = @network.name
   outcome: Outcome = if not place.has_cable {
     :missing
   } else if is_running {
@@ -146,19 +99,24 @@ fn Walk.visit(edit self, place: Place, is_running: Bool) -> List<Place> {
     @expose(place)
   }
 
-  @findings.push(Finding { on: place.on, drawn: place.drawn, outcome })
-
-  if outcome is :assigned(identity) | :kept(identity) and place.drawn is some(drawn) {
-    status = wire.status(@network.name, identity.serial)
-    @findings[@findings.size - 1].uplink = status.uplink
-    return @places_behind(identity.serial, drawn, status)
+  if outcome is :ready(found) | :kept(found) and place.drawn is some(drawn) {
+    status = wire.status(network, found.serial)
+    if outcome is :ready(_) { wire.order(network, :keep_quiet(found.serial)) }
+    @visits.push(Visit { place, outcome, status })
+    return @places_behind(@visits.size - 1, found.serial, drawn, status)
   }
 
-  if not is_running and place.has_cable and place.socket is some(socket) {
-    rules.close_port(@network.name, socket)
-  }
-
+  @visits.push(Visit { place, outcome })
+  if not is_running and place.has_cable { place.close(network) }
   []
+}
+
+fn Place.open(self, network: Str) {
+  if @socket is some(socket) { wire.order(network, :open(socket)) }
+}
+
+fn Place.close(self, network: Str) {
+  if @socket is some(socket) { rules.close_port(network, socket) }
 }
 
 // Finds what's at a place without changing anything. No unconfigured device may be in sight.
@@ -170,28 +128,16 @@ fn Walk.look_at(self, place: Place) -> Outcome {
   }
 }
 
-// Opens a place, hides what's behind the device there, and names that device if it's fresh.
+// Opens a place, and hides what's behind the device there. Fresh devices have to be isolated.
 fn Walk.expose(self, place: Place) -> Outcome {
-  claim if succeeds and result is :assigned(found) | :kept(found) {
-    place.drawn is some(drawn)
-      and found.model == drawn.model
-      and rules.has_address(found.serial, drawn.address)
-  }
-
-  claim if succeeds and result is :kept(found) { answered_alone(found, place.socket) }
-
   network = @network.name
-  if place.socket is some(socket) { wire.order(network, :open(socket)) }
-
+  place.open(network)
   match wire.neighbors(network, place.socket) {
-    [] => {
-      wire.order(network, :isolate_fresh)
-      rules.name_device_in_sight(network, place.drawn, @register_file, @known)
-    }
+    [] => rules.judge_device_in_sight(network, place.drawn, @known)
     [station] => {
       close_onward_ports(network, station.identity.serial)
 
-      // A fresh device that's still in sight shares the port, through an unmanaged switch.
+      // A fresh device that can still be heard shares the port, through an unmanaged switch.
       if wire.probe(network) is :nobody { judge(station, place.drawn, @known) } else { :crowded }
     }
     else => :crowded
@@ -216,7 +162,13 @@ fn judge(station: Station, drawn: drawing.Device?, known: Register) -> Outcome {
 }
 
 // A place for each port of a device that has a cable leading onward, or is drawn with one.
-fn Walk.places_behind(self, serial: Name, parent: drawing.Device, status: Status) -> List<Place> {
+fn Walk.places_behind(
+  self,
+  at: Int,
+  serial: Name,
+  parent: drawing.Device,
+  status: Status,
+) -> List<Place> {
   claim every place in result {
     place.socket is some(real)
       and real.device == serial
@@ -250,6 +202,7 @@ fn Walk.places_behind(self, serial: Name, parent: drawing.Device, status: Status
 
   cabled = Set.of(status.linked.filter(port => port != status.uplink))
   cabled.union(Set.of(children.keys())).keys().sorted().map(port => Place {
+    parent: at,
     socket: Socket { device: serial, port },
     on: Socket { device: parent.name, port },
     drawn: children.get(port),

@@ -27,6 +27,7 @@ fn as_drawn() -> List<plant.Device> {
 fn word(outcome: Outcome) -> Text {
   match outcome {
     :assigned(found) => "={found.serial}"
+    :ready(found) => "ready {found.serial}"
     :kept(found) => "kept {found.serial}"
     :extra(found) => "extra {found.serial}"
     :wrong_type(found) => "wrong type {found.serial}"
@@ -49,8 +50,9 @@ fn walked(devices: [plant.Device]) -> Text {
 
     known = register.note_in_file("register.json", in_use)
     network = cell()
-    var walk = Walk(network, "register.json", known)
-    walk.run()
+    var walk = Walk(network, known)
+    walk.look()
+    walk.name_ready_devices("register.json")
     walk.comparison().map(found => "{found.drawn?.name else "?"} {word(found.outcome)}").join(", ")
   }
 }
