@@ -98,10 +98,24 @@ test "a replacement doesn't get the old device's address" with Wire = refereed(r
   expect Wire.plant() == real
 }
 
-test "a configured device behind a refused one is listed" {
+test "a configured device behind a refused one is found in its place" {
   var real = real_cells([1])
   real.networks[0].devices[1].model = "sensor"
   real.networks[0].devices[2].address = ip(12)
+  with Wire = refereed(real) {
+    ended = run(drawn_cells([1]), file)[0]
+    expect ended.findings[2].outcome is :kept(found) and found.serial == "B1"
+    expect ended.unplaced.is_empty()
+  }
+}
+
+test "a configured device behind a shared place is listed" {
+  var real = real_cells([1])
+  edit devices = real.networks[0].devices
+  devices.insert(1, samples.hub("H", socket("S1", 2)))
+  devices[2].on = socket("H", 2)
+  devices[3].address = ip(12)
+  devices[4].on = socket("H", 3)
   with Wire = refereed(real) {
     expect run(drawn_cells([1]), file)[0].unplaced.map(found => found.identity.serial) == ["B1"]
   }

@@ -65,16 +65,16 @@ test "a miswired plant is compared with the drawing" with scenarios {
        computer    cabinet   switch  10.0.1.1   SW-4410  assigned
        cabinet:2   infeed    drive   10.0.1.11  DR-7731  assigned
     !  infeed:2    carousel  drive   10.0.1.12  DR-0284  wrong uplink: port 2, not 1
+    !  carousel:1  outfeed   drive   10.0.1.13  DR-5509  held back by carousel
     !  cabinet:3   level     sensor  10.0.1.21  -        missing
     !  cabinet:4   -         -       -          SE-1163  not in the drawing: found sensor
-    !  carousel:2  outfeed   drive   10.0.1.13  -        not reached
 
     Network packing
        PLACE      NAME     TYPE    ADDRESS    SERIAL   RESULT
        computer   cabinet  switch  10.0.2.1   SW-9052  assigned
     !  cabinet:2  belt     drive   10.0.2.11  SE-6620  wrong type: found sensor
+    !  belt:2     lift     drive   10.0.2.12  DR-8846  held back by belt
        cabinet:3  gate     sensor  10.0.2.21  SE-2975  assigned
-    !  belt:2     lift     drive   10.0.2.12  -        not reached
 
     9 devices drawn: 4 assigned now, 0 already configured, 5 not.
     The wiring differs from the drawing.
@@ -168,7 +168,8 @@ test "the report explains every other kind of trouble" with scenarios {
       {"serial": "H1", "type": "hub", "on": {"device": "S", "port": 4}, "unmanaged": true},
       {"serial": "H2", "type": "hub", "on": {"device": "S", "port": 5}, "unmanaged": true, "ports": 3},
       {"serial": "D", "type": "sensor", "on": {"device": "H2", "port": 2}},
-      {"serial": "E", "type": "sensor", "on": {"device": "H2", "port": 3}}
+      {"serial": "E", "type": "sensor", "on": {"device": "H2", "port": 3}},
+      {"serial": "F", "type": "drive", "on": {"device": "E", "port": 2}, "address": "10.0.1.99"}
     ]}]}
     `
 
@@ -177,12 +178,12 @@ test "the report explains every other kind of trouble" with scenarios {
        PLACE       NAME      TYPE    ADDRESS    SERIAL  RESULT
        computer    cabinet   switch  10.0.1.1   S       assigned
     !  cabinet:2   infeed    drive   10.0.1.11  A       wrong address: it already has 10.0.1.21
+       infeed:2    carousel  drive   10.0.1.12  B       already configured
+    !  carousel:2  outfeed   drive   10.0.1.13  -       missing
     !  cabinet:3   level     sensor  10.0.1.21  C       the address belongs to A
     !  cabinet:4   -         -       -          -       there's a cable, but nothing answers
     !  cabinet:5   -         -       -          -       several devices share this port
-    !  infeed:2    carousel  drive   10.0.1.12  -       not reached
-    !  carousel:2  outfeed   drive   10.0.1.13  -       not reached
-    !  ?           -         -       -          B       place unknown: found drive at 10.0.1.12
+    !  ?           -         -       -          F       place unknown: found drive at 10.0.1.99
 
     Network packing (stopped: a request got no answer)
     """
@@ -223,6 +224,19 @@ test "emptying the register during a run doesn't free an address in use" with sc
     expect process.wait_for_exit(1m) == 1
     expect saved_addresses().filter(line => line.ends_with(" 10.0.1.11")) == ["SE-2975 10.0.1.11"]
     expect process.stdout().contains("DR-7731  the address belongs to SE-2975\n")
+  })
+}
+
+test "an address that's entered in the register during a run holds back what's behind its device"
+    with scenarios {
+  with_job(right_plant.replace(`"delay_ms": 20`, `"delay_ms": 1000`), () => {
+    process = start_command("job")
+    wait(8s)
+    write_file("job/register.json", `{"entries": [{"address": "10.0.1.11", "serial": "OLD"}]}`)
+    expect process.wait_for_exit(1m) == 1
+    expect process.stdout().contains("DR-7731  the address belongs to OLD\n")
+    expect process.stdout().count("  held back by infeed\n") == 2
+    expect saved_addresses() == right_addresses[..1] + right_addresses[4..]
   })
 }
 
@@ -311,9 +325,9 @@ test "a chain that's fed from its far end stays fresh until its cable is moved" 
        PLACE       NAME      TYPE    ADDRESS    SERIAL  RESULT
        computer    cabinet   switch  10.0.1.1   SW-1    assigned
     !  cabinet:2   infeed    drive   10.0.1.11  DR-3    wrong uplink: port 2, not 1
+    !  infeed:1    carousel  drive   10.0.1.12  DR-2    wrong uplink: port 2, not 1
+    !  carousel:1  outfeed   drive   10.0.1.13  DR-1    wrong uplink: port 2, not 1
        cabinet:3   level     sensor  10.0.1.21  SE-1    assigned
-    !  infeed:2    carousel  drive   10.0.1.12  -       not reached
-    !  carousel:2  outfeed   drive   10.0.1.13  -       not reached
 
     5 devices drawn: 2 assigned now, 0 already configured, 3 not.
     The wiring differs from the drawing.
@@ -427,7 +441,7 @@ test "a network's first device needs its drawn uplink too" with scenarios {
     Network line
        PLACE      NAME     TYPE    ADDRESS    SERIAL  RESULT
     !  computer   cabinet  switch  10.0.1.1   SW-1    wrong uplink: port 8, not 1
-    !  cabinet:2  infeed   drive   10.0.1.11  -       not reached
+    !  cabinet:2  infeed   drive   10.0.1.11  DR-1    held back by cabinet
 
     Network packing
       PLACE     NAME     TYPE    ADDRESS   SERIAL  RESULT

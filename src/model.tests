@@ -11,7 +11,7 @@ import ./samples { socket }
 import ./sites { Change, Changes, Layout, Layouts, Site, Step, Visits, max_ports }
 import ./walk { Finding }
 import ./wire { Identity, Station, Wire }
-import ./wiring { Socket }
+import ./wiring { Name, PortNumber, Socket }
 
 with Fs, Disk, FileInfo, FileControl = FakeDisk.new()
 
@@ -71,7 +71,8 @@ fn Model.outcome(self, devices: [Device], on: Socket?, wanted: drawing.Device?) 
 }
 
 // The findings for one place and all that's behind it. `on` is the real port, and `shown` is the
-// same port as the report calls it.
+// same port as the report calls it. `refused` has the devices on the way there that are neither
+// assigned nor already configured.
 fn Model.findings(
   self,
   plan: drawing.Network,
@@ -79,35 +80,49 @@ fn Model.findings(
   on: Socket?,
   shown: Socket?,
   wanted: drawing.Device?,
+  refused: [Name],
 ) -> List<Finding> {
-  outcome = @outcome(devices, on, wanted)
-  if outcome is not :assigned(_) | :kept(_) {
-    return [Finding { on: shown, drawn: wanted, outcome }]
+  var outcome = @outcome(devices, on, wanted)
+  [device] = occupants(devices, on) else return [Finding { on: shown, drawn: wanted, outcome }]
+  if outcome is :assigned(_) and refused.first() is some(first) {
+    outcome = :held_back(identity(device), first)
   }
 
-  parent = wanted else panic("only a drawn device is accepted")
-  device = occupants(devices, on)[0]
-  var all: List<Finding> = [Finding { on: shown, drawn: wanted, outcome, uplink: device.uplink }]
+  name = wanted?.name else device.serial
+  is_right = outcome is :assigned(_) | :kept(_)
+  uplink: PortNumber? = if is_right { device.uplink } else { none }
+  var all: List<Finding> = [Finding { on: shown, drawn: wanted, outcome, uplink }]
   for port in 1..=max_ports {
-    // The two cables of a two-port device may be swapped.
-    drawn_port = if device.ports != 2 {
-      port
-    } else if port == parent.uplink {
-      device.uplink
-    } else if port == device.uplink {
-      parent.uplink
-    } else {
-      port
-    }
-
-    child = plan.devices.first_where(found => found.on == socket(parent.name, drawn_port))
+    child = if wanted is some(parent) { drawn_child(plan, parent, device, port) } else { none }
     onward = socket(device.serial, port)
     if child is not none or devices.any(other => other.on == onward) {
-      all.append(@findings(plan, devices, onward, socket(parent.name, port), child))
+      above: List<Name> = if is_right { copy refused } else { refused + [name] }
+      all.append(@findings(plan, devices, onward, socket(name, port), child, above))
     }
   }
 
   all
+}
+
+// What's drawn for one real port of the device in `parent`'s place.
+fn drawn_child(
+  plan: drawing.Network,
+  parent: drawing.Device,
+  device: Device,
+  port: PortNumber,
+) -> drawing.Device? {
+  // The two cables of a two-port device may be swapped.
+  drawn_port = if device.ports != 2 {
+    port
+  } else if port == parent.uplink {
+    device.uplink
+  } else if port == device.uplink {
+    parent.uplink
+  } else {
+    port
+  }
+
+  plan.devices.first_where(found => found.on == socket(parent.name, drawn_port))
 }
 
 fn Model.result(self, plan: drawing.Network) -> NetworkResult {
@@ -115,7 +130,7 @@ fn Model.result(self, plan: drawing.Network) -> NetworkResult {
   var findings = List<Finding>(), unplaced = List<Station>(), opened = List<Socket>()
   if devices is some(real) {
     opened = opened_ports(real, with_ports_open(real))
-    findings = @findings(plan, real, none, none, plan.devices[0])
+    findings = @findings(plan, real, none, none, plan.devices[0], [])
     unplaced = stations(real).filter(station => {
       findings.all(finding => finding.outcome.device() != station.identity)
     })

@@ -11,7 +11,7 @@ pub fn Walk.name_ready_devices(edit self, register_file: Path) {
   wire.order(@network.name, :isolate_fresh)
 
   for at in 0..@visits.size {
-    @note_blocker(at)  // The register's file may have refused a device that was ready.
+    @hold_if_blocked(at)  // The register's file may have refused a device that was ready.
     if @visits[at].blocker is none { @revisit(at, register_file) }
   }
 }
@@ -27,15 +27,5 @@ fn Walk.revisit(edit self, at: Int, register_file: Path) {
     named = rules.name_device_in_sight(network, found, drawn, register_file, @known)
     @visits[at].outcome = named
     if named is not :assigned(_) { place.close(network) }
-  }
-}
-
-// The visits before this one have to have their blockers already.
-fn Walk.note_blocker(edit self, at: Int) {
-  parent = @visits[@visits[at].place.parent else return]
-  @visits[at].blocker = if parent.blocker is none and not parent.outcome.is_accepted() {
-    @visits[at].place.on?.device
-  } else {
-    parent.blocker
   }
 }

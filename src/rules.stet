@@ -20,13 +20,14 @@ pub type Outcome =
   | wrong_uplink(Identity, real: PortNumber, drawn: PortNumber)  // It's fresh, and stays so.
   | wrong_address(Station)
   | taken(Identity, by: Name)
+  | held_back(Identity, by: Name)  // It's fresh, and is behind a device that isn't accepted.
   | not_reached
 
 // The device that was found, if one could be told apart.
 pub fn Outcome.device(self) -> Identity? {
   match self {
     :assigned(found) | :kept(found) | :extra(found) | :wrong_type(found) | :taken(found, _) => found
-    :ready(found) | :wrong_uplink(found, _, _) => found
+    :ready(found) | :wrong_uplink(found, _, _) | :held_back(found, _) => found
     :wrong_address(station) => station.identity
     :missing | :silent | :crowded | :not_reached => none
   }

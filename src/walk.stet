@@ -9,7 +9,7 @@
 // only asks questions there.
 must only panic explicitly
 
-part evidence, naming
+part evidence, holding, naming
 
 import ./drawing
 import ./register { Register }
@@ -19,7 +19,8 @@ import ./wiring { Name, PortNumber, Socket }
 
 // One line of the comparison between the drawing and the real wiring.
 pub data Finding {
-  // The real port, on a device that's called by its drawn name. It's none at the computer.
+  // The real port, on a device that's called by its drawn name, or else by its serial number. It's
+  // none at the computer.
   on: Socket?,
   drawn: drawing.Device?,
   outcome: Outcome,
@@ -42,7 +43,7 @@ type Place {
 type Visit {
   place: Place,
   outcome: Outcome,
-  status: Status? = none,  // The ports of the device there, if the walk went on past it.
+  status: Status? = none,  // The ports of the device there, if one could be told apart.
   blocker: Name? = none,   // The first device on the way from the computer that isn't accepted.
 }
 
@@ -75,6 +76,8 @@ pub fn Walk.look(edit self) {
 
   var pending: List<Place> = [first]
   while pending.pop() is some(place) { pending.append(@visit(place, is_running).reversed()) }
+
+  @hold_back()
 }
 
 // The findings in the order of the walk, and then one for each drawn device that it didn't get to.
@@ -88,7 +91,7 @@ pub fn Walk.comparison(self) -> List<Finding> {
   findings + unvisited.map(Finding.not_reached)
 }
 
-// Returns the places right behind this one. It only goes on past a device that's as drawn.
+// Returns the places right behind this one. It goes on past any device that it can tell apart.
 fn Walk.visit(edit self, place: Place, is_running: Bool) -> List<Place> {
   network = @network.name
   outcome: Outcome = if not place.has_cable {
@@ -99,16 +102,15 @@ fn Walk.visit(edit self, place: Place, is_running: Bool) -> List<Place> {
     @expose(place)
   }
 
-  if outcome is :ready(found) | :kept(found) and place.drawn is some(drawn) {
-    status = wire.status(network, found.serial)
-    if outcome is :ready(_) { wire.order(network, :keep_quiet(found.serial)) }
-    @visits.push(Visit { place, outcome, status })
-    return @places_behind(@visits.size - 1, found.serial, drawn, status)
+  found = outcome.device() else {
+    @visits.push(Visit { place, outcome })
+    if not is_running and place.has_cable { place.close(network) }
+    return []
   }
 
-  @visits.push(Visit { place, outcome })
-  if not is_running and place.has_cable { place.close(network) }
-  []
+  status = wire.status(network, found.serial)
+  @visits.push(Visit { place, outcome, status })
+  @places_behind(@visits.size - 1, found.serial, place.drawn, status)
 }
 
 fn Place.open(self, network: Str) {
@@ -128,12 +130,17 @@ fn Walk.look_at(self, place: Place) -> Outcome {
   }
 }
 
-// Opens a place, and hides what's behind the device there. Fresh devices have to be isolated.
+// Opens a place, and hides what's behind the device there, which is left quiet if it's fresh. Fresh
+// devices have to be isolated beforehand.
 fn Walk.expose(self, place: Place) -> Outcome {
   network = @network.name
   place.open(network)
   match wire.neighbors(network, place.socket) {
-    [] => rules.judge_device_in_sight(network, place.drawn, @known)
+    [] => {
+      outcome = rules.judge_device_in_sight(network, place.drawn, @known)
+      if outcome.device() is some(found) { wire.order(network, :keep_quiet(found.serial)) }
+      outcome
+    }
     [station] => {
       close_onward_ports(network, station.identity.serial)
 
@@ -166,26 +173,31 @@ fn Walk.places_behind(
   self,
   at: Int,
   serial: Name,
-  parent: drawing.Device,
+  drawn: drawing.Device?,
   status: Status,
 ) -> List<Place> {
-  claim every place in result {
-    place.socket is some(real)
-      and real.device == serial
-      and place.on == Socket { device: parent.name, port: real.port }
-      and if place.drawn is some(device) {
-        @network.devices.has(device)
-          and device.on is some(on)
-          and on.device == parent.name
-          and real.port == real_port(on.port, parent.uplink, status)
-      }
-  }
-
   claim every port in status.linked {
     port == status.uplink
-      or any place in result { place.on == Socket { device: parent.name, port } }
+      or any place in result { place.on == Socket { device: drawn?.name else serial, port } }
   }
 
+  children = if drawn is some(parent) { @children_by_port(parent, status) } else { Map() }
+  cabled = Set.of(status.linked.filter(port => port != status.uplink))
+  cabled.union(Set.of(children.keys())).keys().sorted().map(port => Place {
+    parent: at,
+    socket: Socket { device: serial, port },
+    on: Socket { device: drawn?.name else serial, port },
+    drawn: children.get(port),
+    has_cable: cabled.has(port),
+  })
+}
+
+// The devices that are drawn on `parent`, by their real ports on the device that's in its place.
+fn Walk.children_by_port(
+  self,
+  parent: drawing.Device,
+  status: Status,
+) -> Map<PortNumber, drawing.Device> {
   var children = Map<PortNumber, drawing.Device>()
   for device in @network.devices {
     invariant every port, child in children {
@@ -200,14 +212,7 @@ fn Walk.places_behind(
     }
   }
 
-  cabled = Set.of(status.linked.filter(port => port != status.uplink))
-  cabled.union(Set.of(children.keys())).keys().sorted().map(port => Place {
-    parent: at,
-    socket: Socket { device: serial, port },
-    on: Socket { device: parent.name, port },
-    drawn: children.get(port),
-    has_cable: cabled.has(port),
-  })
+  children
 }
 
 // A device with two ports has only one way onward, so the next place in a daisy chain is certain

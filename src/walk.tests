@@ -34,6 +34,7 @@ fn word(outcome: Outcome) -> Text {
     :wrong_uplink(found, _, _) => "wrong uplink {found.serial}"
     :wrong_address(found) => "wrong address {found.identity.serial}"
     :taken(found, by) => "{found.serial} loses to {by}"
+    :held_back(found, by) => "{found.serial} waits for {by}"
     :missing => "missing"
     :silent => "silent"
     :crowded => "crowded"
@@ -73,10 +74,10 @@ test "a configured device is reached through a fresh one" {
   expect walked(devices) == "cabinet =S, belt =A, lift kept B, fan =C"
 }
 
-test "a device of the wrong type ends its chain, and is hidden from the next port" {
+test "a device of the wrong type holds back its chain, and is hidden from the next port" {
   var devices = as_drawn()
   devices[1].model = "sensor"
-  expect walked(devices) == "cabinet =S, belt wrong type A, fan =C, lift not reached"
+  expect walked(devices) == "cabinet =S, belt wrong type A, lift B waits for belt, fan =C"
 }
 
 test "a cable in the wrong port is one missing device and one extra" {
@@ -85,11 +86,11 @@ test "a cable in the wrong port is one missing device and one extra" {
   expect walked(devices) == "cabinet =S, belt =A, lift =B, fan missing, ? extra C"
 }
 
-test "a chain goes on past a device whose two cables are swapped, unless it's fresh" {
+test "a chain is named past a device whose two cables are swapped, unless it's fresh" {
   var devices = as_drawn()
   devices[1].uplink = 2
   devices[2].on = socket("A", 1)
-  expect walked(devices) == "cabinet =S, belt wrong uplink A, fan =C, lift not reached"
+  expect walked(devices) == "cabinet =S, belt wrong uplink A, lift B waits for belt, fan =C"
 
   devices[1] = at_address(devices[1], 2)
   expect walked(devices) == "cabinet =S, belt kept A, lift =B, fan =C"
@@ -100,7 +101,7 @@ test "the computer is plugged into a port that's drawn for a device" {
   devices[0].uplink = 3
   devices[3].on = socket("S", 1)
   expect walked(devices)
-    == "cabinet wrong uplink S, belt not reached, lift not reached, fan not reached"
+    == "cabinet wrong uplink S, ? extra C, belt A waits for cabinet, lift B waits for cabinet, fan missing"
 
   devices[0] = at_address(devices[0], 1)
   expect walked(devices) == "cabinet kept S, ? extra C, belt =A, lift =B, fan missing"
@@ -122,11 +123,27 @@ test "a cable that leads to nothing is silent" {
 test "an address that's in use further on isn't given out" {
   var devices = as_drawn()
   devices[3] = at_address(devices[3], 2)
-  expect walked(devices) == "cabinet =S, belt A loses to C, fan wrong address C, lift not reached"
+  expect walked(devices)
+    == "cabinet =S, belt A loses to C, lift B waits for belt, fan wrong address C"
 }
 
 test "a device that shares its address with another doesn't count as right" {
   var devices = as_drawn()
   for at in [2, 3] { devices[at] = at_address(devices[at], 3) }
   expect walked(devices) == "cabinet =S, belt =A, lift B loses to C, fan wrong address C"
+}
+
+test "a configured device between a refused one and a fresh one doesn't lift the hold" {
+  var devices = as_drawn()
+  devices[0].model = "router"
+  devices[1] = at_address(devices[1], 2)
+  expect walked(devices)
+    == "cabinet wrong type S, belt kept A, lift B waits for cabinet, fan C waits for cabinet"
+}
+
+test "a shared place behind a fresh device that's refused is hidden from the next port" {
+  var devices = as_drawn() + [hub("H", socket("A", 2)), drive("D", socket("H", 3))]
+  devices[1].model = "sensor"
+  devices.push(plant.Device { ..devices.remove(2), on: socket("H", 2) })
+  expect walked(devices) == "cabinet =S, belt wrong type A, lift crowded, fan =C"
 }
