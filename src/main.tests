@@ -576,8 +576,9 @@ test "a drawing with no networks is refused, and nothing is written" with scenar
   })
 }
 
-test "README.md's steps recover from a drive that was missing in mid-chain" with scenarios {
-  complete = plant.parse(right_plant)
+test "README.md's steps recover from a gap that shifted addresses" with scenarios {
+  var complete = plant.parse(right_plant)
+  complete.networks[0].devices[1].ports = 3  // So its chain isn't counted.
   var real = copy complete
   carousel = real.networks[0].devices.remove(2)
   real.networks[0].devices[2].on = carousel.on
@@ -595,5 +596,51 @@ test "README.md's steps recover from a drive that was missing in mid-chain" with
     write_file("job/register.json", "\{\"entries\": [{rows.join(", ")}]}")
 
     expect run_command("job").exit_code == 0 and saved_addresses() == right_addresses
+  })
+}
+
+test "a chain with a drive missing stays fresh" with scenarios {
+  drawn = `
+    {"networks": [{"name": "line", "devices": [
+      {"name": "cabinet", "type": "switch", "address": "10.0.1.1"},
+      {"name": "infeed", "type": "drive", "address": "10.0.1.11", "on": {"device": "cabinet", "port": 2}},
+      {"name": "rinser", "type": "drive", "address": "10.0.1.12", "on": {"device": "infeed", "port": 2}},
+      {"name": "filler", "type": "drive", "address": "10.0.1.13", "on": {"device": "rinser", "port": 2}},
+      {"name": "capper", "type": "drive", "address": "10.0.1.14", "on": {"device": "filler", "port": 2}},
+      {"name": "outfeed", "type": "drive", "address": "10.0.1.15", "on": {"device": "capper", "port": 2}},
+      {"name": "level", "type": "sensor", "address": "10.0.1.21", "on": {"device": "cabinet", "port": 3}}
+    ]}]}
+    `
+
+  real = `
+    {"networks": [{"name": "line", "devices": [
+      {"serial": "SW-1", "type": "switch", "ports": 8},
+      {"serial": "DR-1", "type": "drive", "on": {"device": "SW-1", "port": 2}},
+      {"serial": "DR-3", "type": "drive", "on": {"device": "DR-1", "port": 2}},
+      {"serial": "DR-4", "type": "drive", "on": {"device": "DR-3", "port": 2}},
+      {"serial": "DR-5", "type": "drive", "on": {"device": "DR-4", "port": 2}},
+      {"serial": "SE-1", "type": "sensor", "on": {"device": "SW-1", "port": 3}, "ports": 1}
+    ]}]}
+    `
+
+  expected = """
+    Network line
+       PLACE      NAME     TYPE    ADDRESS    SERIAL  RESULT
+       computer   cabinet  switch  10.0.1.1   SW-1    assigned
+    !  cabinet:2  infeed   drive   10.0.1.11  DR-1    held back: chain of 4, not 5
+    !  infeed:2   rinser   drive   10.0.1.12  DR-3    held back: chain of 4, not 5
+    !  rinser:2   filler   drive   10.0.1.13  DR-4    held back: chain of 4, not 5
+    !  filler:2   capper   drive   10.0.1.14  DR-5    held back: chain of 4, not 5
+    !  capper:2   outfeed  drive   10.0.1.15  -       missing
+       cabinet:3  level    sensor  10.0.1.21  SE-1    assigned
+
+    7 devices drawn: 2 assigned now, 0 already configured, 5 not.
+    The wiring differs from the drawing.
+    """
+
+  with_files(drawn, real, () => {
+    expect run_command("job") == CommandResult { exit_code: 1, stdout: "{expected}\n" }
+    expect saved_addresses() == ["SW-1 10.0.1.1", "SE-1 10.0.1.21"]
+    expect saved_entries().map(entry => entry.serial) == ["SW-1", "SE-1"]
   })
 }

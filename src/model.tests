@@ -70,9 +70,42 @@ fn Model.outcome(self, devices: [Device], on: Socket?, wanted: drawing.Device?) 
   if device.address is none { :assigned(identity(device)) } else { :kept(identity(device)) }
 }
 
+// A real chain whose length isn't that of the chain that's drawn in its place.
+data WrongChain { real: List<Device>, drawn_length: Int }
+
+// The device that follows this one in its drawn chain.
+fn drawn_next(plan: drawing.Network, device: drawing.Device) -> drawing.Device? {
+  [next] = plan.devices.filter(other => other.on?.device == device.name) else return none
+  if next.model == device.model { next } else { none }
+}
+
+fn drawn_length(plan: drawing.Network, first: drawing.Device) -> Int {
+  1 + if drawn_next(plan, first) is some(next) { drawn_length(plan, next) } else { 0 }
+}
+
+fn real_chain(devices: [Device], first: Device) -> List<Device> {
+  [cable] = devices.filter(other => other.on?.device == first.serial) else return [first]
+  [next] = occupants(devices, cable.on) else return [first]
+  if next.model == first.model { [first] + real_chain(devices, next) } else { [first] }
+}
+
+// The chain that starts with `device`, in `wanted`'s place, if it's counted and comes out wrong.
+fn wrong_chain(
+  plan: drawing.Network,
+  devices: [Device],
+  wanted: drawing.Device?,
+  device: Device,
+) -> WrongChain? {
+  first = try wanted
+  if plan.devices.any(other => drawn_next(plan, other) == first) { return none }
+  if device.ports != 2 or device.model != first.model { return none }
+  chain = WrongChain { real: real_chain(devices, device), drawn_length: drawn_length(plan, first) }
+  if chain.real.size == chain.drawn_length { none } else { chain }
+}
+
 // The findings for one place and all that's behind it. `on` is the real port, and `shown` is the
 // same port as the report calls it. `refused` has the devices on the way there that are neither
-// assigned nor already configured.
+// assigned nor already configured, and `chains_above` has the wrong chains that start on that way.
 fn Model.findings(
   self,
   plan: drawing.Network,
@@ -81,9 +114,17 @@ fn Model.findings(
   shown: Socket?,
   wanted: drawing.Device?,
   refused: [Name],
+  chains_above: [WrongChain],
 ) -> List<Finding> {
   var outcome = @outcome(devices, on, wanted)
   [device] = occupants(devices, on) else return [Finding { on: shown, drawn: wanted, outcome }]
+  var chains: List<WrongChain> = copy chains_above
+  if wrong_chain(plan, devices, wanted, device) is some(chain) { chains.push(chain) }
+  if outcome is :assigned(_)
+      and chains.first_where(found => found.real.has(device)) is some(chain) {
+    outcome = :wrong_chain(identity(device), chain.real.size, chain.drawn_length)
+  }
+
   if outcome is :assigned(_) and refused.first() is some(first) {
     outcome = :held_back(identity(device), first)
   }
@@ -97,7 +138,7 @@ fn Model.findings(
     onward = socket(device.serial, port)
     if child is not none or devices.any(other => other.on == onward) {
       above: List<Name> = if is_right { copy refused } else { refused + [name] }
-      all.append(@findings(plan, devices, onward, socket(name, port), child, above))
+      all.append(@findings(plan, devices, onward, socket(name, port), child, above, chains))
     }
   }
 
@@ -130,7 +171,7 @@ fn Model.result(self, plan: drawing.Network) -> NetworkResult {
   var findings = List<Finding>(), unplaced = List<Station>(), opened = List<Socket>()
   if devices is some(real) {
     opened = opened_ports(real, with_ports_open(real))
-    findings = @findings(plan, real, none, none, plan.devices[0], [])
+    findings = @findings(plan, real, none, none, plan.devices[0], [], [])
     unplaced = stations(real).filter(station => {
       findings.all(finding => finding.outcome.device() != station.identity)
     })
@@ -306,4 +347,23 @@ test "any one change to any device, before or after the first run, agrees with t
 
   changes: Changes = [(u8(each(0..8)), change)]
   check_history(layouts, if each(true, false) { [changes] } else { [[], changes] })
+}
+
+// The harm that counting is meant to prevent, said without counting.
+test "whichever drives are missing from a chain, none gets another's address" (gaps: [Bool; 6]) {
+  chain: sites.Steps = List.filled(gaps.size, step(:drive, 0, 0))
+  var site = Site([Layout { first: step(:drive, 0, 0), rest: chain }])
+  complete = site.plant().networks[0].devices
+  for at, is_gap in reverse gaps {
+    if is_gap { site.apply([(u8(at), :removed)]) }
+  }
+
+  with Wire = Referee(site.drawing(), site.plant()) {
+    _ = commission.run(site.drawing(), "register.json")
+    for device in Wire.devices() {
+      at = complete.find_where(found => found.serial == device.serial) else panic("it's new")
+      expect device.address is none
+        or device.address == site.drawing().networks[0].devices[at].address
+    }
+  }
 }

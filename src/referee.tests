@@ -170,6 +170,7 @@ fn is_in_place(
 
   (real_on.port == drawn_on.port or is_swapped)
     and parent.address == drawn_parent.address
+    and parent.model == drawn_parent.model
     and is_in_place(devices, parent, plan, drawn_parent)
 }
 
@@ -212,6 +213,10 @@ test "the referee judges each request" {
   var devices = sample_devices()
   devices[2].uplink = 2
   expect sample_referee(devices).foul_in("line", :assign("A", ip(2))) == :wrong_uplink
+
+  devices = sample_devices()
+  devices[0].model = "router"
+  expect sample_referee(devices).foul_in("line", :assign("A", ip(2))) == :wrong_place
 
   devices = sample_devices()
   devices[0].closed = []

@@ -112,6 +112,7 @@ fn outcome_text(finding: Finding) -> Text {
     :wrong_uplink(_, real, drawn) => "wrong uplink: port {real}, not {drawn}"
     :wrong_address(found) => "wrong address: it already has {found.address}"
     :taken(_, by) => "the address belongs to {by}"
+    :wrong_chain(_, real, drawn) => "held back: chain of {real}, not {drawn}"
     :held_back(_, by) => "held back by {by}"
     :not_reached => "not reached"
   }

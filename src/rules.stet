@@ -20,6 +20,7 @@ pub type Outcome =
   | wrong_uplink(Identity, real: PortNumber, drawn: PortNumber)  // It's fresh, and stays so.
   | wrong_address(Station)
   | taken(Identity, by: Name)
+  | wrong_chain(Identity, real: Int, drawn: Int)  // It's fresh, in a chain of the wrong length.
   | held_back(Identity, by: Name)  // It's fresh, and is behind a device that isn't accepted.
   | not_reached
 
@@ -27,7 +28,8 @@ pub type Outcome =
 pub fn Outcome.device(self) -> Identity? {
   match self {
     :assigned(found) | :kept(found) | :extra(found) | :wrong_type(found) | :taken(found, _) => found
-    :ready(found) | :wrong_uplink(found, _, _) | :held_back(found, _) => found
+    :ready(found) | :wrong_uplink(found, _, _) => found
+    :wrong_chain(found, _, _) | :held_back(found, _) => found
     :wrong_address(station) => station.identity
     :missing | :silent | :crowded | :not_reached => none
   }

@@ -11,6 +11,7 @@ must only panic explicitly
 
 part evidence, holding, naming
 
+import ./chains { Node }
 import ./drawing
 import ./register { Register }
 import ./rules { Outcome }

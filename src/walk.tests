@@ -34,6 +34,7 @@ fn word(outcome: Outcome) -> Text {
     :wrong_uplink(found, _, _) => "wrong uplink {found.serial}"
     :wrong_address(found) => "wrong address {found.identity.serial}"
     :taken(found, by) => "{found.serial} loses to {by}"
+    :wrong_chain(found, real, wanted) => "{found.serial} in {real} of {wanted}"
     :held_back(found, by) => "{found.serial} waits for {by}"
     :missing => "missing"
     :silent => "silent"
@@ -146,4 +147,19 @@ test "a shared place behind a fresh device that's refused is hidden from the nex
   devices[1].model = "sensor"
   devices.push(plant.Device { ..devices.remove(2), on: socket("H", 2) })
   expect walked(devices) == "cabinet =S, belt wrong type A, lift crowded, fan =C"
+}
+
+test "a chain that's too short or too long stays fresh" {
+  var devices = as_drawn()
+  devices.remove(2)
+  expect walked(devices) == "cabinet =S, belt A in 1 of 2, lift missing, fan =C"
+  expect walked(as_drawn() + [drive("D", socket("B", 2))])
+    == "cabinet =S, belt A in 3 of 2, lift B in 3 of 2, ? extra D, fan =C"
+}
+
+test "a chain isn't counted if its first device has other than two ports" {
+  var devices = as_drawn()
+  devices.remove(2)
+  devices[1].ports = each(1, 3)
+  expect walked(devices) == "cabinet =S, belt =A, lift missing, fan =C"
 }
