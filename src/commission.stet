@@ -190,7 +190,8 @@ fn configure(
   claim before Wire.send(to, request) {
     if request is :assign(serial, address) {
       any device in network.devices {
-        device.address == address
+        device.is_fitted
+          and device.address == address
           and rules.is_alone_in_sight(to, serial, device)
           and rules.is_exposed(network, device)
       }
@@ -228,7 +229,9 @@ fn configure(
 
   // What the integrator takes "the wiring matches" to mean.
   claim if result.stop is none and walk.are_as_drawn(result.findings) {
-    every device in network.devices { walk.is_cabled_as_drawn(device, network) }
+    every device in network.devices {
+      if device.is_fitted { walk.is_cabled_as_drawn(device, network) }
+    }
   }
 
   // A configured device that the survey found is in a finding, or else is listed as having no
@@ -266,7 +269,7 @@ fn configure(
 }
 
 fn not_started(network: drawing.Network, opened: [Socket], stop: Stop) -> NetworkResult {
-  findings = network.devices.map(Finding.not_reached)
+  findings = network.devices.map(Finding.unvisited)
   NetworkResult { name: network.name, findings, unplaced: [], opened, stop }
 }
 

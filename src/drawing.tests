@@ -1,3 +1,5 @@
+import ./samples
+
 const cabinet: Str = `{"name": "cabinet", "type": "switch", "address": "10.0.0.1"}`
 
 fn drive(name: Str, address: Str, parent: Str, port: Int) -> Text {
@@ -72,4 +74,57 @@ test "a name has to be printable" {
 
 test "a misspelled field isn't skipped" {
   expect complaint([network("line", [cabinet.replace("}", `, "uplnk": 2}`)])]).contains("uplnk")
+}
+
+fn not_fitted(device: Str) -> Text { "{device.trim_suffix("}")}, \"fitted\": false}" }
+
+test "a device that isn't fitted still needs a name, an address and a place of its own" {
+  belt = drive("belt", "10.0.0.2", "cabinet", 2)
+  (other, problem) = each(
+    (drive("belt", "10.0.0.3", "cabinet", 3), "belt is listed twice"),
+    (drive("lift", "10.0.0.2", "cabinet", 3), "10.0.0.2 is used twice"),
+    (drive("lift", "10.0.0.3", "cabinet", 2), "which is taken"),
+  )
+
+  expect complaint_beside_cabinet([not_fitted(belt), other]).ends_with(problem)
+}
+
+test "a network needs a device that's fitted" {
+  expect complaint([network("a", [not_fitted(cabinet)])])
+    .contains("only devices that aren't fitted")
+}
+
+test "two devices can't move up to one place" {
+  both = [drive("belt", "10.0.0.2", "cabinet", 2), drive("lift", "10.0.0.3", "cabinet", 3)]
+  expect complaint([network("a", [not_fitted(cabinet)] + both)])
+    == "network a: belt and lift would be in one place, without the devices that aren't fitted"
+}
+
+// Where a device ends up, if it's moved up one place at a time.
+fn moved_up(devices: [Device], device: Device) -> Socket? {
+  parent = try devices.first_where(other => other.name == device.on?.device)
+  if parent.is_fitted { device.on } else { moved_up(devices, parent) }
+}
+
+// For each device, which earlier one it's on, and whether it's fitted.
+type Tree = List<(u8, Bool)> where 1 <= it.size <= 8
+
+test "fitted devices move up past any number that aren't" (tree: Tree) {
+  var devices = List<Device>()
+  for at, (choice, is_fitted) in tree {
+    on: Socket? = if at == 0 { none } else { samples.socket("D{Int(choice) % at}", at + 1) }
+    devices.push(Device { ..samples.drawn("D{at}", "drive", u16(at + 1), on), is_fitted })
+  }
+
+  text = source([network("a", devices.map(device => json.encode(device)))])
+  expected = devices.map(device => {
+    Device { ..device, on: if device.is_fitted { moved_up(devices, device) } else { device.on } }
+  })
+
+  places = expected.filter(device => device.is_fitted).map(device => device.on)
+  if places.is_empty() or Set.of(places).size < places.size {
+    expect parse(text) fails Invalid { .. }
+  } else {
+    expect parse(text).networks[0].devices == expected
+  }
 }

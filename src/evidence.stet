@@ -1,12 +1,15 @@
 // The terms in which claims say that the findings are complete, and rest on the devices' answers.
 part of walk
 
-// Each finding is a drawn device that's configured, and has its drawn uplink.
+// Each finding is a drawn device that's configured and has its drawn uplink, or isn't fitted.
 pub spec fn are_as_drawn(findings: [Finding]) -> Bool {
   every finding in findings {
-    finding.outcome is :assigned(_) | :kept(_)
-      and finding.drawn is some(drawn)
-      and finding.uplink == drawn.uplink
+    finding.drawn is some(drawn)
+      and if finding.outcome is :not_fitted {
+        not drawn.is_fitted
+      } else {
+        finding.outcome is :assigned(_) | :kept(_) and finding.uplink == drawn.uplink
+      }
   }
 }
 
@@ -29,7 +32,7 @@ pub spec fn is_confirmed(finding: Finding) -> Bool {
 // If it had that address already, it answered in the place that's drawn for it.
 pub spec fn is_kept_in_place(finding: Finding, network: drawing.Network) -> Bool {
   if finding.outcome is :kept(found) and finding.drawn is some(drawn) {
-    (drawn == network.devices[0] and answered_alone(found, none))
+    (network.first_fitted() == drawn and answered_alone(found, none))
       or any Wire.send(_, question) returned _ {
         question is :neighbors(some(real))
           and answered_alone(found, real)
@@ -67,8 +70,9 @@ pub spec fn is_cabled_as_drawn(device: drawing.Device, network: drawing.Network)
       and rules.has_address(serial, device.address)
       and status.uplink == device.uplink
       and every port in status.linked {
-        port == device.uplink
-          or any child in network.devices { child.on == Socket { device: device.name, port } }
+        port == device.uplink or any child in network.devices {
+          child.is_fitted and child.on == Socket { device: device.name, port }
+        }
       }
   }
 }

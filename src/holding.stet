@@ -40,16 +40,17 @@ fn Visit.node(self) -> Node {
 
 // The length of each drawn chain, by the name of its first device.
 fn chain_lengths(network: drawing.Network) -> Map<Name, Int> {
+  fitted = network.devices.filter(device => device.is_fitted)
   var positions = Map<Name, Int>(), lengths = Map<Name, Int>()
-  for at, device in network.devices { positions[device.name] = at }
+  for at, device in fitted { positions[device.name] = at }
 
-  next = chains.links(network.devices.map(device => Node {
+  next = chains.links(fitted.map(device => Node {
     parent: if device.on is some(on) { positions.get(on.device) } else { none },
     model: device.model,
   }))
 
   followers = Set.of(next.values())
-  for at, device in network.devices {
+  for at, device in fitted {
     if not followers.has(at) { lengths[device.name] = chains.follow(next, at).size }
   }
 

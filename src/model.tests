@@ -166,19 +166,27 @@ fn drawn_child(
   plan.devices.first_where(found => found.on == socket(parent.name, drawn_port))
 }
 
+// drawing.tests checks that the others have been moved up by then.
+fn without_unfitted(plan: drawing.Network) -> drawing.Network {
+  drawing.Network { name: plan.name, devices: plan.devices.filter(wanted => wanted.is_fitted) }
+}
+
 fn Model.result(self, plan: drawing.Network) -> NetworkResult {
   devices = @devices(plan.name)
   var findings = List<Finding>(), unplaced = List<Station>(), opened = List<Socket>()
   if devices is some(real) {
     opened = opened_ports(real, with_ports_open(real))
-    findings = @findings(plan, real, none, none, plan.devices[0], [], [])
+    fitted = without_unfitted(plan)
+    findings = @findings(fitted, real, none, none, fitted.devices[0], [], [])
     unplaced = stations(real).filter(station => {
       findings.all(finding => finding.outcome.device() != station.identity)
     })
   }
 
   for wanted in plan.devices {
-    if findings.all(finding => finding.drawn != wanted) {
+    if not wanted.is_fitted {
+      findings.push(Finding { on: wanted.on, drawn: wanted, outcome: :not_fitted })
+    } else if findings.all(finding => finding.drawn != wanted) {
       findings.push(Finding { on: wanted.on, drawn: wanted, outcome: :not_reached })
     }
   }
@@ -241,7 +249,11 @@ fn Model.is_wired_as(self, plan: drawing.Network) -> Bool {
 
 fn Model.verdict(self, intended: Drawing) -> report.Verdict {
   if intended.networks.any(plan => @devices(plan.name) is none) { return :unfinished }
-  if intended.networks.all(plan => @is_wired_as(plan)) { :as_drawn } else { :differs }
+  if intended.networks.all(plan => @is_wired_as(without_unfitted(plan))) {
+    :as_drawn
+  } else {
+    :differs
+  }
 }
 
 // The ports of configured devices that were closed before a run, and are open after it.
@@ -343,6 +355,8 @@ test "any one change to any device, before or after the first run, agrees with t
     :added(:drive, 0),
     :drawn_with_new_address,
     :drawn_with_address_of(2),
+    :marked,
+    :removed_and_marked,
   )
 
   changes: Changes = [(u8(each(0..8)), change)]

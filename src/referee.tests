@@ -70,6 +70,7 @@ fn Referee.foul_in(self, network: Str, request: Request) -> Foul? {
   if device.serial != serial { return :not_alone }
 
   wanted = plan.devices.first_where(found => found.address == address) else return :undrawn_address
+  if not wanted.is_fitted { return :undrawn_address }
   if device.model != wanted.model { return :wrong_type }
   if device.uplink != wanted.uplink { return :wrong_uplink }
   if not is_in_place(devices, device, plan.devices, wanted) { return :wrong_place }

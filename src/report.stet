@@ -14,7 +14,7 @@ pub fn verdict(results: [NetworkResult]) -> Verdict {
   claim (result is :unfinished) == any network in results { network.stop is not none }
 
   // It only says that all is well if every finding is a drawn device, configured and cabled as
-  // drawn.
+  // drawn, or marked as not fitted.
   claim (result is :as_drawn) == every network in results {
     network.stop is none and network.unplaced.is_empty() and walk.are_as_drawn(network.findings)
   }
@@ -29,6 +29,7 @@ fn is_all_as_drawn(network: NetworkResult) -> Bool {
 
 fn is_as_drawn(finding: Finding) -> Bool {
   drawn = finding.drawn else return false
+  if finding.outcome is :not_fitted { return not drawn.is_fitted }
   finding.outcome is :assigned(_) | :kept(_) and finding.uplink == drawn.uplink
 }
 
@@ -114,6 +115,7 @@ fn outcome_text(finding: Finding) -> Text {
     :taken(_, by) => "the address belongs to {by}"
     :wrong_chain(_, real, drawn) => "held back: chain of {real}, not {drawn}"
     :held_back(_, by) => "held back by {by}"
+    :not_fitted => "not fitted"
     :not_reached => "not reached"
   }
 }

@@ -23,6 +23,7 @@ pub type Outcome =
   | wrong_chain(Identity, real: Int, drawn: Int)  // It's fresh, in a chain of the wrong length.
   | held_back(Identity, by: Name)  // It's fresh, and is behind a device that isn't accepted.
   | not_reached
+  | not_fitted  // The drawing says so, and it isn't looked for.
 
 // The device that was found, if one could be told apart.
 pub fn Outcome.device(self) -> Identity? {
@@ -31,7 +32,7 @@ pub fn Outcome.device(self) -> Identity? {
     :ready(found) | :wrong_uplink(found, _, _) => found
     :wrong_chain(found, _, _) | :held_back(found, _) => found
     :wrong_address(station) => station.identity
-    :missing | :silent | :crowded | :not_reached => none
+    :missing | :silent | :crowded | :not_reached | :not_fitted => none
   }
 }
 
@@ -126,7 +127,7 @@ pub spec fn is_at_computer() -> Bool {
 
 // The drawing has `device` on the port that was opened last. Before any is, it's the first device.
 pub spec fn is_exposed(network: drawing.Network, device: drawing.Device) -> Bool {
-  (device == network.devices[0] and is_at_computer())
+  (network.first_fitted() == device and is_at_computer())
     or any Wire.send(_, request) returned _ {
       request is :open(real) and was_opened_last(real) and is_drawn_on(network, device, real)
     }

@@ -40,6 +40,8 @@ pub type Change =
   | added(Kind, u8)
   | drawn_with_new_address
   | drawn_with_address_of(u8)  // Two devices in the drawing trade addresses.
+  | marked                     // The drawing now says that it isn't fitted, or no longer does.
+  | removed_and_marked
 
 // Each has the device that it's made to.
 pub type Changes = List<(u8, Change)> where it.size <= 4
@@ -170,7 +172,14 @@ fn Site.make(edit self, number: Int, at: Int, change: Change) {
     }
     :removed => cell.remove(at)
     :undrawn => if at < cell.drawn.size and at > 0 {
-      if cell.drawn.all(other => other.on?.device != cell.drawn[at].name) { cell.drawn.remove(at) }
+      var drawn_now = copy cell.drawn
+      drawn_now.remove(at)
+      cell.redraw(drawn_now)
+    }
+    :marked => cell.mark(at)
+    :removed_and_marked => {
+      cell.remove(at)
+      cell.mark(at)
     }
     :has_address_of(choice) => if not device.is_unmanaged {
       cell.real[at].address = pick(addresses, choice)
@@ -214,6 +223,20 @@ fn Site.make(edit self, number: Int, at: Int, change: Change) {
       @cells[number].drawn[at].address = wanted
     }
   }
+}
+
+fn Cell.mark(edit self, at: Int) {
+  if at >= @drawn.size { return }
+  var devices = copy @drawn
+  devices[at].is_fitted = not devices[at].is_fitted
+  @redraw(devices)
+}
+
+// The drawing stays as it is if the command would refuse the new one.
+fn Cell.redraw(edit self, devices: List<drawing.Device>) {
+  network = drawing.Network { name: "line", devices: drawing.Devices.of(devices) else return }
+  _ = drawing.parse(json.encode(Drawing { networks: [network] })) catch _ { return }
+  @drawn = devices
 }
 
 // Puts another device in a place. The ports and the cables stay as they are.

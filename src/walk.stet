@@ -28,8 +28,9 @@ pub data Finding {
   uplink: PortNumber? = none,  // The device's real uplink port, unless it's refused.
 }
 
-pub fn Finding.not_reached(drawn: drawing.Device) -> Finding {
-  Finding { on: drawn.on, drawn, outcome: :not_reached }
+// The finding for a drawn device that has no place in the walk.
+pub fn Finding.unvisited(drawn: drawing.Device) -> Finding {
+  Finding { on: drawn.on, drawn, outcome: if drawn.is_fitted { :not_reached } else { :not_fitted } }
 }
 
 type Place {
@@ -71,7 +72,7 @@ pub fn Walk.look(edit self) {
     parent: none,
     socket: none,
     on: none,
-    drawn: @network.devices[0],
+    drawn: @network.first_fitted(),
     has_cable: true,
   }
 
@@ -89,7 +90,7 @@ pub fn Walk.comparison(self) -> List<Finding> {
   findings = @visits.filter(visit => visit.outcome is not :ready(_)).map(Visit.finding)
   visited = Set.of(findings.filter_map(finding => finding.drawn))
   unvisited = @network.devices.filter(device => not visited.has(device))
-  findings + unvisited.map(Finding.not_reached)
+  findings + unvisited.map(Finding.unvisited)
 }
 
 // Returns the places right behind this one. It goes on past any device that it can tell apart.
@@ -193,7 +194,7 @@ fn Walk.places_behind(
   })
 }
 
-// The devices that are drawn on `parent`, by their real ports on the device that's in its place.
+// The fitted devices that are drawn on `parent`, by their ports on the device that's in its place.
 fn Walk.children_by_port(
   self,
   parent: drawing.Device,
@@ -203,12 +204,13 @@ fn Walk.children_by_port(
   for device in @network.devices {
     invariant every port, child in children {
       @network.devices.has(child)
+        and child.is_fitted
         and child.on is some(on)
         and on.device == parent.name
         and port == real_port(on.port, parent.uplink, status)
     }
 
-    if device.on is some(socket) and socket.device == parent.name {
+    if device.is_fitted and device.on is some(socket) and socket.device == parent.name {
       children[real_port(socket.port, parent.uplink, status)] = device
     }
   }

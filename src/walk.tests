@@ -39,6 +39,7 @@ fn word(outcome: Outcome) -> Text {
     :missing => "missing"
     :silent => "silent"
     :crowded => "crowded"
+    :not_fitted => "not fitted"
     :not_reached => "not reached"
   }
 }
