@@ -38,16 +38,26 @@ spec fn Survey.is_recorded_in(self, known: Register) -> Bool {
   }
 }
 
-pub fn run(drawn: Drawing, register_file: Path) -> List<NetworkResult> {
+// A look does all that a run does, apart from giving addresses and saving the register.
+pub fn run(drawn: Drawing, register_file: Path, is_look: Bool = false) -> List<NetworkResult> {
   claim succeeds  // A failure in one network's task would cancel the others.
   claim never uses Wire except [survey, configure]
-  claim never uses files except [register.note_in_file, register.reserve_in_file]
+  claim never uses files except [
+    register.note_in_file,
+    register.note_in_memory,
+    register.reserve_in_file,
+  ]
   claim never uses register.reserve_in_file except [configure]
 
+  // A look gives no address, and writes to no file.
+  claim before Wire.send(_, request) { not (is_look and request is :assign(_, _)) }
+  claim if is_look { io.update never called }
+
   // No network is configured until each has been surveyed, and all that was found has been saved.
-  claim before configure(_, _, _, file, known) {
+  claim before configure(_, _, _, file, known, is_only_looking) {
     file == register_file
-      and (any register.note_in_file(noted_in, _) returned saved {
+      and is_only_looking == is_look
+      and (is_look or any register.note_in_file(noted_in, _) returned saved {
         noted_in == file and saved == known
       })
       and every network in drawn.networks {
@@ -58,7 +68,7 @@ pub fn run(drawn: Drawing, register_file: Path) -> List<NetworkResult> {
   }
 
   // Each is compared with all that its own survey found.
-  claim before configure(network, stations, _, _, _) {
+  claim before configure(network, stations, _, _, _, _) {
     any survey(name) returned surveyed {
       name == network.name and surveyed.roll_call == :found(stations)
     }
@@ -72,7 +82,7 @@ pub fn run(drawn: Drawing, register_file: Path) -> List<NetworkResult> {
 
   // A network that didn't stop has the result that `configure` gave for it.
   claim every at in 0..result.size {
-    result[at].stop is not none or any configure(network, _, _, _, _) returned ended {
+    result[at].stop is not none or any configure(network, _, _, _, _, _) returned ended {
       network == drawn.networks[at] and ended == result[at]
     }
   }
@@ -94,7 +104,7 @@ pub fn run(drawn: Drawing, register_file: Path) -> List<NetworkResult> {
     }
   }
 
-  known = register.note_in_file(register_file, surveys.flat_map(Survey.entries)) catch e {
+  known = known_addresses(register_file, surveys.flat_map(Survey.entries), is_look) catch e {
     return List.filled_by(surveys.size, at => {
       not_started(drawn.networks[at], surveys[at].opened, register_failure("{e}"))
     })
@@ -104,10 +114,20 @@ pub fn run(drawn: Drawing, register_file: Path) -> List<NetworkResult> {
   tasks.map_index(drawn.networks.size, at => {
     Survey { opened, roll_call } = surveys[at]
     match roll_call {
-      :found(stations) => configure(drawn.networks[at], stations, opened, register_file, known)
+      :found(stations) =>
+        configure(drawn.networks[at], stations, opened, register_file, known, is_look)
       :stopped(stop) => not_started(drawn.networks[at], opened, stop)
     }
   })
+}
+
+// The register, with the addresses that were `found` in use.
+pub fn known_addresses(register_file: Path, found: [Entry], is_look: Bool) -> Register {
+  if is_look {
+    register.note_in_memory(register_file, found)
+  } else {
+    register.note_in_file(register_file, found)
+  }
 }
 
 fn survey(network: Str) -> Survey {
@@ -167,6 +187,7 @@ fn configure(
   opened: [Socket],
   register_file: Path,
   known: Register,
+  is_look: Bool,
 ) -> NetworkResult {
   // The rules hold for every request of the walk, so it can't go around the rules module.
   claim before Wire.send(to, request) {
@@ -245,7 +266,7 @@ fn configure(
   var progress = Walk(network, known), stop: Stop? = none
   {
     progress.look()
-    progress.name_ready_devices(register_file)
+    if not is_look { progress.name_ready_devices(register_file) }
   } catch e {
     stop = match e {
       NoAnswer(_) => :no_answer
@@ -262,7 +283,7 @@ fn configure(
     _ = tasks.uncanceled(5s, () => wire.open_all(network.name)) catch _ { stop = :no_answer }
   }
 
-  findings = progress.comparison()
+  findings = progress.comparison(has_stopped: stop is not none)
   placed = Set.of(findings.filter_map(finding => finding.outcome.device()?.serial))
   unplaced = stations.filter(station => not placed.has(station.identity.serial))
   NetworkResult { name: network.name, findings, unplaced, opened, stop }

@@ -139,6 +139,17 @@ test "whatever is lost or late, no address is wrong, and another run finishes th
   check_then_finish(simulate(() => run(drawn_cells([1, 2]), file)))
 }
 
+test "whatever is lost or late, a look gives no address, and another run finishes the job" {
+  results = simulate(() => run(drawn_cells([1, 2]), file, is_look: true))
+  expect Wire.devices().all(device => device.address is none) and not io.exists(file)
+  for ended in results {
+    expect ended.findings.all(finding => (finding.outcome is :ready(_)) == (ended.stop is none))
+  }
+
+  expect run(drawn_cells([1, 2]), file).all(again => again.stop is none)
+  expect Wire.plant().networks == [finished_cell(1), finished_cell(2)]
+}
+
 test "an assignment that arrives late still finds its device alone" {
   results =
     simulate(replay: "late_request(Wire.send, 27, 1001ms)", () => run(drawn_cells([1]), file))

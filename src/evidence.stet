@@ -1,14 +1,15 @@
 // The terms in which claims say that the findings are complete, and rest on the devices' answers.
 part of walk
 
-// Each finding is a drawn device that's configured and has its drawn uplink, or isn't fitted.
+// Each finding is a drawn device that's configured or ready and has its drawn uplink, or isn't
+// fitted.
 pub spec fn are_as_drawn(findings: [Finding]) -> Bool {
   every finding in findings {
     finding.drawn is some(drawn)
       and if finding.outcome is :not_fitted {
         not drawn.is_fitted
       } else {
-        finding.outcome is :assigned(_) | :kept(_) and finding.uplink == drawn.uplink
+        finding.outcome is :assigned(_) | :ready(_) | :kept(_) and finding.uplink == drawn.uplink
       }
   }
 }

@@ -1,4 +1,4 @@
-// name-devices [--verbose] JOB
+// name-devices [--look] [--verbose] JOB
 //
 // Reads a job's folder, connects the command to the simulated plant, and prints the comparison.
 import cli
@@ -11,7 +11,6 @@ import tasks
 import ./commission
 import ./drawing { Drawing }
 import ./plant { Plant }
-import ./register
 import ./report
 import ./simulator { Delays, Simulator }
 import ./tracing { Tracer }
@@ -33,10 +32,11 @@ claim never uses files except [
 // Gives factory-fresh devices the addresses in a drawing, and compares the wiring with it.
 data Options {
   job: cli.File,  // the folder that holds drawing.json and plant.json
+  look: Bool,     // only check the wiring: give no address, and leave register.json alone
   verbose: Bool,  // show each change on standard error as it's made
 }
 
-Options is cli.Cli { job as "JOB", verbose as "-v --verbose" }
+Options is cli.Cli { job as "JOB", look as "--look", verbose as "-v --verbose" }
 
 type Job {
   drawn: Drawing,
@@ -46,7 +46,7 @@ type Job {
   register_file: Path,
 }
 
-fn read_job(folder: Path) -> Job {
+fn read_job(folder: Path, is_look: Bool) -> Job {
   drawn = drawing.parse(io.read("{folder}/drawing.json")) catch Invalid(invalid) {
     fail Invalid { message: "drawing.json: {invalid.message}" }
   }
@@ -58,40 +58,44 @@ fn read_job(folder: Path) -> Job {
     fail Invalid { message: "plant.json: {invalid.message}" }
   }
 
-  // This finds a damaged register or a read-only folder before any port is touched.
+  // This finds a damaged register, or a folder that a run can't write to, before any port is
+  // touched.
   register_file: Path = "{folder}/register.json"
-  _ = register.note_in_file(register_file, []) catch json.Error(error) {
+  _ = commission.known_addresses(register_file, [], is_look) catch json.Error(error) {
     fail Invalid { message: "register.json: {error}" }
   }
 
   Job { drawn, real, plant_file, plant_as_read, register_file }
 }
 
-fn run(job: Job, is_verbose: Bool) -> u8 {
+fn run(job: Job, is_look: Bool, is_verbose: Bool) -> u8 {
   // Success is only reported for the results of a run on this drawing, and only if they match it.
   claim if result == 0 {
-    any commission.run(drawn, _) returned results {
+    any commission.run(drawn, _, _) returned results {
       drawn == job.drawn and report.verdict(results) is :as_drawn
     }
   }
 
-  // Nor is it reported for a run that found nothing: some device is there, and has its address.
+  // Nor is it reported for a run that found nothing: some device is there, and has its address, or
+  // in a look is ready for it.
   claim if result == 0 {
-    any commission.run(_, _) returned results {
+    any commission.run(_, _, _) returned results {
       any network in results {
-        any finding in network.findings { finding.outcome is :assigned(_) | :kept(_) }
+        any finding in network.findings {
+          finding.outcome is :assigned(_) | :kept(_) or (is_look and finding.outcome is :ready(_))
+        }
       }
     }
   }
 
   // What's printed is the report on that run.
   claim before io.write_stdout(printed) {
-    any commission.run(_, _) returned results { printed == report.text(results).bytes }
+    any commission.run(_, _, _) returned results { printed == report.text(results, is_look).bytes }
   }
 
   var devices = Simulator(job.real)
   results = with Wire = edit devices, Wire = Delays(job.real), Wire = Tracer { is_on: is_verbose } {
-    commission.run(job.drawn, job.register_file)
+    commission.run(job.drawn, job.register_file, is_look)
   }
 
   after = devices.plant()
@@ -107,7 +111,7 @@ fn run(job: Job, is_verbose: Bool) -> u8 {
     }
   }
 
-  tasks.uncanceled(forever, () => io.write_stdout(report.text(results))) catch e {
+  tasks.uncanceled(forever, () => io.write_stdout(report.text(results, is_look))) catch e {
     return complain(3, "the report was lost: {e}")
   }
 
@@ -133,7 +137,7 @@ fn main() -> u8 {
     )
   }
 
-  job = read_job(folder) catch e {
+  job = read_job(folder, options.look) catch e {
     return match e {
       Invalid(invalid) => complain(2, invalid.message)
       io.Error(error) => complain(2, error.unquoted())
@@ -142,7 +146,7 @@ fn main() -> u8 {
 
   // A signal cancels the work, which then opens the ports again and reports what it got done.
   (exit_code, received) =
-    sockets.until_signal([:int, :term, :hup], 10s, () => run(job, options.verbose))
+    sockets.until_signal([:int, :term, :hup], 10s, () => run(job, options.look, options.verbose))
   if received is some(signal) { Signals.exit_with_signal(signal) }
   exit_code
 }

@@ -2,6 +2,7 @@
 import server/scenarios {
   CommandResult, read_file, read_file_bytes, run_command, start_command, wait, write_file,
 }
+import ./register
 
 const example_drawing: [u8] = embed "../examples/as-drawn/drawing.json"
 const right_plant: [u8] = embed "../examples/as-drawn/plant.json"
@@ -103,7 +104,7 @@ test "a file that can't be used is refused" with scenarios {
 
     name = each("drawing.json", "plant.json", "register.json")
     write_file("job/{name}", "[]")
-    ended = run_command("job")
+    ended = run_command(each("job", "--look job"))
     expect ended.exit_code == 2 and ended.stderr.starts_with("name-devices: {name}: ")
     expect read_file("job/{name}") == "[]"
   })
@@ -666,6 +667,33 @@ test "a chain with a drive missing stays fresh, until that drive is marked as no
     The wiring matches the drawing.
     """
 
+  fitted = `
+    {"networks": [{"name": "line", "devices": [
+      {"serial": "SW-1", "type": "switch", "ports": 8, "address": "10.0.1.1"},
+      {"serial": "DR-1", "type": "drive", "on": {"device": "SW-1", "port": 2}, "address": "10.0.1.11"},
+      {"serial": "DR-2", "type": "drive", "on": {"device": "DR-1", "port": 2}},
+      {"serial": "DR-3", "type": "drive", "on": {"device": "DR-2", "port": 2}, "address": "10.0.1.13"},
+      {"serial": "DR-4", "type": "drive", "on": {"device": "DR-3", "port": 2}, "address": "10.0.1.14"},
+      {"serial": "DR-5", "type": "drive", "on": {"device": "DR-4", "port": 2}, "address": "10.0.1.15"},
+      {"serial": "SE-1", "type": "sensor", "on": {"device": "SW-1", "port": 3}, "ports": 1, "address": "10.0.1.21"}
+    ]}]}
+    `
+
+  expected_once_fitted = """
+    Network line
+      PLACE      NAME     TYPE    ADDRESS    SERIAL  RESULT
+      computer   cabinet  switch  10.0.1.1   SW-1    already configured
+      cabinet:2  infeed   drive   10.0.1.11  DR-1    already configured
+      infeed:2   rinser   drive   10.0.1.12  DR-2    ready
+      rinser:2   filler   drive   10.0.1.13  DR-3    already configured
+      filler:2   capper   drive   10.0.1.14  DR-4    already configured
+      capper:2   outfeed  drive   10.0.1.15  DR-5    already configured
+      cabinet:3  level    sensor  10.0.1.21  SE-1    already configured
+
+    7 devices drawn: 1 ready, 6 already configured, 0 not.
+    The wiring matches the drawing.
+    """
+
   with_files(drawn, real, () => {
     expect run_command("job") == CommandResult { exit_code: 1, stdout: "{expected}\n" }
     expect saved_addresses() == ["SW-1 10.0.1.1", "SE-1 10.0.1.21"]
@@ -673,6 +701,13 @@ test "a chain with a drive missing stays fresh, until that drive is marked as no
 
     write_file("job/drawing.json", marked)
     expect run_command("job") == CommandResult { exit_code: 0, stdout: "{expected_once_marked}\n" }
+
+    write_file("job/drawing.json", drawn)
+    write_file("job/plant.json", fitted)
+    saved = read_file("job/register.json")
+    expect run_command("--look job")
+      == CommandResult { exit_code: 0, stdout: "{expected_once_fitted}\n" }
+    expect read_file("job/register.json") == saved and read_file("job/plant.json") == fitted
   })
 }
 
@@ -765,5 +800,185 @@ test "a drawing in which two devices move up to one place is refused" with scena
   with_files(drawn, real, () => {
     problem = "infeed and level would be in one place, without the devices that aren't fitted"
     expect run_command("job") == refusal("drawing.json: network line: {problem}")
+  })
+}
+
+test "a look shows every mistake at once, and doesn't record the addresses that it finds"
+    with scenarios {
+  drawn = `
+    {"networks": [{"name": "line", "devices": [
+      {"name": "cabinet", "type": "switch", "address": "10.0.1.1"},
+      {"name": "infeed", "type": "drive", "address": "10.0.1.11", "on": {"device": "cabinet", "port": 2}},
+      {"name": "rinser", "type": "drive", "address": "10.0.1.12", "on": {"device": "infeed", "port": 2}},
+      {"name": "filler", "type": "drive", "address": "10.0.1.13", "on": {"device": "rinser", "port": 2}},
+      {"name": "capper", "type": "drive", "address": "10.0.1.14", "on": {"device": "filler", "port": 2}},
+      {"name": "outfeed", "type": "drive", "address": "10.0.1.15", "on": {"device": "capper", "port": 2}},
+      {"name": "counter", "type": "sensor", "address": "10.0.1.22", "on": {"device": "outfeed", "port": 2}},
+      {"name": "valves", "type": "io", "address": "10.0.1.31", "on": {"device": "cabinet", "port": 3}},
+      {"name": "pump", "type": "drive", "address": "10.0.1.16", "on": {"device": "valves", "port": 2}},
+      {"name": "mixer", "type": "drive", "address": "10.0.1.17", "on": {"device": "pump", "port": 2}},
+      {"name": "level", "type": "sensor", "address": "10.0.1.21", "on": {"device": "cabinet", "port": 5}}
+    ]}]}
+    `
+
+  real = `
+    {"networks": [{"name": "line", "devices": [
+      {"serial": "SW-1", "type": "switch", "ports": 8},
+      {"serial": "DR-1", "type": "drive", "on": {"device": "SW-1", "port": 2}},
+      {"serial": "DR-2", "type": "drive", "on": {"device": "DR-1", "port": 2}, "uplink": 2},
+      {"serial": "DR-3", "type": "drive", "on": {"device": "DR-2", "port": 1}, "address": "10.0.1.13"},
+      {"serial": "DR-4", "type": "drive", "on": {"device": "DR-3", "port": 2}, "uplink": 2},
+      {"serial": "DR-5", "type": "drive", "on": {"device": "DR-4", "port": 1}},
+      {"serial": "SE-2", "type": "sensor", "on": {"device": "DR-5", "port": 2}, "ports": 1},
+      {"serial": "SC-1", "type": "scale", "on": {"device": "SW-1", "port": 3}},
+      {"serial": "DR-6", "type": "drive", "on": {"device": "SC-1", "port": 2}},
+      {"serial": "IO-9", "type": "io", "on": {"device": "SW-1", "port": 4}},
+      {"serial": "SE-9", "type": "sensor", "on": {"device": "IO-9", "port": 2}, "ports": 1, "address": "10.0.1.21"},
+      {"serial": "SE-1", "type": "sensor", "on": {"device": "SW-1", "port": 5}, "ports": 1}
+    ]}]}
+    `
+
+  expected = """
+    Network line
+       PLACE      NAME     TYPE    ADDRESS    SERIAL  RESULT
+       computer   cabinet  switch  10.0.1.1   SW-1    ready
+       cabinet:2  infeed   drive   10.0.1.11  DR-1    ready
+    !  infeed:2   rinser   drive   10.0.1.12  DR-2    wrong uplink: port 2, not 1
+       rinser:1   filler   drive   10.0.1.13  DR-3    already configured
+    !  filler:2   capper   drive   10.0.1.14  DR-4    wrong uplink: port 2, not 1
+    !  capper:1   outfeed  drive   10.0.1.15  DR-5    held back by rinser
+    !  outfeed:2  counter  sensor  10.0.1.22  SE-2    held back by rinser
+    !  cabinet:3  valves   io      10.0.1.31  SC-1    wrong type: found scale
+    !  valves:2   pump     drive   10.0.1.16  DR-6    held back: chain of 1, not 2
+    !  pump:2     mixer    drive   10.0.1.17  -       missing
+    !  cabinet:4  -        -       -          IO-9    not in the drawing: found io
+    !  IO-9:2     -        -       -          SE-9    not in the drawing: found sensor
+    !  cabinet:5  level    sensor  10.0.1.21  SE-1    the address belongs to SE-9
+
+    11 devices drawn: 2 ready, 1 already configured, 8 not.
+    The wiring differs from the drawing.
+    """
+
+  expected_after_reset = """
+    Network line
+       PLACE      NAME     TYPE    ADDRESS    SERIAL  RESULT
+       computer   cabinet  switch  10.0.1.1   SW-1    assigned
+       cabinet:2  infeed   drive   10.0.1.11  DR-1    assigned
+    !  infeed:2   rinser   drive   10.0.1.12  DR-2    wrong uplink: port 2, not 1
+       rinser:1   filler   drive   10.0.1.13  DR-3    already configured
+    !  filler:2   capper   drive   10.0.1.14  DR-4    wrong uplink: port 2, not 1
+    !  capper:1   outfeed  drive   10.0.1.15  DR-5    held back by rinser
+    !  outfeed:2  counter  sensor  10.0.1.22  SE-2    held back by rinser
+    !  cabinet:3  valves   io      10.0.1.31  SC-1    wrong type: found scale
+    !  valves:2   pump     drive   10.0.1.16  DR-6    held back: chain of 1, not 2
+    !  pump:2     mixer    drive   10.0.1.17  -       missing
+    !  cabinet:4  -        -       -          IO-9    not in the drawing: found io
+    !  IO-9:2     -        -       -          SE-9    not in the drawing: found sensor
+       cabinet:5  level    sensor  10.0.1.21  SE-1    assigned
+
+    11 devices drawn: 3 assigned now, 1 already configured, 7 not.
+    The wiring differs from the drawing.
+    """
+
+  with_files(drawn, real, () => {
+    expect run_command("--look job") == CommandResult { exit_code: 1, stdout: "{expected}\n" }
+    expect read_file("job/register.json") is none and read_file("job/plant.json") == real
+
+    write_file("job/plant.json", real.replace(`, "address": "10.0.1.21"`, ""))
+    expect run_command("job") == CommandResult { exit_code: 1, stdout: "{expected_after_reset}\n" }
+  })
+}
+
+test "a look counts chains up to a silent or shared place, and saves the ports that it opens"
+    with scenarios {
+  drawn = `
+    {"networks": [
+      {"name": "line", "devices": [
+        {"name": "cabinet", "type": "switch", "address": "10.0.1.1"},
+        {"name": "infeed", "type": "drive", "address": "10.0.1.11", "on": {"device": "cabinet", "port": 2}},
+        {"name": "rinser", "type": "drive", "address": "10.0.1.12", "on": {"device": "infeed", "port": 2}},
+        {"name": "filler", "type": "drive", "address": "10.0.1.13", "on": {"device": "rinser", "port": 2}},
+        {"name": "capper", "type": "drive", "address": "10.0.1.14", "on": {"device": "filler", "port": 2}},
+        {"name": "pump", "type": "drive", "address": "10.0.1.16", "on": {"device": "cabinet", "port": 3}},
+        {"name": "level", "type": "sensor", "address": "10.0.1.21", "on": {"device": "pump", "port": 2}},
+        {"name": "mixer", "type": "drive", "address": "10.0.1.17", "on": {"device": "cabinet", "port": 4}},
+        {"name": "stirrer", "type": "drive", "address": "10.0.1.18", "on": {"device": "mixer", "port": 2}},
+        {"name": "panel", "type": "switch", "address": "10.0.1.2", "on": {"device": "cabinet", "port": 5}},
+        {"name": "box", "type": "switch", "address": "10.0.1.3", "on": {"device": "panel", "port": 2}}
+      ]},
+      {"name": "packing", "devices": [
+        {"name": "belt", "type": "drive", "address": "10.0.2.11"},
+        {"name": "lift", "type": "drive", "address": "10.0.2.12", "on": {"device": "belt", "port": 2}}
+      ]}
+    ]}
+    `
+
+  real = `
+    {"networks": [
+      {"name": "line", "devices": [
+        {"serial": "SW-1", "type": "switch", "ports": 8},
+        {"serial": "DR-1", "type": "drive", "on": {"device": "SW-1", "port": 2}, "address": "10.0.1.11"},
+        {"serial": "DR-2", "type": "drive", "on": {"device": "DR-1", "port": 2}},
+        {"serial": "DR-3", "type": "drive", "on": {"device": "DR-2", "port": 2}, "closed": [1]},
+        {"serial": "DR-4", "type": "drive", "on": {"device": "DR-3", "port": 2}},
+        {"serial": "DR-6", "type": "drive", "on": {"device": "SW-1", "port": 3}},
+        {"serial": "DR-7", "type": "drive", "on": {"device": "SW-1", "port": 4}},
+        {"serial": "HUB-1", "type": "hub", "on": {"device": "DR-7", "port": 2}, "ports": 4, "unmanaged": true},
+        {"serial": "DR-8", "type": "drive", "on": {"device": "HUB-1", "port": 2}},
+        {"serial": "DR-9", "type": "drive", "on": {"device": "HUB-1", "port": 3}},
+        {"serial": "SW-3", "type": "switch", "on": {"device": "SW-1", "port": 5}, "ports": 8}
+      ]},
+      {"name": "packing", "devices": [
+        {"serial": "DR-11", "type": "drive", "address": "10.0.2.99", "closed": [2]},
+        {"serial": "DR-12", "type": "drive", "on": {"device": "DR-11", "port": 2}, "address": "10.0.2.12"}
+      ]}
+    ]}
+    `
+
+  expected = """
+    Network line
+       PLACE      NAME     TYPE    ADDRESS    SERIAL  RESULT
+       computer   cabinet  switch  10.0.1.1   SW-1    ready
+       cabinet:2  infeed   drive   10.0.1.11  DR-1    already configured
+    !  infeed:2   rinser   drive   10.0.1.12  DR-2    held back: chain of 2, not 4
+    !  rinser:2   filler   drive   10.0.1.13  -       there's a cable, but nothing answers
+       cabinet:3  pump     drive   10.0.1.16  DR-6    ready
+    !  pump:2     level    sensor  10.0.1.21  -       missing
+    !  cabinet:4  mixer    drive   10.0.1.17  DR-7    held back: chain of 1, not 2
+    !  mixer:2    stirrer  drive   10.0.1.18  -       several devices share this port
+       cabinet:5  panel    switch  10.0.1.2   SW-3    ready
+    !  panel:2    box      switch  10.0.1.3   -       missing
+    !  filler:2   capper   drive   10.0.1.14  -       not reached
+
+    Network packing
+       PLACE     NAME  TYPE   ADDRESS    SERIAL  RESULT
+    !  computer  belt  drive  10.0.2.11  DR-11   wrong address: it already has 10.0.2.99
+       belt:2    lift  drive  10.0.2.12  DR-12   already configured
+    Opened DR-11:2, which was closed.
+
+    13 devices drawn: 3 ready, 2 already configured, 8 not.
+    The wiring differs from the drawing.
+    """
+
+  with_files(drawn, real, () => {
+    before = saved_addresses()
+    expect run_command("--look job") == CommandResult { exit_code: 1, stdout: "{expected}\n" }
+    expect saved_addresses() == before and read_file("job/register.json") is none
+    closed = saved_devices().filter(device => not device.closed.is_empty())
+    expect closed.map(device => device.serial) == ["DR-3"]
+  })
+}
+
+test "a look judges by the register, and its report is that of the run that follows"
+    with scenarios {
+  with_job(each(right_plant, miswired_plant), () => {
+    entries = `{"entries": [{"address": "10.0.2.21", "serial": "OLD"}]}`
+    write_file("job/register.json", entries)
+    looked = run_command("--look job")
+    expect looked.stdout.contains("SE-2975  the address belongs to OLD\n")
+    expect read_file("job/register.json") == entries and saved_addresses().is_empty()
+
+    stdout = looked.stdout.replace(" ready\n", " assigned\n").replace(" ready,", " assigned now,")
+    expect run_command("job") == CommandResult { exit_code: looked.exit_code, stdout }
   })
 }

@@ -1,4 +1,5 @@
 // Compares whole runs on generated plants with a model that looks straight at the real cables.
+import io
 import system { FakeDisk }
 import ./commission { NetworkResult }
 import ./drawing { Drawing }
@@ -295,8 +296,34 @@ fn check_run(intended: Drawing, edit model: Model) {
   expect report.verdict(results) == model.verdict(intended)
 }
 
+fn register_text() -> Text? {
+  io.read_text("register.json") catch io.Error { reason: :missing, .. } { return none }
+}
+
+// A look has to find what a run would, and change only the ports.
+fn check_look(intended: Drawing, edit model: Model) {
+  saved = register_text()
+  var after_run = copy model
+  var expected = after_run.run(intended)
+  for edit network in expected {
+    for edit finding in network.findings {
+      if finding.outcome is :assigned(found) { finding.outcome = :ready(found) }
+    }
+  }
+
+  results = commission.run(intended, "register.json", is_look: true)
+  expect results == expected and report.verdict(results) == after_run.verdict(intended)
+  expect register_text() == saved
+
+  for edit network in model.real.networks {
+    if intended.networks.any(plan => plan.name == network.name) {
+      network.devices = with_ports_open(network.devices)
+    }
+  }
+}
+
 // Each visit's changes are followed by two runs, so the second shows that nothing more happens.
-fn check_history(layouts: Layouts, visits: [Changes]) {
+fn check_history(layouts: Layouts, visits: [Changes], looks_first: Bool) {
   var site = Site(layouts)
   var model = Model { real: site.plant() }
   with Wire = Referee(site.drawing(), model.real) {
@@ -305,6 +332,11 @@ fn check_history(layouts: Layouts, visits: [Changes]) {
       model.real = site.plant()
       Wire.rebuild(model.real)
       Wire.redraw(site.drawing())
+
+      if looks_first {
+        check_look(site.drawing(), edit model)
+        expect Wire.plant() == model.real
+      }
 
       for _ in 0..2 {
         check_run(site.drawing(), edit model)
@@ -320,8 +352,9 @@ test "runs agree with the model, whatever is changed between them" (
   layouts: Layouts,
   mistakes: Changes,
   later: Visits,
+  looks_first: Bool,
 ) {
-  check_history(layouts, [mistakes] + later)
+  check_history(layouts, [mistakes] + later, looks_first)
 }
 
 fn step(kind: sites.Kind, port: u8, uplink: u8) -> Step {
@@ -360,7 +393,11 @@ test "any one change to any device, before or after the first run, agrees with t
   )
 
   changes: Changes = [(u8(each(0..8)), change)]
-  check_history(layouts, if each(true, false) { [changes] } else { [[], changes] })
+  check_history(
+    layouts,
+    if each(true, false) { [changes] } else { [[], changes] },
+    each(false, true),
+  )
 }
 
 // The harm that counting is meant to prevent, said without counting.

@@ -97,6 +97,23 @@ pub fn note_in_file(file: Path, found: [Entry]) -> Register {
   latest
 }
 
+// Returns what `note_in_file` would, and leaves the file as it is.
+pub fn note_in_memory(file: Path, found: [Entry]) -> Register {
+  claim never uses files except [io.read]
+  claim if succeeds {
+    every entry in found { result.entries.has(entry) }
+  }
+
+  var register = load(file)
+  for entry in found { register.note(entry) }
+  register
+}
+
+fn load(file: Path) -> Register {
+  contents = io.read(file) catch io.Error { reason: :missing, .. } { return parse(none) }
+  parse(contents)
+}
+
 // Binds the address to the serial number, durably. Tasks take turns here, since `io.update` locks
 // the file from the read to the save.
 pub fn reserve_in_file(file: Path, address: Address, serial: Name) {

@@ -13,8 +13,8 @@ pub table Verdict | exit_code: u8 | summary: Str {
 pub fn verdict(results: [NetworkResult]) -> Verdict {
   claim (result is :unfinished) == any network in results { network.stop is not none }
 
-  // It only says that all is well if every finding is a drawn device, configured and cabled as
-  // drawn, or marked as not fitted.
+  // It only says that all is well if every finding is a drawn device, configured or ready and
+  // cabled as drawn, or marked as not fitted.
   claim (result is :as_drawn) == every network in results {
     network.stop is none and network.unplaced.is_empty() and walk.are_as_drawn(network.findings)
   }
@@ -30,10 +30,10 @@ fn is_all_as_drawn(network: NetworkResult) -> Bool {
 fn is_as_drawn(finding: Finding) -> Bool {
   drawn = finding.drawn else return false
   if finding.outcome is :not_fitted { return not drawn.is_fitted }
-  finding.outcome is :assigned(_) | :kept(_) and finding.uplink == drawn.uplink
+  finding.outcome.is_accepted() and finding.uplink == drawn.uplink
 }
 
-pub fn text(results: [NetworkResult]) -> Text {
+pub fn text(results: [NetworkResult], is_look: Bool = false) -> Text {
   // Its last line is the verdict.
   claim result.ends_with("{verdict(results).summary}\n")
 
@@ -53,9 +53,10 @@ pub fn text(results: [NetworkResult]) -> Text {
 
   findings = results.flat_map(network => network.findings)
   drawn = findings.count(finding => finding.drawn is not none)
-  assigned = findings.count(finding => finding.outcome is :assigned(_))
+  assigned = findings.count(finding => finding.outcome is :assigned(_) | :ready(_))
   kept = findings.count(finding => finding.outcome is :kept(_))
-  output.add("{drawn.with_noun("device", "devices")} drawn: {assigned} assigned now, ")
+  label = if is_look { "ready" } else { "assigned now" }
+  output.add("{drawn.with_noun("device", "devices")} drawn: {assigned} {label}, ")
   output.add("{kept} already configured, {drawn - assigned - kept} not.\n")
   output.add("{verdict(results).summary}\n")
   output

@@ -83,11 +83,12 @@ pub fn Walk.look(edit self) {
 }
 
 // The findings in the order of the walk, and then one for each drawn device that it didn't get to.
-// That includes any that was ready, but wasn't named.
-pub fn Walk.comparison(self) -> List<Finding> {
+// After a stop, that includes any that seemed ready, but wasn't named.
+pub fn Walk.comparison(self, has_stopped: Bool) -> List<Finding> {
   claim covers_drawing(result, @network)
 
-  findings = @visits.filter(visit => visit.outcome is not :ready(_)).map(Visit.finding)
+  findings =
+    @visits.filter(visit => not (has_stopped and visit.outcome is :ready(_))).map(Visit.finding)
   visited = Set.of(findings.filter_map(finding => finding.drawn))
   unvisited = @network.devices.filter(device => not visited.has(device))
   findings + unvisited.map(Finding.unvisited)

@@ -56,7 +56,9 @@ fn walked(devices: [plant.Device]) -> Text {
     var walk = Walk(network, known)
     walk.look()
     walk.name_ready_devices("register.json")
-    walk.comparison().map(found => "{found.drawn?.name else "?"} {word(found.outcome)}").join(", ")
+    walk.comparison(has_stopped: false)
+      .map(found => "{found.drawn?.name else "?"} {word(found.outcome)}")
+      .join(", ")
   }
 }
 

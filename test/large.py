@@ -35,9 +35,9 @@ for file, networks in (("drawing", drawing), ("plant", plant)):
         json.dump({"networks": networks}, out)
 
 total = network_count * device_count
-for summary in (f"{total} assigned now", f"{total} already configured"):
-    run = subprocess.run([os.environ["PROGRAM"], "job"], capture_output=True, text=True)
-    assert run.returncode == 0 and summary in run.stdout, run.stdout[-500:] + run.stderr
+for options, summary in ((["--look"], "ready"), ([], "assigned now"), ([], "already configured")):
+    run = subprocess.run([os.environ["PROGRAM"], *options, "job"], capture_output=True, text=True)
+    assert run.returncode == 0 and f"{total} {summary}" in run.stdout, run.stdout[-500:] + run.stderr
 
 with open("job/plant.json") as saved:
     devices = [device for each in json.load(saved)["networks"] for device in each["devices"]]
