@@ -87,6 +87,11 @@ pub fn run(drawn: Drawing, register_file: Path, is_look: Bool = false) -> List<N
     }
   }
 
+  // Only a look leaves a device ready.
+  claim is_look or every ended in result {
+    every finding in ended.findings { finding.outcome is not :ready(_) }
+  }
+
   // Stopped or not, each has the ports that its survey opened.
   claim every at in 0..result.size {
     any survey(name) returned surveyed {
@@ -219,6 +224,11 @@ fn configure(
     }
   }
 
+  // A quiet device would still be in sight, though the probe doesn't hear it.
+  claim before Wire.send(_, request) {
+    if request is :assign(_, _) { not is_look and rules.is_none_quiet() }
+  }
+
   // Nothing enters the register for a device that's refused for its type or its uplink.
   claim before register.reserve_in_file(_, address, serial) {
     any device in network.devices {
@@ -227,9 +237,7 @@ fn configure(
   }
 
   // Nothing follows a request that may still be on its way.
-  claim before Wire.send(_, _) {
-    every Wire.send(_, _) returned answer { answer is :reply(_) }
-  }
+  claim before Wire.send(_, _) { rules.are_all_answered() }
 
   // However the walk ends, the last request opens every port, or else the result says it stopped.
   claim if result.stop is none {
@@ -244,14 +252,19 @@ fn configure(
   claim every finding in result.findings { walk.is_confirmed(finding) }
   claim if result.stop is none {
     every finding in result.findings {
-      walk.is_kept_in_place(finding, network) and walk.lists_its_cables(finding, result.findings)
+      walk.is_kept_in_place(finding, result.findings, network)
+        and walk.lists_its_cables(finding, result.findings)
     }
   }
+
+  claim is_look or every finding in result.findings { finding.outcome is not :ready(_) }
 
   // What the integrator takes "the wiring matches" to mean.
   claim if result.stop is none and walk.are_as_drawn(result.findings) {
     every device in network.devices {
-      if device.is_fitted { walk.is_cabled_as_drawn(device, network) }
+      not device.is_fitted or any finding in result.findings {
+        finding.drawn == device and walk.is_cabled_as_drawn(finding, network)
+      }
     }
   }
 
@@ -264,10 +277,7 @@ fn configure(
   }
 
   var progress = Walk(network, known), stop: Stop? = none
-  {
-    progress.look()
-    if not is_look { progress.name_ready_devices(register_file) }
-  } catch e {
+  progress.run(register_file, is_look) catch e {
     stop = match e {
       NoAnswer(_) => :no_answer
       Interrupted(_) => :interrupted

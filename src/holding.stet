@@ -3,26 +3,74 @@ part of walk
 
 // The whole network has to have been seen.
 fn Walk.hold_back(edit self) {
+  proved require are_parents_first(@visits)
+  claim are_holds(old @visits, @visits)
+  claim are_held_if_blocked(@visits, @visits.size)
+  claim are_counted(old @visits, @visits, chain_lengths(@network), @visits.size)
+
   @hold_wrong_chains()
-  for at in 0..@visits.size { @hold_if_blocked(at) }
+  spec counted = @visits
+  for at in 0..@visits.size {
+    invariant are_holds(counted, @visits)
+    invariant are_holds(old @visits, @visits) and are_held_if_blocked(@visits, at)
+
+    @hold_if_blocked(at)
+  }
 }
 
 // With a device missing or added, each one further down its chain would get a neighbor's address.
 fn Walk.hold_wrong_chains(edit self) {
+  claim are_holds(old @visits, @visits)
+  claim are_counted(old @visits, @visits, chain_lengths(@network), @visits.size)
+
   drawn_lengths = chain_lengths(@network)
   next = chains.links(@visits.map(Visit.node))
   for first in 0..@visits.size {
+    invariant are_holds(old @visits, @visits)
+    invariant are_counted(old @visits, @visits, drawn_lengths, first)
+
     drawn = @visits[first].place.drawn else continue
     drawn_length = drawn_lengths.get(drawn.name) else continue
     if not @visits[first].has_two_port_device(drawn.model) { continue }
 
     chain = chains.follow(next, first)
     if chain.size == drawn_length { continue }
-    for at in chain {
+    spec earlier = @visits
+    for step, at in chain {
+      invariant are_holds(old @visits, @visits) and are_holds(earlier, @visits)
+      invariant are_left_fresh(@visits, chain[..step])
+
       if @visits[at].outcome is :ready(found) {
         @visits[at].outcome = :wrong_chain(found, chain.size, drawn_length)
       }
     }
+  }
+}
+
+// Of the first `count` places that were `seen`, take any that starts a drawn chain, and holds a
+// two-port device of its type. The real chain from there has the drawn length, or none of it is
+// ready.
+spec fn are_counted(
+  seen: [Visit],
+  now: [Visit],
+  drawn_lengths: Map<Name, Int>,
+  count: Int,
+) -> Bool {
+  count <= seen.size and every first in 0..count {
+    if seen[first].place.drawn is some(drawn)
+        and drawn_lengths.get(drawn.name) is some(length)
+        and seen[first].has_two_port_device(drawn.model) {
+      any chain: List<Int> {
+        chains.is_chain(seen.map(Visit.node), first, chain)
+          and (chain.size == length or are_left_fresh(now, chain))
+      }
+    }
+  }
+}
+
+spec fn are_left_fresh(visits: [Visit], chain: [Int]) -> Bool {
+  every at in chain {
+    0 <= at < visits.size and visits[at].outcome is not :ready(_)
   }
 }
 
@@ -59,12 +107,15 @@ fn chain_lengths(network: drawing.Network) -> Map<Name, Int> {
 
 // Finds one visit's blocker. Those before it have to have theirs already.
 fn Walk.hold_if_blocked(edit self, at: Int) {
-  place = @visits[at].place
-  parent = @visits[place.parent else return]
-  blocker = if parent.blocker is none and not parent.outcome.is_accepted() {
-    place.on?.device
+  proved require 0 <= at < @visits.size and are_parents_first(@visits)
+  claim are_holds(old @visits, @visits)
+  claim every other in 0..@visits.size { other == at or @visits[other] == (old @visits)[other] }
+  claim is_held_if_blocked(@visits, at)
+
+  blocker: Name? = if @visits[at].place.parent is some(parent) {
+    @visits[parent].blocker_behind()
   } else {
-    parent.blocker
+    none
   }
 
   edit visit = @visits[at]
@@ -72,4 +123,29 @@ fn Walk.hold_if_blocked(edit self, at: Int) {
   if blocker is some(by) and visit.outcome is :ready(found) {
     visit.outcome = :held_back(found, by)
   }
+}
+
+// The blocker of whatever is plugged into this visit's device.
+fn Visit.blocker_behind(self) -> Name? {
+  if @blocker is not none or @outcome.is_accepted() { return @blocker }
+  @place.drawn?.name else @outcome.device()?.serial
+}
+
+// This holds of the first `count` visits.
+spec fn are_held_if_blocked(visits: [Visit], count: Int) -> Bool {
+  opaque
+  count <= visits.size and every at in 0..count { is_held_if_blocked(visits, at) }
+}
+
+// A visit has no blocker only if the device in front of it is accepted, and has none itself. So
+// that goes for each device back to the computer. One that has a blocker isn't ready.
+spec fn is_held_if_blocked(visits: [Visit], at: Int) -> Bool {
+  0 <= at < visits.size
+    and if visits[at].blocker is not none {
+      visits[at].outcome is not :ready(_)
+    } else if visits[at].place.parent is some(parent) {
+      0 <= parent < at and visits[parent].blocker is none and visits[parent].outcome.is_accepted()
+    } else {
+      true
+    }
 }

@@ -54,6 +54,11 @@ pub spec fn is_safe_to_close(network: Str, socket: Socket) -> Bool {
     and status.uplink != socket.port
 }
 
+// No request may still be on its way.
+pub spec fn are_all_answered() -> Bool {
+  every Wire.send(_, _) returned answer { answer is :reply(_) }
+}
+
 // Some request found one or more unconfigured devices in sight.
 pub spec fn has_seen_fresh_device() -> Bool {
   any Wire.send(_, question) returned :reply(:sight(sight)) {
@@ -61,8 +66,8 @@ pub spec fn has_seen_fresh_device() -> Bool {
   }
 }
 
-// The latest request found exactly one unconfigured device, with this serial number, and none is
-// quiet. It has the drawn type, and its cable comes in on the drawn uplink.
+// The latest request found exactly one unconfigured device, with this serial number. It has the
+// drawn type, and its cable comes in on the drawn uplink.
 pub spec fn is_alone_in_sight(network: Str, serial: Str, drawn: drawing.Device) -> Bool {
   last Wire.send(asked, question) returned :reply(:sight(:one(seen, uplink)))
     and asked == network
@@ -70,7 +75,6 @@ pub spec fn is_alone_in_sight(network: Str, serial: Str, drawn: drawing.Device) 
     and seen.serial == serial
     and seen.model == drawn.model
     and uplink == drawn.uplink
-    and is_none_quiet()
 }
 
 // Each request to keep quiet has been followed by one that opened every port.

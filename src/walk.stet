@@ -9,14 +9,14 @@
 // only asks questions there.
 must only panic explicitly
 
-part evidence, holding, naming
+part evidence, holding, invariants, naming
 
 import ./chains { Node }
 import ./drawing
 import ./register { Register }
 import ./rules { Outcome }
-import ./wire { Identity, Station, Status, Wire }
-import ./wiring { Name, PortNumber, Socket }
+import ./wire { Identity, NoAnswer, Station, Status, Wire }
+import ./wiring { Address, Name, PortNumber, Socket }
 
 // One line of the comparison between the drawing and the real wiring.
 pub data Finding {
@@ -62,9 +62,90 @@ pub type Walk {
 
 pub fn Walk.new(network: drawing.Network, known: Register) -> Walk { Walk { network, known } }
 
-// Compares the wiring with the drawing, and gives no address. All ports have to be open beforehand,
-// and some are left closed. If it fails, what it has found so far is kept.
-pub fn Walk.look(edit self) {
+// All ports have to be open beforehand, and some are left closed. If it fails, what it has found so
+// far is kept.
+pub fn Walk.run(edit self, register_file: Path, is_look: Bool) {
+  proved require @visits.is_empty()
+  claim every finding in @findings() { is_confirmed(finding) }
+  claim if succeeds {
+    every finding in @findings() {
+      is_kept_in_place(finding, @findings(), @network) and lists_its_cables(finding, @findings())
+    }
+  }
+
+  claim if succeeds and are_as_drawn(@findings()) {
+    every finding in @findings() { is_cabled_as_drawn(finding, @network) }
+  }
+
+  // A run leaves no device merely ready.
+  claim if succeeds and not is_look {
+    every finding in @findings() { finding.outcome is not :ready(_) }
+  }
+
+  claim before Wire.send(to, request) {
+    keeps_the_rules(to, request, old @network, register_file, old @known)
+  }
+
+  claim rules.are_all_answered() or fails NoAnswer
+  claim before Wire.send(_, request) {
+    if request is :close(_) | :isolate_fresh { rules.has_seen_fresh_device() }
+  }
+
+  claim before Wire.send(to, request) {
+    if request is :assign(serial, address) {
+      any device in (old @network).devices {
+        device.is_fitted
+          and device.address == address
+          and rules.is_alone_in_sight(to, serial, device)
+          and rules.is_exposed(old @network, device)
+      }
+    }
+  }
+
+  claim before Wire.send(_, request) {
+    if request is :assign(_, _) { not is_look and rules.is_none_quiet() }
+  }
+
+  @look()
+  prove rules.has_seen_fresh_device() or every visit in @visits { visit.outcome is not :ready(_) }
+  if not is_look { @name_ready_devices(register_file) }
+}
+
+fn Walk.findings(self) -> List<Finding> { @visits.map(Visit.finding) }
+
+// Compares the wiring with the drawing, and gives no address.
+fn Walk.look(edit self) {
+  proved require @visits.is_empty()
+  claim before Wire.send(to, request) {
+    to == (old @network).name and rules.are_all_answered() and match request {
+      :close(socket) => rules.is_safe_to_close(to, socket) and rules.has_seen_fresh_device()
+      :isolate_fresh => rules.has_seen_fresh_device()
+      :assign(_, _) => false
+      else => true
+    }
+  }
+
+  claim are_heard(@visits)
+  claim are_unnamed(@visits)
+  claim rules.are_all_answered() or fails NoAnswer
+  claim if succeeds { is_tree(@visits, @network) and has_every_cable(@visits, []) }
+  claim every visit in @visits {
+    visit.outcome is not :ready(_) or rules.has_seen_fresh_device()
+  }
+
+  claim if succeeds { are_held_if_blocked(@visits, @visits.size) }
+
+  @visit_every_place()
+  @hold_back()
+}
+
+fn Walk.visit_every_place(edit self) {
+  proved require @visits.is_empty()
+  claim are_heard(@visits)
+  claim are_unnamed(@visits)
+  claim rules.are_all_answered() or fails NoAnswer
+  claim if succeeds { is_tree(@visits, @network) and has_every_cable(@visits, []) }
+
   is_running = wire.probe(@network.name) is :nobody
   if not is_running { wire.order(@network.name, :isolate_fresh) }
 
@@ -77,25 +158,50 @@ pub fn Walk.look(edit self) {
   }
 
   var pending: List<Place> = [first]
-  while pending.pop() is some(place) { pending.append(@visit(place, is_running).reversed()) }
+  while pending.pop() is some(place) {
+    invariant are_heard(@visits)
+    invariant rules.are_all_answered()
+    invariant are_unnamed(@visits) and is_tree(@visits, @network)
+    invariant can_follow(pending, @visits, @network) and has_every_cable(@visits, pending)
 
-  @hold_back()
+    visit = @visit(place, is_running)
+    behind = @places_behind(visit, @visits.size)
+    proof tree_grows(@visits, pending + [place], visit, behind, @network)
+    proof cables_stay_listed(@visits, pending + [place], visit, behind)
+    @visits.push(visit)
+    pending.append(behind.reversed())
+  }
 }
 
 // The findings in the order of the walk, and then one for each drawn device that it didn't get to.
 // After a stop, that includes any that seemed ready, but wasn't named.
 pub fn Walk.comparison(self, has_stopped: Bool) -> List<Finding> {
   claim covers_drawing(result, @network)
+  claim if has_stopped {
+    every finding in result { finding.outcome is not :ready(_) }
+  } else {
+    every finding in @findings() { result.has(finding) }
+  }
 
-  findings =
-    @visits.filter(visit => not (has_stopped and visit.outcome is :ready(_))).map(Visit.finding)
+  claim every finding in result {
+    @findings().has(finding)
+      or any device in @network.devices { finding == Finding.unvisited(device) }
+  }
+
+  findings = @findings().filter(finding => not (has_stopped and finding.outcome is :ready(_)))
   visited = Set.of(findings.filter_map(finding => finding.drawn))
   unvisited = @network.devices.filter(device => not visited.has(device))
   findings + unvisited.map(Finding.unvisited)
 }
 
-// Returns the places right behind this one. It goes on past any device that it can tell apart.
-fn Walk.visit(edit self, place: Place, is_running: Bool) -> List<Place> {
+// It leaves the place open if it can tell a device apart there, so that the walk can go on past it.
+fn Walk.visit(self, place: Place, is_running: Bool) -> Visit {
+  claim rules.are_all_answered() or fails NoAnswer
+  claim if succeeds { is_heard(result) }
+  claim if succeeds {
+    identical(result.place, place) and is_unnamed(result.outcome, place.drawn)
+  }
+
   network = @network.name
   outcome: Outcome = if not place.has_cable {
     :missing
@@ -106,14 +212,11 @@ fn Walk.visit(edit self, place: Place, is_running: Bool) -> List<Place> {
   }
 
   found = outcome.device() else {
-    @visits.push(Visit { place, outcome })
     if not is_running and place.has_cable { place.close(network) }
-    return []
+    return Visit { place, outcome }
   }
 
-  status = wire.status(network, found.serial)
-  @visits.push(Visit { place, outcome, status })
-  @places_behind(@visits.size - 1, found.serial, place.drawn, status)
+  Visit { place, outcome, status: wire.status(network, found.serial) }
 }
 
 fn Place.open(self, network: Str) {
@@ -136,6 +239,9 @@ fn Walk.look_at(self, place: Place) -> Outcome {
 // Opens a place, and hides what's behind the device there, which is left quiet if it's fresh. Fresh
 // devices have to be isolated beforehand.
 fn Walk.expose(self, place: Place) -> Outcome {
+  claim if succeeds { rests_on_answers(result, place) }
+  claim if succeeds { is_unnamed(result, place.drawn) }
+
   network = @network.name
   place.open(network)
   match wire.neighbors(network, place.socket) {
@@ -171,19 +277,15 @@ fn judge(station: Station, drawn: drawing.Device?, known: Register) -> Outcome {
   :kept(identity)
 }
 
-// A place for each port of a device that has a cable leading onward, or is drawn with one.
-fn Walk.places_behind(
-  self,
-  at: Int,
-  serial: Name,
-  drawn: drawing.Device?,
-  status: Status,
-) -> List<Place> {
-  claim every port in status.linked {
-    port == status.uplink
-      or any place in result { place.on == Socket { device: drawn?.name else serial, port } }
-  }
+// A place for each port of the visit's device that has a cable leading onward, or is drawn with
+// one. `at` is the visit's position.
+fn Walk.places_behind(self, visit: Visit, at: Int) -> List<Place> {
+  claim every place in result { place.parent == at and is_behind(place, visit, @network) }
+  claim has_its_cables(visit, [], result)
 
+  (some(Identity { serial, .. }), some(status)) =
+    (visit.outcome.device(), visit.status) else return []
+  drawn = visit.place.drawn
   children = if drawn is some(parent) { @children_by_port(parent, status) } else { Map() }
   cabled = Set.of(status.linked.filter(port => port != status.uplink))
   cabled.union(Set.of(children.keys())).keys().sorted().map(port => Place {
@@ -201,15 +303,11 @@ fn Walk.children_by_port(
   parent: drawing.Device,
   status: Status,
 ) -> Map<PortNumber, drawing.Device> {
+  claim every port, child in result { is_drawn_for(child, port, parent, status, @network) }
+
   var children = Map<PortNumber, drawing.Device>()
   for device in @network.devices {
-    invariant every port, child in children {
-      @network.devices.has(child)
-        and child.is_fitted
-        and child.on is some(on)
-        and on.device == parent.name
-        and port == real_port(on.port, parent.uplink, status)
-    }
+    invariant every port, child in children { is_drawn_for(child, port, parent, status, @network) }
 
     if device.is_fitted and device.on is some(socket) and socket.device == parent.name {
       children[real_port(socket.port, parent.uplink, status)] = device

@@ -54,8 +54,7 @@ fn walked(devices: [plant.Device]) -> Text {
     known = register.note_in_file("register.json", in_use)
     network = cell()
     var walk = Walk(network, known)
-    walk.look()
-    walk.name_ready_devices("register.json")
+    walk.run("register.json", is_look: false)
     walk.comparison(has_stopped: false)
       .map(found => "{found.drawn?.name else "?"} {word(found.outcome)}")
       .join(", ")
