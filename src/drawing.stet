@@ -41,7 +41,15 @@ pub fn parse(source: [u8]) -> Drawing {
 }
 
 // The device that's to be plugged into the computer.
-pub fn Network.first_fitted(self) -> Device? { @devices.first_where(device => device.is_fitted) }
+pub fn Network.first_fitted(self) -> Device? {
+  claim any at in 0..@devices.size {
+    result == @devices[at]
+      and @devices[at].is_fitted
+      and every earlier in @devices[..at] { not earlier.is_fitted }
+  }
+
+  @devices.first_where(device => device.is_fitted)
+}
 
 // Moves each fitted device that's drawn on one that isn't fitted up to that one's place.
 fn with_gaps_closed(network: Network) -> Network {

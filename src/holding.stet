@@ -59,7 +59,8 @@ spec fn are_counted(
   count <= seen.size and every first in 0..count {
     if seen[first].place.drawn is some(drawn)
         and drawn_lengths.get(drawn.name) is some(length)
-        and seen[first].has_two_port_device(drawn.model) {
+        and seen[first].outcome.device()?.model == drawn.model
+        and seen[first].status?.port_count == 2 {
       any chain: List<Int> {
         chains.is_chain(seen.map(Visit.node), first, chain)
           and (chain.size == length or are_left_fresh(now, chain))
@@ -144,7 +145,9 @@ spec fn is_held_if_blocked(visits: [Visit], at: Int) -> Bool {
     and if visits[at].blocker is not none {
       visits[at].outcome is not :ready(_)
     } else if visits[at].place.parent is some(parent) {
-      0 <= parent < at and visits[parent].blocker is none and visits[parent].outcome.is_accepted()
+      0 <= parent < at
+        and visits[parent].blocker is none
+        and visits[parent].outcome is :assigned(_) | :ready(_) | :kept(_)
     } else {
       true
     }

@@ -185,3 +185,17 @@ spec fn keeps_the_rules(
     else => true
   }
 }
+
+// The rest of what it claims, which rests on both passes.
+spec fn follows_the_look(to: Str, request: wire.Request, network: drawing.Network) -> Bool {
+  match request {
+    :close(_) | :isolate_fresh => rules.has_seen_fresh_device()
+    :assign(serial, address) => rules.is_none_quiet() and any device in network.devices {
+      device.is_fitted
+        and device.address == address
+        and rules.is_alone_in_sight(to, serial, device)
+        and rules.is_exposed(network, device)
+    }
+    else => true
+  }
+}

@@ -88,6 +88,9 @@ fn run(job: Job, is_look: Bool, is_verbose: Bool) -> u8 {
     }
   }
 
+  claim before commission.run(_, _, is_only_looking) { is_only_looking == is_look }
+  claim before Snapshot.replace_if_unchanged(_, file, _) { file == job.plant_file }
+
   // What's printed is the report on that run.
   claim before io.write_stdout(printed) {
     any commission.run(_, _, _) returned results { printed == report.text(results, is_look).bytes }
@@ -122,9 +125,17 @@ fn complain(exit_code: u8, message: Str) -> u8 {
   io.report(exit_code, "name-devices: {system.unquoted_line(message)}")
 }
 
+spec fn was_asked_to_look() -> Bool {
+  any cli.read<Options>(_, _, _, _, _) returned options { options.look }
+}
+
 fn main() -> u8 {
   // Apart from --help, success comes only from a run.
   claim if result == 0 { cli.report returned 0 or run returned 0 }
+
+  // With --look, the run is a look, and nothing updates the register.
+  claim before run(_, is_look, _) { is_look == was_asked_to_look() }
+  claim before io.update(_, _) { not was_asked_to_look() }
 
   options = cli.read<Options>("name-devices") catch e { return cli.report(e) }
   folder = options.job.path()

@@ -71,6 +71,10 @@ spec fn are_named(was: [Visit], now: [Visit]) -> Bool {
   }
 }
 
+spec fn Visit.is_ready_for(self, serial: Name, address: Address) -> Bool {
+  @outcome is :ready(found) and found.serial == serial and @place.drawn?.address == address
+}
+
 // This visit's device was ready for this address, and is now alone in sight in its place.
 spec fn has_its_turn(
   visits: [Visit],
@@ -80,10 +84,8 @@ spec fn has_its_turn(
   address: Address,
 ) -> Bool {
   0 <= at < visits.size
-    and visits[at].outcome is :ready(found)
-    and found.serial == serial
+    and visits[at].is_ready_for(serial, address)
     and visits[at].place.drawn is some(drawn)
-    and drawn.address == address
     and rules.is_alone_in_sight(network, serial, drawn)
     and if visits[at].place.parent is some(parent) {
       visits[at].place.socket is some(real)

@@ -82,28 +82,21 @@ pub fn Walk.run(edit self, register_file: Path, is_look: Bool) {
     every finding in @findings() { finding.outcome is not :ready(_) }
   }
 
-  claim before Wire.send(to, request) {
-    keeps_the_rules(to, request, old @network, register_file, old @known)
-  }
-
-  claim rules.are_all_answered() or fails NoAnswer
+  // An address goes only to a device that the look found ready for it.
   claim before Wire.send(_, request) {
-    if request is :close(_) | :isolate_fresh { rules.has_seen_fresh_device() }
-  }
-
-  claim before Wire.send(to, request) {
     if request is :assign(serial, address) {
-      any device in (old @network).devices {
-        device.is_fitted
-          and device.address == address
-          and rules.is_alone_in_sight(to, serial, device)
-          and rules.is_exposed(old @network, device)
+      any Walk.look(seen) returned _ {
+        any visit in seen.visits { visit.is_ready_for(serial, address) }
       }
     }
   }
 
-  claim before Wire.send(_, request) {
-    if request is :assign(_, _) { not is_look and rules.is_none_quiet() }
+  // `configure` spells these rules out, and its proof starts from here.
+  claim rules.are_all_answered() or fails NoAnswer
+  claim before Wire.send(to, request) {
+    keeps_the_rules(to, request, old @network, register_file, old @known)
+      and follows_the_look(to, request, old @network)
+      and not (is_look and request is :assign(_, _))
   }
 
   @look()
@@ -134,9 +127,14 @@ fn Walk.look(edit self) {
   }
 
   claim if succeeds { are_held_if_blocked(@visits, @visits.size) }
+  claim if succeeds {
+    are_counted(@visits, @visits, chain_lengths(@network), @visits.size)
+  }
 
   @visit_every_place()
+  spec seen = @visits
   @hold_back()
+  prove @visits.map(Visit.node) == seen.map(Visit.node)
 }
 
 fn Walk.visit_every_place(edit self) {
