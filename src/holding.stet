@@ -12,7 +12,6 @@ fn Walk.hold_back(edit self) {
   spec counted = @visits
   for at in 0..@visits.size {
     invariant are_holds(counted, @visits)
-    invariant are_holds(old @visits, @visits) and are_held_if_blocked(@visits, at)
 
     @hold_if_blocked(at)
   }

@@ -131,12 +131,6 @@ proof fn cables_stay_listed(visits: [Visit], pending: [Place], added: Visit, beh
   require pending.size > 0 and pending[pending.size - 1] == added.place
   require has_every_cable(visits, pending) and has_its_cables(added, [], behind)
   claim has_every_cable(visits + [added], pending[..pending.size - 1] + behind.reversed())
-
-  prove every on: Socket {
-    if is_coming(on, visits, pending) or is_coming(on, [], behind) {
-      is_coming(on, visits + [added], pending[..pending.size - 1] + behind.reversed())
-    }
-  }
 }
 
 spec fn are_parents_first(visits: [Visit]) -> Bool {

@@ -46,6 +46,7 @@ fn Walk.name_ready_devices(edit self, register_file: Path) {
 fn Walk.revisit(edit self, at: Int, register_file: Path) {
   proved require 0 <= at < @visits.size
   claim are_named(old @visits, @visits)
+  claim rules.are_all_answered() or fails NoAnswer
   claim every other in 0..@visits.size { other == at or @visits[other] == (old @visits)[other] }
   claim if succeeds and @visits[at].place.drawn is not none { @visits[at].outcome is not :ready(_) }
 

@@ -137,6 +137,7 @@ fn Walk.look(edit self) {
   prove @visits.map(Visit.node) == seen.map(Visit.node)
 }
 
+// Goes depth first, by port number, so each visit comes after its parent's.
 fn Walk.visit_every_place(edit self) {
   proved require @visits.is_empty()
   claim are_heard(@visits)
@@ -305,8 +306,6 @@ fn Walk.children_by_port(
 
   var children = Map<PortNumber, drawing.Device>()
   for device in @network.devices {
-    invariant every port, child in children { is_drawn_for(child, port, parent, status, @network) }
-
     if device.is_fitted and device.on is some(socket) and socket.device == parent.name {
       children[real_port(socket.port, parent.uplink, status)] = device
     }
