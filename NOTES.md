@@ -1,8 +1,7 @@
 # Notes
 
 ## Open questions about the spec
-- **Should a chain be counted if its first place holds a one-port device?** Today it isn't, as the ticket only names two-port devices. So if a two-port sensor is drawn in front of a one-port sensor, and is missing, the one-port sensor gets its address.
-- **Which lengths should a device show if it's in two counted chains, and both are wrong?** That happens when a real chain runs on past the start of the next drawn one. Today it shows those of the chain that starts nearer the computer. It stays fresh either way.
+- **With `--network`, should addresses be given out while a closed port hides devices on another network?** Today they are, as when any other part of the plant can't be heard. That port mustn't be opened, so if a device behind it has an address that's drawn for the named network, and isn't in the register, a fresh device gets that address too. Refusing would stop the work whenever a line in production has a port closed.
 
 ## Rules that must always hold
 1. A device gets an address only when it's the one unconfigured device in sight, and it's of the type that I drew. A quiet device still counts as in sight.
@@ -10,20 +9,24 @@
 3. The command never closes a port that carries its own connection.
 4. A device gets the address that I drew for the place where it's plugged in, and one that already has an address keeps it.
 5. The report says that the wiring matches my drawing only if it does, leaving out what I marked as not fitted.
-6. When the command ends, the ports are open again, or it tells me that they may not be.
+6. When the command ends, the ports of the networks that it worked on are open again, or it tells me that they may not be.
 7. Trouble on one network doesn't stop the others.
 8. A fresh device whose cable comes in on another port than I drew gets no address.
-9. No port is ever closed on a network that has no unconfigured device in sight. That's judged for each network, once in a run, with all its ports open. Any other network may be interrupted for the whole run.
+9. No port is ever closed on a network that has no unconfigured device in sight. That's judged for each network, once in a run, with all its ports open. Any other network that's worked on may be interrupted for the whole run.
 10. If a run opens a port that was closed on a configured device, and the network answers its survey, the report tells me.
 11. Looking gives no address, and leaves the register as it was.
-12. After a look, a run on the same files names exactly the devices that were ready, unless one of the two stops.
+12. After a look, a run on the same files, with the same `--network` if any, names exactly the devices that were ready, unless one of the two stops.
 13. No device gets an address in a counted chain of the wrong length, or behind a device that's refused or held back.
+14. With `--network`, no port is opened or closed, and no device gets an address, on any other network.
 
 ## Other rules
 - A replacement doesn't take over an address, and separate networks don't share one.
 - Addresses are given out while part of the plant can't be heard. One that somebody else set there isn't known to the register.
-- "Matches" covers only the drawn networks, and only devices that can answer.
-- A chain is a longest series of devices of one type, perhaps just one, each on the only onward cable of the one before. It's counted where a drawn chain's first place holds a two-port device of its type, even a refused one. The count includes configured devices, and a silent or shared place ends it.
+- With `--network`, each other drawn network is asked once which addresses are in use there, to keep rule 2. That changes nothing there. Those addresses count as found, so a run records them, and a device on the named network may read "the address belongs to" a device on another. One that doesn't answer adds nothing, and is waited for 2 seconds.
+- With `--network`, the report's count, last line and exit code cover only that network. A name that isn't exactly a drawn network's is refused after drawing.json and plant.json have been checked, and before the register is read or created.
+- "Matches" covers only the drawn networks that were worked on, and only devices that can answer.
+- A chain is a longest series of devices of one type, perhaps just one, each on the only onward cable of the one before. It's counted where a drawn chain's first place holds a device of its type with one or two ports, even a refused one. The count includes configured devices, and a silent or shared place ends it.
+- A device in two wrong chains shows the lengths of the one that starts nearer the computer.
 - A gap among devices with more than two ports, or one that an extra device makes up for, can still shift addresses.
 - The factory address is 192.168.1.250. A drawn address has to be an IPv4 address for one device, other than that.
 - A network is a tree. Rings can't be drawn or simulated.
