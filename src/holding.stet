@@ -30,7 +30,7 @@ fn Walk.hold_wrong_chains(edit self) {
 
     drawn = @visits[first].place.drawn else continue
     drawn_length = drawn_lengths.get(drawn.name) else continue
-    if not @visits[first].has_two_port_device(drawn.model) { continue }
+    if not @visits[first].has_chain_device(drawn.model) { continue }
 
     chain = chains.follow(next, first)
     if chain.size == drawn_length { continue }
@@ -47,8 +47,8 @@ fn Walk.hold_wrong_chains(edit self) {
 }
 
 // Of the first `count` places that were `seen`, take any that starts a drawn chain, and holds a
-// two-port device of its type. The real chain from there has the drawn length, or none of it is
-// ready.
+// device of its type with one or two ports. The real chain from there has the drawn length, or none
+// of it is ready.
 spec fn are_counted(
   seen: [Visit],
   now: [Visit],
@@ -59,7 +59,7 @@ spec fn are_counted(
     if seen[first].place.drawn is some(drawn)
         and drawn_lengths.get(drawn.name) is some(length)
         and seen[first].outcome.device()?.model == drawn.model
-        and seen[first].status?.port_count == 2 {
+        and seen[first].status?.port_count is some(1 | 2) {
       any chain: List<Int> {
         chains.is_chain(seen.map(Visit.node), first, chain)
           and (chain.size == length or are_left_fresh(now, chain))
@@ -74,8 +74,9 @@ spec fn are_left_fresh(visits: [Visit], chain: [Int]) -> Bool {
   }
 }
 
-fn Visit.has_two_port_device(self, model: Name) -> Bool {
-  @outcome.device()?.model == model and @status?.port_count == 2
+// The device here has this type, and at most one way onward.
+fn Visit.has_chain_device(self, model: Name) -> Bool {
+  @outcome.device()?.model == model and @status is some(status) and status.port_count <= 2
 }
 
 // A place with no cable is no part of the real tree.

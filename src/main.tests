@@ -982,3 +982,60 @@ test "a look judges by the register, and its report is that of the run that foll
     expect run_command("job") == CommandResult { exit_code: looked.exit_code, stdout }
   })
 }
+
+test "a one-port sensor doesn't get the address of a missing one in front of it" with scenarios {
+  drawn = `
+    {"networks": [{"name": "filling", "devices": [
+      {"name": "cabinet", "type": "switch", "address": "10.0.1.1"},
+      {"name": "level", "type": "sensor", "address": "10.0.1.21", "on": {"device": "cabinet", "port": 3}},
+      {"name": "foam", "type": "sensor", "address": "10.0.1.22", "on": {"device": "level", "port": 2}}
+    ]}]}
+    `
+
+  real = `
+    {"networks": [{"name": "filling", "devices": [
+      {"serial": "SW-1", "type": "switch", "ports": 8},
+      {"serial": "SE-2", "type": "sensor", "on": {"device": "SW-1", "port": 3}, "ports": 1}
+    ]}]}
+    `
+
+  expected = """
+    Network filling
+       PLACE      NAME     TYPE    ADDRESS    SERIAL  RESULT
+       computer   cabinet  switch  10.0.1.1   SW-1    assigned
+    !  cabinet:3  level    sensor  10.0.1.21  SE-2    held back: chain of 1, not 2
+    !  level:2    foam     sensor  10.0.1.22  -       missing
+
+    3 devices drawn: 1 assigned now, 0 already configured, 2 not.
+    The wiring differs from the drawing.
+    """
+
+  with_files(drawn, real, () => {
+    expect run_command("job") == CommandResult { exit_code: 1, stdout: "{expected}\n" }
+    expect saved_addresses() == ["SW-1 10.0.1.1"] and saved_entries().size == 1
+  })
+}
+
+test "a device in two wrong chains shows the lengths of the one nearer the computer"
+    with scenarios {
+  // The drawing forks at the infeed, so the rinser starts a chain of its own.
+  drawn = `
+    {"networks": [{"name": "line", "devices": [
+      {"name": "infeed", "type": "drive", "address": "10.0.1.11"},
+      {"name": "rinser", "type": "drive", "address": "10.0.1.12", "on": {"device": "infeed", "port": 2}},
+      {"name": "filler", "type": "drive", "address": "10.0.1.13", "on": {"device": "rinser", "port": 2}},
+      {"name": "level", "type": "sensor", "address": "10.0.1.21", "on": {"device": "infeed", "port": 3}}
+    ]}]}
+    `
+
+  real = `
+    {"networks": [{"name": "line", "devices": [
+      {"serial": "DR-1", "type": "drive"},
+      {"serial": "DR-2", "type": "drive", "on": {"device": "DR-1", "port": 2}, "ports": 1}
+    ]}]}
+    `
+
+  with_files(drawn, real.replace(`"ports": 1`, each(`"ports": 1`, `"ports": 2`)), () => {
+    expect run_command("job").stdout.contains("DR-2    held back: chain of 2, not 1\n")
+  })
+}

@@ -99,7 +99,7 @@ fn wrong_chain(
 ) -> WrongChain? {
   first = try wanted
   if plan.devices.any(other => drawn_next(plan, other) == first) { return none }
-  if device.ports != 2 or device.model != first.model { return none }
+  if device.ports > 2 or device.model != first.model { return none }
   chain = WrongChain { real: real_chain(devices, device), drawn_length: drawn_length(plan, first) }
   if chain.real.size == chain.drawn_length { none } else { chain }
 }
@@ -401,9 +401,18 @@ test "any one change to any device, before or after the first run, agrees with t
 }
 
 // The harm that counting is meant to prevent, said without counting.
-test "whichever drives are missing from a chain, none gets another's address" (gaps: [Bool; 6]) {
+test "whichever drives are missing from a chain, none gets another's address" (
+  gaps: [Bool; 6],
+  has_one_port_end: Bool,
+) {
   chain: sites.Steps = List.filled(gaps.size, step(:drive, 0, 0))
   var site = Site([Layout { first: step(:drive, 0, 0), rest: chain }])
+  if has_one_port_end {
+    var real = site.plant()
+    real.networks[0].devices[gaps.size].ports = 1
+    site.settle(real)
+  }
+
   complete = site.plant().networks[0].devices
   for at, is_gap in reverse gaps {
     if is_gap { site.apply([(u8(at), :removed)]) }

@@ -159,9 +159,12 @@ test "a chain that's too short or too long stays fresh" {
     == "cabinet =S, belt A in 3 of 2, lift B in 3 of 2, ? extra D, fan =C"
 }
 
-test "a chain isn't counted if its first device has other than two ports" {
+test "a chain is counted unless its first device has more than two ports" {
   var devices = as_drawn()
   devices.remove(2)
-  devices[1].ports = each(1, 3)
+  devices[1].ports = 1
+  expect walked(devices) == "cabinet =S, belt A in 1 of 2, lift missing, fan =C"
+
+  devices[1].ports = 3
   expect walked(devices) == "cabinet =S, belt =A, lift missing, fan =C"
 }
