@@ -1,4 +1,4 @@
-// Configures all of a drawing's networks at the same time, each in a task of its own.
+// Configures a drawing's networks at the same time, each in a task of its own.
 
 // A panic on one network would end the work on all of them, and leave their ports closed.
 must only panic explicitly
@@ -31,17 +31,26 @@ data Survey { opened: List<Socket>, roll_call: RollCall }
 type RollCall = found(List<Station>) | stopped(Stop)
 
 spec fn Survey.is_recorded_in(self, known: Register) -> Bool {
-  if @roll_call is :found(stations) {
-    every station in stations {
-      known.entries.has(Entry { address: station.address, serial: station.identity.serial })
-    }
+  if @roll_call is :found(stations) { are_recorded(stations, known) }
+}
+
+spec fn are_recorded(stations: [Station], known: Register) -> Bool {
+  every station in stations {
+    known.entries.has(Entry { address: station.address, serial: station.identity.serial })
   }
 }
 
-// A look does all that a run does, apart from giving addresses and saving the register.
-pub fn run(drawn: Drawing, register_file: Path, is_look: Bool = false) -> List<NetworkResult> {
+// A look does all that a run does, apart from giving addresses and saving the register. If `only`
+// names a network, the others are just listened to, and have no result.
+pub fn run(
+  drawn: Drawing,
+  register_file: Path,
+  is_look: Bool = false,
+  only: Name? = none,
+) -> List<NetworkResult> {
+  spec chosen = drawn.chosen(only)
   claim succeeds  // A failure in one network's task would cancel the others.
-  claim never uses Wire except [survey, configure]
+  claim never uses Wire except [survey, listen, configure]
   claim never uses files except [
     register.note_in_file,
     register.note_in_memory,
@@ -53,7 +62,11 @@ pub fn run(drawn: Drawing, register_file: Path, is_look: Bool = false) -> List<N
   claim before Wire.send(_, request) { not (is_look and request is :assign(_, _)) }
   claim if is_look { io.update never called }
 
-  // No network is configured until each has been surveyed, and all that was found has been saved.
+  // Any other network than the named one gets nothing but a roll call.
+  claim before Wire.send(to, request) { only is none or only == to or request is :roll_call }
+
+  // No network is configured until each has been surveyed or listened to, and all that was found
+  // has been saved.
   claim before configure(_, _, _, file, known, is_only_looking) {
     file == register_file
       and is_only_looking == is_look
@@ -61,8 +74,14 @@ pub fn run(drawn: Drawing, register_file: Path, is_look: Bool = false) -> List<N
         noted_in == file and saved == known
       })
       and every network in drawn.networks {
-        any survey(name) returned surveyed {
-          name == network.name and surveyed.is_recorded_in(known)
+        if only is none or only == network.name {
+          any survey(name) returned surveyed {
+            name == network.name and surveyed.is_recorded_in(known)
+          }
+        } else {
+          any listen(name) returned stations {
+            name == network.name and are_recorded(stations, known)
+          }
         }
       }
   }
@@ -74,16 +93,15 @@ pub fn run(drawn: Drawing, register_file: Path, is_look: Bool = false) -> List<N
     }
   }
 
-  // Each network has its result, with a finding for each drawn device.
-  claim result.size == drawn.networks.size and every at in 0..result.size {
-    result[at].name == drawn.networks[at].name
-      and walk.covers_drawing(result[at].findings, drawn.networks[at])
+  // Each chosen network has its result, with a finding for each drawn device.
+  claim result.size == chosen.size and every at in 0..result.size {
+    result[at].name == chosen[at].name and walk.covers_drawing(result[at].findings, chosen[at])
   }
 
   // A network that didn't stop has the result that `configure` gave for it.
   claim every at in 0..result.size {
     result[at].stop is not none or any configure(network, _, _, _, _, _) returned ended {
-      network == drawn.networks[at] and ended == result[at]
+      network == chosen[at] and ended == result[at]
     }
   }
 
@@ -95,33 +113,38 @@ pub fn run(drawn: Drawing, register_file: Path, is_look: Bool = false) -> List<N
   // Stopped or not, each has the ports that its survey opened.
   claim every at in 0..result.size {
     any survey(name) returned surveyed {
-      name == drawn.networks[at].name and surveyed.opened == result[at].opened
+      name == chosen[at].name and surveyed.opened == result[at].opened
     }
   }
 
-  claim survey.calls.size <= drawn.networks.size  // A second one would find those ports open.
+  claim survey.calls.size <= chosen.size  // A second one would find those ports open.
 
-  // An address could be in use on any network, so all are surveyed before any address is given.
-  surveys = tasks.map(drawn.networks, network => survey(network.name))
+  networks = drawn.chosen(only)
+  others = drawn.networks.filter(network => only is some(name) and network.name != name)
+
+  // An address could be in use on any network, so all are asked before any address is given.
+  (surveys, elsewhere) = tasks.all(
+    () => tasks.map(networks, network => survey(network.name)),
+    () => tasks.map(others, network => listen(network.name)),
+  )
+
   prove every at in 0..surveys.size {
-    any survey(name) returned surveyed {
-      name == drawn.networks[at].name and surveyed == surveys[at]
-    }
+    any survey(name) returned surveyed { name == networks[at].name and surveyed == surveys[at] }
   }
 
-  known = known_addresses(register_file, surveys.flat_map(Survey.entries), is_look) catch e {
+  found = surveys.flat_map(Survey.entries) + elsewhere.flat_map(entries_of)
+  known = known_addresses(register_file, found, is_look) catch e {
     return List.filled_by(surveys.size, at => {
-      not_started(drawn.networks[at], surveys[at].opened, register_failure("{e}"))
+      not_started(networks[at], surveys[at].opened, register_failure("{e}"))
     })
   }
 
   prove every surveyed in surveys { surveyed.is_recorded_in(known) }
-  tasks.map_index(drawn.networks.size, at => {
+  tasks.map_index(networks.size, at => {
     Survey { opened, roll_call } = surveys[at]
     match roll_call {
-      :found(stations) =>
-        configure(drawn.networks[at], stations, opened, register_file, known, is_look)
-      :stopped(stop) => not_started(drawn.networks[at], opened, stop)
+      :found(stations) => configure(networks[at], stations, opened, register_file, known, is_look)
+      :stopped(stop) => not_started(networks[at], opened, stop)
     }
   })
 }
@@ -180,8 +203,26 @@ fn survey(network: Str) -> Survey {
   Survey { opened, roll_call }
 }
 
+// The configured devices that can be heard on a network, with its ports left as they are.
+fn listen(network: Str) -> List<Station> {
+  claim before Wire.send(to, request) { to == network and request is :roll_call }
+
+  // It always asks, and an answer is never dropped.
+  claim wire.roll_call(network: network) called
+  claim every Wire.send(_, _) returned answer {
+    if answer is :reply(:stations(found)) { result == found }
+  }
+
+  // As in a survey, a network that doesn't answer adds nothing, and doesn't stop the others.
+  wire.roll_call(network) catch _ { [] }
+}
+
 fn Survey.entries(self) -> List<Entry> {
   :found(stations) = @roll_call else return []
+  entries_of(stations)
+}
+
+fn entries_of(stations: [Station]) -> List<Entry> {
   stations.map(station => Entry { address: station.address, serial: station.identity.serial })
 }
 

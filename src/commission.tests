@@ -336,3 +336,61 @@ test "whichever line of the log has to wait for its reader, every network is fin
     expect Wire.plant().networks == [finished_cell(1), finished_cell(2)]
   }
 }
+
+// Cell 2 is in production. Its switch has the address that's drawn for cell 1's fan, and a port
+// that somebody closed, and its drives are fresh.
+fn beside_production() -> Plant {
+  var real = real_cells([1, 2])
+  real.networks[1].devices[0].address = ip(13)
+  real.networks[1].devices[0].closed = [3]
+  real
+}
+
+fn refereed_on_cell_1(real: Plant) -> Referee {
+  var referee = refereed(real)
+  referee.restrict("cell 1")
+  referee
+}
+
+test "an address that's in use on another network isn't given out on the named one"
+    with Wire = refereed_on_cell_1(beside_production()) {
+  is_look = each(false, true)
+  [ended] = run(drawn_cells([1, 2]), file, is_look, only: "cell 1") else panic("one was named")
+  expect ended.name == "cell 1" and ended.findings[3].outcome is :taken(_, "S2")
+  expect Wire.plant().networks[1] == beside_production().networks[1]
+  expect io.exists(file) != is_look
+}
+
+test "another network that doesn't answer holds the named one up only once" {
+  sim.set_max_delay(0ms)
+  var real = real_cells([1, 2, 3, 4])
+  for edit other in real.networks[1..] { other.delay_ms = 9000 }
+  with Wire = refereed_on_cell_1(real) {
+    start = Clock.monotonic()
+    results = with Wire = Delays(real) { run(drawn_cells([1, 2, 3, 4]), file, only: "cell 1") }
+    expect results.size == 1 and Wire.plant().networks[0] == finished_cell(1)
+    expect Clock.monotonic() - start <= wire.time_limit + 100ms * requests_per_cell
+  }
+}
+
+test "whatever is lost or late, a run on one network leaves the other as it was" {
+  var real = beside_production()
+  real.networks[1].devices[0].address = ip(20)
+  with Wire = refereed_on_cell_1(real) {
+    results = simulate(() => run(drawn_cells([1, 2]), file, only: "cell 1"))
+    if results[0].stop is none { expect Wire.plant().networks[0] == finished_cell(1) }
+    expect run(drawn_cells([1, 2]), file, only: "cell 1")[0].stop is none
+    expect Wire.plant().networks == [finished_cell(1), real.networks[1]]
+  }
+}
+
+test "a run on one network that's canceled opens the ports of just that one"
+    with Wire = refereed_on_cell_1(beside_production()) {
+  results = with Wire = Delays(beside_production()) {
+    tasks.limit_waits(70ms * each(0..48), () => run(drawn_cells([1, 2]), file, only: "cell 1"))
+  }
+
+  expect results.size == 1 and results[0].stop == :interrupted
+  expect Wire.plant().networks[0].devices.all(device => device.closed.is_empty())
+  expect Wire.plant().networks[1] == beside_production().networks[1]
+}

@@ -40,6 +40,17 @@ pub fn parse(source: [u8]) -> Drawing {
   Drawing { networks: drawing.networks.map(with_gaps_closed) }
 }
 
+// The network that's `only` to be worked on, or else all of them.
+pub fn Drawing.chosen(self, only: Name?) -> List<Network> {
+  claim only is not none or result == @networks
+  claim every network: Network {
+    result.has(network) == (@networks.has(network) and (only is none or only == network.name))
+  }
+
+  name = only else return @networks
+  @networks.filter(network => network.name == name)
+}
+
 // The device that's to be plugged into the computer.
 pub fn Network.first_fitted(self) -> Device? {
   claim any at in 0..@devices.size {

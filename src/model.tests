@@ -4,7 +4,7 @@ import system { FakeDisk }
 import ./commission { NetworkResult }
 import ./drawing { Drawing }
 import ./plant { Device, Plant }
-import ./referee { Referee, is_reachable }
+import ./referee { Referee, is_in_sight, is_reachable }
 import ./register { Entry }
 import ./report
 import ./rules { Outcome }
@@ -196,14 +196,22 @@ fn Model.result(self, plan: drawing.Network) -> NetworkResult {
   NetworkResult { name: plan.name, findings, unplaced, opened, stop }
 }
 
-fn Model.run(edit self, intended: Drawing) -> List<NetworkResult> {
+fn worked_on(intended: Drawing, only: Name?) -> List<drawing.Network> {
+  intended.networks.filter(plan => (only else plan.name) == plan.name)
+}
+
+fn Model.run(edit self, intended: Drawing, only: Name?) -> List<NetworkResult> {
+  plans = worked_on(intended, only)
   for plan in intended.networks {
-    for station in stations(@devices(plan.name) else []) {
+    // No port is opened on another network, so only what's already in sight is found there.
+    devices = @devices(plan.name) else []
+    found = if plans.has(plan) { devices } else { devices.filter(it => is_in_sight(devices, it)) }
+    for station in stations(found) {
       @bound.push_unique(Entry { address: station.address, serial: station.identity.serial })
     }
   }
 
-  results = intended.networks.map(plan => @result(plan))
+  results = plans.map(plan => @result(plan))
   for edit network in @real.networks {
     ended = results.first_where(found => found.name == network.name) else continue
     network.devices = with_ports_open(network.devices)
@@ -248,13 +256,10 @@ fn Model.is_wired_as(self, plan: drawing.Network) -> Bool {
   })
 }
 
-fn Model.verdict(self, intended: Drawing) -> report.Verdict {
-  if intended.networks.any(plan => @devices(plan.name) is none) { return :unfinished }
-  if intended.networks.all(plan => @is_wired_as(without_unfitted(plan))) {
-    :as_drawn
-  } else {
-    :differs
-  }
+fn Model.verdict(self, intended: Drawing, only: Name?) -> report.Verdict {
+  plans = worked_on(intended, only)
+  if plans.any(plan => @devices(plan.name) is none) { return :unfinished }
+  if plans.all(plan => @is_wired_as(without_unfitted(plan))) { :as_drawn } else { :differs }
 }
 
 // The ports of configured devices that were closed before a run, and are open after it.
@@ -284,16 +289,16 @@ fn check_opened_lines(results: [NetworkResult], before: Model, after: Model) {
 }
 
 // Runs the command and the model once each, and compares their findings, registers and verdicts.
-fn check_run(intended: Drawing, edit model: Model) {
+fn check_run(intended: Drawing, only: Name?, edit model: Model) {
   before = copy model
-  results = commission.run(intended, "register.json")
-  expect results == model.run(intended)
+  results = commission.run(intended, "register.json", only: only)
+  expect results == model.run(intended, only)
   check_opened_lines(results, before, model)
 
   saved = register.note_in_file("register.json", []).entries
   expect saved.size == model.bound.size and model.bound.all(entry => saved.has(entry))
 
-  expect report.verdict(results) == model.verdict(intended)
+  expect report.verdict(results) == model.verdict(intended, only)
 }
 
 fn register_text() -> Text? {
@@ -301,45 +306,50 @@ fn register_text() -> Text? {
 }
 
 // A look has to find what a run would, and change only the ports.
-fn check_look(intended: Drawing, edit model: Model) {
+fn check_look(intended: Drawing, only: Name?, edit model: Model) {
   saved = register_text()
   var after_run = copy model
-  var expected = after_run.run(intended)
+  var expected = after_run.run(intended, only)
   for edit network in expected {
     for edit finding in network.findings {
       if finding.outcome is :assigned(found) { finding.outcome = :ready(found) }
     }
   }
 
-  results = commission.run(intended, "register.json", is_look: true)
-  expect results == expected and report.verdict(results) == after_run.verdict(intended)
+  results = commission.run(intended, "register.json", is_look: true, only: only)
+  expect results == expected and report.verdict(results) == after_run.verdict(intended, only)
   expect register_text() == saved
 
   for edit network in model.real.networks {
-    if intended.networks.any(plan => plan.name == network.name) {
+    if worked_on(intended, only).any(plan => plan.name == network.name) {
       network.devices = with_ports_open(network.devices)
     }
   }
 }
 
 // Each visit's changes are followed by two runs, so the second shows that nothing more happens.
-fn check_history(layouts: Layouts, visits: [Changes], looks_first: Bool) {
+// `choices` picks the one network to work on in each visit. Without one, all are worked on.
+fn check_history(layouts: Layouts, visits: [Changes], looks_first: Bool, choices: [u8?] = []) {
   var site = Site(layouts)
   var model = Model { real: site.plant() }
   with Wire = Referee(site.drawing(), model.real) {
-    for changes in visits {
+    for at, changes in visits {
       site.apply(changes)
       model.real = site.plant()
       Wire.rebuild(model.real)
       Wire.redraw(site.drawing())
 
+      names = site.drawing().networks.map(plan => plan.name)
+      only: Name? = if choices.get(at) is some(some(n)) { names[Int(n) % names.size] } else { none }
+      Wire.restrict(only)
+
       if looks_first {
-        check_look(site.drawing(), edit model)
+        check_look(site.drawing(), only, edit model)
         expect Wire.plant() == model.real
       }
 
       for _ in 0..2 {
-        check_run(site.drawing(), edit model)
+        check_run(site.drawing(), only, edit model)
         expect Wire.plant() == model.real
       }
 
@@ -355,6 +365,19 @@ test "runs agree with the model, whatever is changed between them" (
   looks_first: Bool,
 ) {
   check_history(layouts, [mistakes] + later, looks_first)
+}
+
+test "runs on one network at a time agree with the model" (
+  layouts: Layouts,
+  mistakes: Changes,
+  later: Visits,
+  looks_first: Bool,
+  first_choice: u8,
+  later_choices: [u8?; 3],
+) {
+  var choices: List<u8?> = [first_choice]
+  choices.extend(later_choices)
+  check_history(layouts, [mistakes] + later, looks_first, choices)
 }
 
 fn step(kind: sites.Kind, port: u8, uplink: u8) -> Step {

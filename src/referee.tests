@@ -10,12 +10,14 @@ import ./wiring { Address, Name, Socket }
 pub shared type Referee {
   intended: Drawing,
   simulator: Simulator,
+  only: Name? = none,  // The one network that may be changed, if one was named.
   given: Map<Address, Name> = Map(),
   running: Set<Text> = Set(),  // The networks that needed nothing when every port was last opened.
 }
 
 type Foul =
   | undrawn_network
+  | changed_other_network
   | closed_uplink
   | cut_off_running_line
   | changed_address
@@ -42,13 +44,17 @@ pub fn Referee.rebuild(edit self, real: Plant) { @simulator = Simulator(real) }
 
 pub fn Referee.redraw(edit self, intended: Drawing) { @intended = intended }
 
+pub fn Referee.restrict(edit self, only: Name?) { @only = only }
+
 pub Referee is Wire {
   fn send(edit self, network: Str, request: Request) -> Wire.send {
     before = @devices()
+    plant_before = @plant()
     expect @foul_in(network, request) == none
     reply = @simulator.answer(network, request)
     expect foul_in_change(before, @devices(), request) == none
     expect @foul_on_running_line(network, before, @devices()) == none
+    expect @foul_on_other_network(plant_before, @plant()) == none
 
     if request is :open_all { @note_if_running(network) }
     if request is :assign(serial, address) { @given[address] = serial }
@@ -84,9 +90,24 @@ fn Referee.foul_in(self, network: Str, request: Request) -> Foul? {
 fn Referee.could_be_found(self, address: Address) -> Bool {
   @plant().networks.any(network => {
     @intended.networks.any(plan => plan.name == network.name) and network.devices.any(device => {
-      device.address == address and is_reachable(network.devices, device)
+      device.address == address
+        and if @may_change(network.name) {
+          is_reachable(network.devices, device)
+        } else {
+          is_in_sight(network.devices, device)
+        }
     })
   })
+}
+
+fn Referee.may_change(self, network: Name) -> Bool { @only is none or @only == network }
+
+fn Referee.foul_on_other_network(self, before: Plant, after: Plant) -> Foul? {
+  for at, was in before.networks {
+    if not @may_change(was.name) and after.networks[at] != was { return :changed_other_network }
+  }
+
+  none
 }
 
 // Judges what a request did to the devices.
@@ -134,7 +155,7 @@ fn find(devices: [Device], serial: Name) -> Device {
   devices.first_where(device => device.serial == serial) else panic("no device is {serial}")
 }
 
-fn is_in_sight(devices: [Device], device: Device) -> Bool {
+pub fn is_in_sight(devices: [Device], device: Device) -> Bool {
   if device.closed.has(device.uplink) { return false }
   on = device.on else return true
   parent = find(devices, on.device)
@@ -252,4 +273,20 @@ test "the referee lets no port be closed on a network that needs nothing" {
   after[0].closed = [2]
   expected: Foul? = if is_running { :cut_off_running_line } else { none }
   expect referee.foul_on_running_line("line", before, after) == expected
+}
+
+test "the referee lets nothing change on another network than the named one" {
+  before = line(sample_devices())
+  var referee = sample_referee(sample_devices()), after = copy before
+  match each(0..3) {
+    0 => after.networks[0].devices[0].closed = []
+    1 => after.networks[0].devices[0].closed = [2, 3]
+    else => after.networks[0].devices[2].address = ip(2)
+  }
+
+  referee.restrict(each<Name?>(none, "line"))
+  expect referee.foul_on_other_network(before, after) == none
+  referee.restrict("other")
+  expect referee.foul_on_other_network(before, before) == none
+  expect referee.foul_on_other_network(before, after) == :changed_other_network
 }
