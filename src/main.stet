@@ -1,4 +1,4 @@
-// name-devices [--look] [--verbose] JOB
+// name-devices [--look] [--network NAME] [--verbose] JOB
 //
 // Reads a job's folder, connects the command to the simulated plant, and prints the comparison.
 import cli
@@ -15,7 +15,7 @@ import ./report
 import ./simulator { Delays, Simulator }
 import ./tracing { Tracer }
 import ./wire { Wire }
-import ./wiring { Invalid }
+import ./wiring { Invalid, Name }
 
 // Nothing talks to the devices but a run, which keeps the rules that are claimed of it.
 claim never uses Wire except [commission.run]
@@ -31,22 +31,30 @@ claim never uses files except [
 
 // Gives factory-fresh devices the addresses in a drawing, and compares the wiring with it.
 data Options {
-  job: cli.File,  // the folder that holds drawing.json and plant.json
-  look: Bool,     // only check the wiring: give no address, and leave register.json alone
-  verbose: Bool,  // show each change on standard error as it's made
+  job: cli.File,   // the folder that holds drawing.json and plant.json
+  look: Bool,      // only check the wiring: give no address, and leave register.json alone
+  network: Text?,  // work on just this network of the drawing, and change nothing on the others
+  verbose: Bool,   // show each change on standard error as it's made
 }
 
-Options is cli.Cli { job as "JOB", look as "--look", verbose as "-v --verbose" }
+Options is cli.Cli {
+  job as "JOB"
+  look as "--look"
+  network as "--network NAME"
+  verbose as "-v --verbose"
+}
 
 type Job {
   drawn: Drawing,
+  only: Name?,  // The one network to work on, if one was named.
   real: Plant,
   plant_file: Path,
   plant_as_read: Snapshot,
   register_file: Path,
 }
+  claim not @drawn.chosen(@only).is_empty()
 
-fn read_job(folder: Path, is_look: Bool) -> Job {
+fn read_job(folder: Path, is_look: Bool, named: Text?) -> Job {
   drawn = drawing.parse(io.read("{folder}/drawing.json")) catch Invalid(invalid) {
     fail Invalid { message: "drawing.json: {invalid.message}" }
   }
@@ -58,6 +66,14 @@ fn read_job(folder: Path, is_look: Bool) -> Job {
     fail Invalid { message: "plant.json: {invalid.message}" }
   }
 
+  // This comes before the register, which a run would create.
+  only: Name? = if named is some(name) {
+    drawn.networks.first_where(network => network.name == name)?.name
+      else fail Invalid { message: "the drawing has no network named \"{name}\"" }
+  } else {
+    none
+  }
+
   // This finds a damaged register, or a folder that a run can't write to, before any port is
   // touched.
   register_file: Path = "{folder}/register.json"
@@ -65,13 +81,13 @@ fn read_job(folder: Path, is_look: Bool) -> Job {
     fail Invalid { message: "register.json: {error}" }
   }
 
-  Job { drawn, real, plant_file, plant_as_read, register_file }
+  Job { drawn, only, real, plant_file, plant_as_read, register_file }
 }
 
 fn run(job: Job, is_look: Bool, is_verbose: Bool) -> u8 {
   // Success is only reported for the results of a run on this drawing, and only if they match it.
   claim if result == 0 {
-    any commission.run(drawn, _, _) returned results {
+    any commission.run(drawn, _, _, _) returned results {
       drawn == job.drawn and report.verdict(results) is :as_drawn
     }
   }
@@ -79,7 +95,7 @@ fn run(job: Job, is_look: Bool, is_verbose: Bool) -> u8 {
   // Nor is it reported for a run that found nothing: some device is there, and has its address, or
   // in a look is ready for it.
   claim if result == 0 {
-    any commission.run(_, _, _) returned results {
+    any commission.run(_, _, _, _) returned results {
       any network in results {
         any finding in network.findings {
           finding.outcome is :assigned(_) | :kept(_) or (is_look and finding.outcome is :ready(_))
@@ -88,17 +104,22 @@ fn run(job: Job, is_look: Bool, is_verbose: Bool) -> u8 {
     }
   }
 
-  claim before commission.run(_, _, is_only_looking) { is_only_looking == is_look }
+  claim before commission.run(_, _, is_only_looking, only) {
+    is_only_looking == is_look and only == job.only
+  }
+
   claim before Snapshot.replace_if_unchanged(_, file, _) { file == job.plant_file }
 
   // What's printed is the report on that run.
   claim before io.write_stdout(printed) {
-    any commission.run(_, _, _) returned results { printed == report.text(results, is_look).bytes }
+    any commission.run(_, _, _, _) returned results {
+      printed == report.text(results, is_look, job.only).bytes
+    }
   }
 
   var devices = Simulator(job.real)
   results = with Wire = edit devices, Wire = Delays(job.real), Wire = Tracer { is_on: is_verbose } {
-    commission.run(job.drawn, job.register_file, is_look)
+    commission.run(job.drawn, job.register_file, is_look, job.only)
   }
 
   after = devices.plant()
@@ -114,7 +135,8 @@ fn run(job: Job, is_look: Bool, is_verbose: Bool) -> u8 {
     }
   }
 
-  tasks.uncanceled(forever, () => io.write_stdout(report.text(results, is_look))) catch e {
+  comparison = report.text(results, is_look, job.only)
+  tasks.uncanceled(forever, () => io.write_stdout(comparison)) catch e {
     return complain(3, "the report was lost: {e}")
   }
 
@@ -148,7 +170,7 @@ fn main() -> u8 {
     )
   }
 
-  job = read_job(folder, options.look) catch e {
+  job = read_job(folder, options.look, options.network) catch e {
     return match e {
       Invalid(invalid) => complain(2, invalid.message)
       io.Error(error) => complain(2, error.unquoted())

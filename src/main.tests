@@ -1039,3 +1039,177 @@ test "a device in two wrong chains shows the lengths of the one nearer the compu
     expect run_command("job").stdout.contains("DR-2    held back: chain of 2, not 1\n")
   })
 }
+
+const two_lines: Str = `
+  {"networks": [
+    {"name": "filling", "devices": [
+      {"name": "cabinet", "type": "switch", "address": "10.0.1.1"},
+      {"name": "infeed", "type": "drive", "address": "10.0.1.11", "on": {"device": "cabinet", "port": 2}},
+      {"name": "level", "type": "sensor", "address": "10.0.1.21", "on": {"device": "cabinet", "port": 3}}
+    ]},
+    {"name": "packing", "devices": [
+      {"name": "cabinet", "type": "switch", "address": "10.0.2.1"},
+      {"name": "belt", "type": "drive", "address": "10.0.2.11", "on": {"device": "cabinet", "port": 2}},
+      {"name": "lift", "type": "drive", "address": "10.0.2.12", "on": {"device": "belt", "port": 2}}
+    ]}
+  ]}
+  `
+
+// Filling has a port that was closed on purpose, and a fresh sensor. All of packing is fresh.
+const filling_in_production: Str = `
+  {"networks": [
+    {"name": "filling", "devices": [
+      {"serial": "SW-1", "type": "switch", "ports": 8, "address": "10.0.1.1", "closed": [5]},
+      {"serial": "DR-1", "type": "drive", "on": {"device": "SW-1", "port": 2}, "address": "10.0.1.11"},
+      {"serial": "SE-1", "type": "sensor", "on": {"device": "SW-1", "port": 3}, "ports": 1}
+    ]},
+    {"name": "packing", "devices": [
+      {"serial": "SW-2", "type": "switch", "ports": 8},
+      {"serial": "DR-2", "type": "drive", "on": {"device": "SW-2", "port": 2}},
+      {"serial": "DR-3", "type": "drive", "on": {"device": "DR-2", "port": 2}}
+    ]}
+  ]}
+  `
+
+test "packing is commissioned while filling is in production" with scenarios {
+  expected_look = """
+    Network packing
+      PLACE      NAME     TYPE    ADDRESS    SERIAL  RESULT
+      computer   cabinet  switch  10.0.2.1   SW-2    ready
+      cabinet:2  belt     drive   10.0.2.11  DR-2    ready
+      belt:2     lift     drive   10.0.2.12  DR-3    ready
+
+    3 devices drawn: 3 ready, 0 already configured, 0 not.
+    Network packing matches the drawing.
+    """
+
+  expected = """
+    Network packing
+      PLACE      NAME     TYPE    ADDRESS    SERIAL  RESULT
+      computer   cabinet  switch  10.0.2.1   SW-2    assigned
+      cabinet:2  belt     drive   10.0.2.11  DR-2    assigned
+      belt:2     lift     drive   10.0.2.12  DR-3    assigned
+
+    3 devices drawn: 3 assigned now, 0 already configured, 0 not.
+    Network packing matches the drawing.
+    """
+
+  expected_of_both = """
+    Network filling
+      PLACE      NAME     TYPE    ADDRESS    SERIAL  RESULT
+      computer   cabinet  switch  10.0.1.1   SW-1    already configured
+      cabinet:2  infeed   drive   10.0.1.11  DR-1    already configured
+      cabinet:3  level    sensor  10.0.1.21  SE-1    assigned
+    Opened SW-1:5, which was closed.
+
+    Network packing
+      PLACE      NAME     TYPE    ADDRESS    SERIAL  RESULT
+      computer   cabinet  switch  10.0.2.1   SW-2    already configured
+      cabinet:2  belt     drive   10.0.2.11  DR-2    already configured
+      belt:2     lift     drive   10.0.2.12  DR-3    already configured
+
+    6 devices drawn: 1 assigned now, 5 already configured, 0 not.
+    The wiring matches the drawing.
+    """
+
+  with_files(two_lines, filling_in_production, () => {
+    filling = saved_devices()
+    expect run_command("--look --network packing job")
+      == CommandResult { exit_code: 0, stdout: "{expected_look}\n" }
+    expect read_file("job/plant.json") == filling_in_production
+    expect read_file("job/register.json") is none
+
+    expect run_command("--network packing job")
+      == CommandResult { exit_code: 0, stdout: "{expected}\n" }
+    expect saved_devices()[..3] == filling[..3]
+
+    expect run_command("job") == CommandResult { exit_code: 0, stdout: "{expected_of_both}\n" }
+  })
+}
+
+test "the report and the exit code cover only the named network" with scenarios {
+  real = `
+    {"networks": [{"name": "packing", "devices": [
+      {"serial": "SW-2", "type": "switch", "ports": 8, "address": "10.0.2.1", "closed": [4]},
+      {"serial": "DR-2", "type": "drive", "on": {"device": "SW-2", "port": 2}, "uplink": 2},
+      {"serial": "DR-3", "type": "drive", "on": {"device": "DR-2", "port": 1}}
+    ]}]}
+    `
+
+  expected_of_packing = """
+    Network packing
+       PLACE      NAME     TYPE    ADDRESS    SERIAL  RESULT
+       computer   cabinet  switch  10.0.2.1   SW-2    already configured
+    !  cabinet:2  belt     drive   10.0.2.11  DR-2    wrong uplink: port 2, not 1
+    !  belt:1     lift     drive   10.0.2.12  DR-3    held back by belt
+    Opened SW-2:4, which was closed.
+
+    3 devices drawn: 0 assigned now, 1 already configured, 2 not.
+    Network packing differs from the drawing.
+    """
+
+  expected_of_filling = """
+    Network filling (stopped: a request got no answer)
+       PLACE      NAME     TYPE    ADDRESS    SERIAL  RESULT
+    !  computer   cabinet  switch  10.0.1.1   -       not reached
+    !  cabinet:2  infeed   drive   10.0.1.11  -       not reached
+    !  cabinet:3  level    sensor  10.0.1.21  -       not reached
+
+    3 devices drawn: 0 assigned now, 0 already configured, 3 not.
+    The work isn't finished, and some ports may be closed. Run the command again.
+    """
+
+  with_files(two_lines, real, () => {
+    expect run_command("--network packing job")
+      == CommandResult { exit_code: 1, stdout: "{expected_of_packing}\n" }
+    expect run_command("--network filling job")
+      == CommandResult { exit_code: 3, stdout: "{expected_of_filling}\n" }
+  })
+}
+
+test "the last line names the network, even if the drawing has no other" with scenarios {
+  var drawn = drawing.parse(two_lines)
+  drawn.networks = drawn.networks[1..]
+  with_files(json.encode(drawn), filling_in_production, () => {
+    ended = run_command("--network packing job")
+    expect ended.exit_code == 0 and ended.stdout.ends_with("Network packing matches the drawing.\n")
+  })
+}
+
+test "a name that isn't exactly a drawn network's is refused, and nothing is written"
+    with scenarios {
+  real = filling_in_production.replace(`"filling"`, `"spare"`)
+  with_files(two_lines, real, () => {
+    name = each("Packing", "pack", "packing2", "spare", "")
+    expect run_command("{each("", "--look ")}--network={name} job")
+      == refusal("the drawing has no network named \"{name}\"")
+    expect read_file("job/plant.json") == real and read_file("job/register.json") is none
+  })
+}
+
+test "a mistake on another network is still refused" with scenarios {
+  (file, text) = each(
+    ("drawing.json", two_lines.replace(`"cabinet", "port": 3`, `"panel", "port": 3`)),
+    ("plant.json", filling_in_production.replace(`"closed": [5]`, `"closed": [9]`)),
+  )
+
+  with_files(two_lines, filling_in_production, () => {
+    write_file("job/{file}", text)
+    ended = run_command("--network packing job")
+    expect ended.exit_code == 2 and ended.stderr.starts_with("name-devices: {file}: ")
+    expect ended == run_command("job")
+  })
+}
+
+test "an address that's heard on another network is recorded, and isn't given out" with scenarios {
+  real = filling_in_production.replace(`"10.0.1.11"`, `"10.0.2.12"`)
+  with_files(two_lines, real, () => {
+    ended = run_command("--verbose --network packing job")
+    expect ended.exit_code == 1 and ended.stdout.contains("DR-3    the address belongs to DR-1\n")
+    expect not ended.stdout.contains("filling") and not ended.stderr.contains("filling")
+
+    // It stays bound once that network can't be heard.
+    write_file("job/plant.json", real.replace(`"filling",`, `"filling", "delay_ms": 9000,`))
+    expect run_command("--network packing job").stdout == ended.stdout
+  })
+}

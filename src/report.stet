@@ -2,12 +2,22 @@
 import unicode
 import ./commission { NetworkResult, Stop }
 import ./walk { Finding }
-import ./wiring { Socket }
+import ./wiring { Name, Socket }
 
-pub table Verdict | exit_code: u8 | summary: Str {
-  as_drawn        | 0             | "The wiring matches the drawing."
-  differs         | 1             | "The wiring differs from the drawing."
-  unfinished      | 3             | "The work isn't finished, and some ports may be closed. Run the command again."
+pub table Verdict | exit_code: u8 {
+  as_drawn        | 0
+  differs         | 1
+  unfinished      | 3
+}
+
+// `only` is the network that was named, if one was.
+fn Verdict.summary(self, only: Name?) -> Text {
+  subject = if only is some(name) { "Network {name}" } else { "The wiring" }
+  match self {
+    :as_drawn => "{subject} matches the drawing."
+    :differs => "{subject} differs from the drawing."
+    :unfinished => "The work isn't finished, and some ports may be closed. Run the command again."
+  }
 }
 
 pub fn verdict(results: [NetworkResult]) -> Verdict {
@@ -33,9 +43,9 @@ fn is_as_drawn(finding: Finding) -> Bool {
   finding.outcome.is_accepted() and finding.uplink == drawn.uplink
 }
 
-pub fn text(results: [NetworkResult], is_look: Bool = false) -> Text {
+pub fn text(results: [NetworkResult], is_look: Bool = false, only: Name? = none) -> Text {
   // Its last line is the verdict.
-  claim result.ends_with("{verdict(results).summary}\n")
+  claim result.ends_with("{verdict(results).summary(only)}\n")
 
   // It has a line for each port that was opened.
   claim every network in results {
@@ -58,7 +68,7 @@ pub fn text(results: [NetworkResult], is_look: Bool = false) -> Text {
   label = if is_look { "ready" } else { "assigned now" }
   output.add("{drawn.with_noun("device", "devices")} drawn: {assigned} {label}, ")
   output.add("{kept} already configured, {drawn - assigned - kept} not.\n")
-  output.add("{verdict(results).summary}\n")
+  output.add("{verdict(results).summary(only)}\n")
   output
 }
 
