@@ -31,12 +31,12 @@ data Survey { opened: List<Socket>, roll_call: RollCall }
 type RollCall = found(List<Station>) | stopped(Stop)
 
 spec fn Survey.is_recorded_in(self, known: Register) -> Bool {
-  if @roll_call is :found(stations) { are_recorded(stations, known) }
+  if @roll_call is :found(stations) { are_among(stations, known.entries) }
 }
 
-spec fn are_recorded(stations: [Station], known: Register) -> Bool {
+spec fn are_among(stations: [Station], entries: [Entry]) -> Bool {
   every station in stations {
-    known.entries.has(Entry { address: station.address, serial: station.identity.serial })
+    entries.has(Entry { address: station.address, serial: station.identity.serial })
   }
 }
 
@@ -80,7 +80,7 @@ pub fn run(
           }
         } else {
           any listen(name) returned stations {
-            name == network.name and are_recorded(stations, known)
+            name == network.name and are_among(stations, known.entries)
           }
         }
       }
@@ -119,20 +119,15 @@ pub fn run(
 
   claim survey.calls.size <= chosen.size  // A second one would find those ports open.
 
-  networks = drawn.chosen(only)
-  others = drawn.networks.filter(network => only is some(name) and network.name != name)
-
   // An address could be in use on any network, so all are asked before any address is given.
-  (surveys, elsewhere) = tasks.all(
-    () => tasks.map(networks, network => survey(network.name)),
-    () => tasks.map(others, network => listen(network.name)),
-  )
-
+  elsewhere = in_use_elsewhere(drawn, only)
+  networks = drawn.chosen(only)
+  surveys = tasks.map(networks, network => survey(network.name))
   prove every at in 0..surveys.size {
     any survey(name) returned surveyed { name == networks[at].name and surveyed == surveys[at] }
   }
 
-  found = surveys.flat_map(Survey.entries) + elsewhere.flat_map(entries_of)
+  found = surveys.flat_map(Survey.entries) + elsewhere
   known = known_addresses(register_file, found, is_look) catch e {
     return List.filled_by(surveys.size, at => {
       not_started(networks[at], surveys[at].opened, register_failure("{e}"))
@@ -151,6 +146,10 @@ pub fn run(
 
 // The register, with the addresses that were `found` in use.
 pub fn known_addresses(register_file: Path, found: [Entry], is_look: Bool) -> Register {
+  claim if succeeds {
+    every entry in found { result.entries.has(entry) }
+  }
+
   if is_look {
     register.note_in_memory(register_file, found)
   } else {
@@ -201,6 +200,23 @@ fn survey(network: Str) -> Survey {
   opened.sort_by(socket => (socket.device[..], socket.port))
   opened.dedup()
   Survey { opened, roll_call }
+}
+
+// The addresses that can be heard on the networks other than the named one, if one is named.
+fn in_use_elsewhere(drawn: Drawing, only: Name?) -> List<Entry> {
+  claim every network in drawn.networks {
+    only is none
+      or only == network.name
+      or any listen(name) returned stations { name == network.name and are_among(stations, result) }
+  }
+
+  others = drawn.networks.filter(network => only is some(name) and network.name != name)
+  heard = tasks.map(others, network => listen(network.name))
+  prove every at in 0..others.size {
+    any listen(name) returned stations { name == others[at].name and stations == heard[at] }
+  }
+
+  heard.flat_map(entries_of)
 }
 
 // The configured devices that can be heard on a network, with its ports left as they are.

@@ -55,6 +55,15 @@ type Job {
   claim not @drawn.chosen(@only).is_empty()
 
 fn read_job(folder: Path, is_look: Bool, named: Text?) -> Job {
+  claim if succeeds { result.only == named }
+
+  // A name that isn't drawn is refused before the register is touched.
+  claim before io.update(_, _) {
+    named is none or any drawing.parse(_) returned drawn {
+      any network in drawn.networks { network.name == named }
+    }
+  }
+
   drawn = drawing.parse(io.read("{folder}/drawing.json")) catch Invalid(invalid) {
     fail Invalid { message: "drawing.json: {invalid.message}" }
   }
@@ -151,6 +160,11 @@ spec fn was_asked_to_look() -> Bool {
   any cli.read<Options>(_, _, _, _, _) returned options { options.look }
 }
 
+// `only` is just what --network gave, and is none without that option.
+spec fn was_asked_for(only: Name?) -> Bool {
+  any cli.read<Options>(_, _, _, _, _) returned options { options.network == only }
+}
+
 fn main() -> u8 {
   // Apart from --help, success comes only from a run.
   claim if result == 0 { cli.report returned 0 or run returned 0 }
@@ -158,6 +172,9 @@ fn main() -> u8 {
   // With --look, the run is a look, and nothing updates the register.
   claim before run(_, is_look, _) { is_look == was_asked_to_look() }
   claim before io.update(_, _) { not was_asked_to_look() }
+
+  // With --network, the run is kept to that network.
+  claim before run(job, _, _) { was_asked_for(job.only) }
 
   options = cli.read<Options>("name-devices") catch e { return cli.report(e) }
   folder = options.job.path()

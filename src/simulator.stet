@@ -39,6 +39,11 @@ pub fn Simulator.answer(edit self, network: Str, request: Request) -> Reply? {
     }
   }
 
+  // A roll call changes nothing, so it can be sent to a network that has to be left alone.
+  claim if request is :roll_call and (old @networks).get(network) is some(was) {
+    @networks.get(network) is some(now) and now == was
+  }
+
   // A device names its real uplink, which is what the command goes by before it closes a port.
   claim if request is :status(serial) and result is some(:status(status)) {
     @networks.get(network) is some(now) and now.has_uplink(serial, status.uplink)
@@ -110,6 +115,7 @@ spec fn Network.has_uplink(self, serial: Name, port: PortNumber) -> Bool {
 
 fn Network.answer(edit self, request: Request) -> Reply? {
   claim are_fair_changes(old @state.devices, @state.devices, request)
+  claim if request is :roll_call { self == old self }
   claim if request is :status(serial) and result is some(:status(status)) {
     @has_uplink(serial, status.uplink)
   }
