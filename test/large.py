@@ -35,9 +35,15 @@ for file, networks in (("drawing", drawing), ("plant", plant)):
         json.dump({"networks": networks}, out)
 
 total = network_count * device_count
-for options, summary in ((["--look"], "ready"), ([], "assigned now"), ([], "already configured")):
+for options, summary in (
+    (["--look"], f"{total} ready"),
+    (["--look", "--network", "0"], f"drawn: {device_count} ready"),
+    ([], f"{total} assigned now"),
+    (["--network", "0"], f"now, {device_count} already configured"),
+    ([], f"{total} already configured"),
+):
     run = subprocess.run([os.environ["PROGRAM"], *options, "job"], capture_output=True, text=True)
-    assert run.returncode == 0 and f"{total} {summary}" in run.stdout, run.stdout[-500:] + run.stderr
+    assert run.returncode == 0 and summary in run.stdout, run.stdout[-500:] + run.stderr
 
 with open("job/plant.json") as saved:
     devices = [device for each in json.load(saved)["networks"] for device in each["devices"]]
