@@ -23,7 +23,7 @@
 - A replacement doesn't take over an address, and separate networks don't share one.
 - Addresses are given out while part of the plant can't be heard. One that somebody else set there isn't known to the register.
 - With `--network`, each other drawn network is asked once which addresses are in use there, to keep rule 2. That changes nothing there. Those addresses count as found, so a run records them, and a device on the named network may read "the address belongs to" a device on another. One that doesn't answer adds nothing, and is waited for 2 seconds.
-- With `--network`, the report's count, last line and exit code cover only that network. A name that isn't exactly a drawn network's is refused after drawing.json and plant.json have been checked, and before the register is read or created.
+- With `--network`, the report's count, last line and exit code cover only that network. A name that isn't exactly a drawn network's is refused after drawing.json and plant.json have been checked, and before the register is read or created. If the option is given twice, the last name counts.
 - "Matches" covers only the drawn networks that were worked on, and only devices that can answer.
 - A chain is a longest series of devices of one type, perhaps just one, each on the only onward cable of the one before. It's counted where a drawn chain's first place holds a device of its type with one or two ports, even a refused one. The count includes configured devices, and a silent or shared place ends it.
 - A device in two wrong chains shows the lengths of the one that starts nearer the computer.
