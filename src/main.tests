@@ -1040,6 +1040,133 @@ test "a device in two wrong chains shows the lengths of the one nearer the compu
   })
 }
 
+// A three-port drive has three drives in a row on port 2, and a sensor that isn't fitted on port 3.
+const row_beside_sensor: Str = `
+  {"networks": [{"name": "filling", "devices": [
+    {"name": "head", "type": "drive", "address": "10.0.1.11"},
+    {"name": "infeed", "type": "drive", "address": "10.0.1.12", "on": {"device": "head", "port": 2}},
+    {"name": "carousel", "type": "drive", "address": "10.0.1.13", "on": {"device": "infeed", "port": 2}},
+    {"name": "outfeed", "type": "drive", "address": "10.0.1.14", "on": {"device": "carousel", "port": 2}},
+    {"name": "level", "type": "sensor", "address": "10.0.1.21", "on": {"device": "head", "port": 3}, "fitted": false}
+  ]}]}
+  `
+
+fn row_without_sensor() -> Text {
+  var drawn = drawing.parse(row_beside_sensor)
+  drawn.networks[0].devices = drawn.networks[0].devices[..4]
+  json.encode(drawn)
+}
+
+test "a chain behind a three-port drive is counted, though the sensor beside it isn't fitted"
+    with scenarios {
+  real = `
+    {"networks": [{"name": "filling", "devices": [
+      {"serial": "DR-1", "type": "drive", "ports": 3},
+      {"serial": "DR-3", "type": "drive", "on": {"device": "DR-1", "port": 2}},
+      {"serial": "DR-4", "type": "drive", "on": {"device": "DR-3", "port": 2}}
+    ]}]}
+    `
+
+  expected = """
+    Network filling
+       PLACE       NAME      TYPE    ADDRESS    SERIAL  RESULT
+       computer    head      drive   10.0.1.11  DR-1    assigned
+    !  head:2      infeed    drive   10.0.1.12  DR-3    held back: chain of 2, not 3
+    !  infeed:2    carousel  drive   10.0.1.13  DR-4    held back: chain of 2, not 3
+    !  carousel:2  outfeed   drive   10.0.1.14  -       missing
+       head:3      level     sensor  10.0.1.21  -       not fitted
+
+    5 devices drawn: 1 assigned now, 0 already configured, 4 not.
+    The wiring differs from the drawing.
+    """
+
+  mended = `
+    {"networks": [{"name": "filling", "devices": [
+      {"serial": "DR-1", "type": "drive", "ports": 3, "address": "10.0.1.11"},
+      {"serial": "DR-2", "type": "drive", "on": {"device": "DR-1", "port": 2}},
+      {"serial": "DR-3", "type": "drive", "on": {"device": "DR-2", "port": 2}},
+      {"serial": "DR-4", "type": "drive", "on": {"device": "DR-3", "port": 2}}
+    ]}]}
+    `
+
+  expected_once_mended = """
+    Network filling
+      PLACE       NAME      TYPE    ADDRESS    SERIAL  RESULT
+      computer    head      drive   10.0.1.11  DR-1    already configured
+      head:2      infeed    drive   10.0.1.12  DR-2    assigned
+      infeed:2    carousel  drive   10.0.1.13  DR-3    assigned
+      carousel:2  outfeed   drive   10.0.1.14  DR-4    assigned
+      head:3      level     sensor  10.0.1.21  -       not fitted
+
+    5 devices drawn: 3 assigned now, 1 already configured, 1 not.
+    The wiring matches the drawing.
+    """
+
+  with_files(row_beside_sensor, real, () => {
+    expect run_command("job") == CommandResult { exit_code: 1, stdout: "{expected}\n" }
+    expect saved_addresses() == ["DR-1 10.0.1.11"] and saved_entries().size == 1
+
+    write_file("job/plant.json", mended)
+    expect run_command("job") == CommandResult { exit_code: 0, stdout: "{expected_once_mended}\n" }
+  })
+}
+
+test "a count starts after all the three-port drives at a chain's start, configured or not"
+    with scenarios {
+  real = `
+    {"networks": [{"name": "filling", "devices": [
+      {"serial": "DR-1", "type": "drive", "ports": 3, "address": "10.0.1.11"},
+      {"serial": "DR-2", "type": "drive", "on": {"device": "DR-1", "port": 2}, "ports": 3},
+      {"serial": "DR-9", "type": "drive", "on": {"device": "DR-2", "port": 2}},
+      {"serial": "DR-3", "type": "drive", "on": {"device": "DR-9", "port": 2}},
+      {"serial": "DR-4", "type": "drive", "on": {"device": "DR-3", "port": 2}}
+    ]}]}
+    `
+
+  expected = """
+    Network filling
+       PLACE       NAME      TYPE   ADDRESS    SERIAL  RESULT
+       computer    head      drive  10.0.1.11  DR-1    already configured
+       head:2      infeed    drive  10.0.1.12  DR-2    ready
+    !  infeed:2    carousel  drive  10.0.1.13  DR-9    held back: chain of 3, not 2
+    !  carousel:2  outfeed   drive  10.0.1.14  DR-3    held back: chain of 3, not 2
+    !  outfeed:2   -         -      -          DR-4    not in the drawing: found drive
+
+    4 devices drawn: 1 ready, 1 already configured, 2 not.
+    The wiring differs from the drawing.
+    """
+
+  with_files(row_without_sensor(), real, () => {
+    expect run_command("--look job") == CommandResult { exit_code: 1, stdout: "{expected}\n" }
+  })
+}
+
+test "a three-port drive further down a chain is counted with the rest" with scenarios {
+  real = `
+    {"networks": [{"name": "filling", "devices": [
+      {"serial": "DR-1", "type": "drive"},
+      {"serial": "DR-2", "type": "drive", "on": {"device": "DR-1", "port": 2}, "ports": 3},
+      {"serial": "DR-4", "type": "drive", "on": {"device": "DR-2", "port": 2}}
+    ]}]}
+    `
+
+  expected = """
+    Network filling
+       PLACE       NAME      TYPE   ADDRESS    SERIAL  RESULT
+    !  computer    head      drive  10.0.1.11  DR-1    held back: chain of 3, not 4
+    !  head:2      infeed    drive  10.0.1.12  DR-2    held back: chain of 3, not 4
+    !  infeed:2    carousel  drive  10.0.1.13  DR-4    held back: chain of 3, not 4
+    !  carousel:2  outfeed   drive  10.0.1.14  -       missing
+
+    4 devices drawn: 0 assigned now, 0 already configured, 4 not.
+    The wiring differs from the drawing.
+    """
+
+  with_files(row_without_sensor(), real, () => {
+    expect run_command("job") == CommandResult { exit_code: 1, stdout: "{expected}\n" }
+  })
+}
+
 const two_lines: Str = `
   {"networks": [
     {"name": "filling", "devices": [
