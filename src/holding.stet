@@ -6,7 +6,7 @@ fn Walk.hold_back(edit self) {
   proved require are_parents_first(@visits)
   claim are_holds(old @visits, @visits)
   claim are_held_if_blocked(@visits, @visits.size)
-  claim are_counted(old @visits, @visits, chain_lengths(@network), @visits.size)
+  claim are_counted(old @visits, @visits, chain_positions(@network), @visits.size)
 
   @hold_wrong_chains()
   spec counted = @visits
@@ -20,52 +20,67 @@ fn Walk.hold_back(edit self) {
 // With a device missing or added, each one further down its chain would get a neighbor's address.
 fn Walk.hold_wrong_chains(edit self) {
   claim are_holds(old @visits, @visits)
-  claim are_counted(old @visits, @visits, chain_lengths(@network), @visits.size)
+  claim are_counted(old @visits, @visits, chain_positions(@network), @visits.size)
 
-  drawn_lengths = chain_lengths(@network)
+  positions = chain_positions(@network)
   next = chains.links(@visits.map(Visit.node))
   for first in 0..@visits.size {
     invariant are_holds(old @visits, @visits)
-    invariant are_counted(old @visits, @visits, drawn_lengths, first)
+    invariant are_counted(old @visits, @visits, positions, first)
 
     drawn = @visits[first].place.drawn else continue
-    drawn_length = drawn_lengths.get(drawn.name) else continue
-    if not @visits[first].has_chain_device(drawn.model) { continue }
+    ChainPosition { ahead, length } = positions.get(drawn.name) else continue
+    if ahead > 0 or not @visits[first].has_chain_device(drawn.model) { continue }
 
     chain = chains.follow(next, first)
-    if chain.size == drawn_length { continue }
+    if chain.size == length { continue }
     spec earlier = @visits
     for step, at in chain {
       invariant are_holds(old @visits, @visits) and are_holds(earlier, @visits)
       invariant are_left_fresh(@visits, chain[..step])
 
       if @visits[at].outcome is :ready(found) {
-        @visits[at].outcome = :wrong_chain(found, chain.size, drawn_length)
+        @visits[at].outcome = :wrong_chain(found, chain.size, length)
       }
     }
   }
 }
 
-// Of the first `count` places that were `seen`, take any that starts a drawn chain, and holds a
-// device of its type with one or two ports. The real chain from there has the drawn length, or none
-// of it is ready.
+// Of the first `count` places that were `seen`, take any that holds a device of its drawn type with
+// one or two ports, while each place ahead of it in its drawn chain holds one with more. The real
+// chain from there is as long as the drawn one from there, or none of it is ready.
 spec fn are_counted(
   seen: [Visit],
   now: [Visit],
-  drawn_lengths: Map<Name, Int>,
+  positions: Map<Name, ChainPosition>,
   count: Int,
 ) -> Bool {
   count <= seen.size and every first in 0..count {
     if seen[first].place.drawn is some(drawn)
-        and drawn_lengths.get(drawn.name) is some(length)
+        and positions.get(drawn.name) is some(position)
         and seen[first].outcome.device()?.model == drawn.model
-        and seen[first].status?.port_count is some(1 | 2) {
+        and seen[first].status?.port_count is some(1 | 2)
+        and are_wide_ahead(seen, first, position.ahead) {
       any chain: List<Int> {
         chains.is_chain(seen.map(Visit.node), first, chain)
-          and (chain.size == length or are_left_fresh(now, chain))
+          and (chain.size == position.length or are_left_fresh(now, chain))
       }
     }
   }
+}
+
+// Each of the `count` places ahead of the one at `at` holds a device of its drawn type with more
+// than two ports.
+spec fn are_wide_ahead(visits: [Visit], at: Int, count: Size) -> Bool {
+  count == 0
+    or (0 <= at < visits.size
+      and visits[at].place.parent is some(parent)
+      and 0 <= parent < visits.size
+      and visits[parent].place.drawn is some(drawn)
+      and visits[parent].outcome.device()?.model == drawn.model
+      and visits[parent].status is some(status)
+      and status.port_count > 2
+      and are_wide_ahead(visits, parent, count - 1))
 }
 
 spec fn are_left_fresh(visits: [Visit], chain: [Int]) -> Bool {
@@ -87,23 +102,33 @@ fn Visit.node(self) -> Node {
   }
 }
 
-// The length of each drawn chain, by the name of its first device.
-fn chain_lengths(network: drawing.Network) -> Map<Name, Int> {
+// Where a device is in its drawn chain.
+data ChainPosition {
+  ahead: Size,  // How many of the chain's devices are nearer the computer.
+  length: Int,  // The chain's length from this device on.
+}
+
+// The position of each fitted device, by its name.
+fn chain_positions(network: drawing.Network) -> Map<Name, ChainPosition> {
   fitted = network.devices.filter(device => device.is_fitted)
-  var positions = Map<Name, Int>(), lengths = Map<Name, Int>()
-  for at, device in fitted { positions[device.name] = at }
+  var indexes = Map<Name, Int>(), positions = Map<Name, ChainPosition>()
+  for at, device in fitted { indexes[device.name] = at }
 
   next = chains.links(fitted.map(device => Node {
-    parent: if device.on is some(on) { positions.get(on.device) } else { none },
+    parent: if device.on is some(on) { indexes.get(on.device) } else { none },
     model: device.model,
   }))
 
   followers = Set.of(next.values())
-  for at, device in fitted {
-    if not followers.has(at) { lengths[device.name] = chains.follow(next, at).size }
+  for first in 0..fitted.size {
+    if followers.has(first) { continue }
+    chain = chains.follow(next, first)
+    for ahead, at in chain {
+      positions[fitted[at].name] = ChainPosition { ahead, length: chain.size - ahead }
+    }
   }
 
-  lengths
+  positions
 }
 
 // Finds one visit's blocker. Those before it have to have theirs already.

@@ -8,7 +8,7 @@ import ./referee { Referee, is_in_sight, is_reachable }
 import ./register { Entry }
 import ./report
 import ./rules { Outcome }
-import ./samples { socket }
+import ./samples { drawn, drive, ip, line, socket }
 import ./sites { Change, Changes, Layout, Layouts, Site, Step, Visits, max_ports }
 import ./walk { Finding }
 import ./wire { Identity, Station, Wire }
@@ -90,6 +90,20 @@ fn real_chain(devices: [Device], first: Device) -> List<Device> {
   if next.model == first.model { [first] + real_chain(devices, next) } else { [first] }
 }
 
+// Whether a chain is taken to start with `device`, in `wanted`'s place. Either the drawn one starts
+// there, or it was taken to start one place earlier, at a device of its type with over two ports.
+fn is_start(
+  plan: drawing.Network,
+  devices: [Device],
+  wanted: drawing.Device,
+  device: Device,
+) -> Bool {
+  earlier = plan.devices.first_where(other => drawn_next(plan, other) == wanted) else return true
+  on = referee.managed_port(devices, device) else panic("it's at the computer")
+  parent = devices.first_where(other => other.serial == on.device) else panic("it's on nothing")
+  parent.model == earlier.model and parent.ports > 2 and is_start(plan, devices, earlier, parent)
+}
+
 // The chain that starts with `device`, in `wanted`'s place, if it's counted and comes out wrong.
 fn wrong_chain(
   plan: drawing.Network,
@@ -98,7 +112,7 @@ fn wrong_chain(
   device: Device,
 ) -> WrongChain? {
   first = try wanted
-  if plan.devices.any(other => drawn_next(plan, other) == first) { return none }
+  if not is_start(plan, devices, first, device) { return none }
   if device.ports > 2 or device.model != first.model { return none }
   chain = WrongChain { real: real_chain(devices, device), drawn_length: drawn_length(plan, first) }
   if chain.real.size == chain.drawn_length { none } else { chain }
@@ -384,15 +398,8 @@ fn step(kind: sites.Kind, port: u8, uplink: u8) -> Step {
   Step { kind, port, uplink, is_configured: false, is_hidden: false }
 }
 
-// Generated plants tend to be small, so this makes sure that each change meets each kind of place.
-test "any one change to any device, before or after the first run, agrees with the model" {
-  // A switch with a chain of three drives and a sensor, and a chain that starts at the computer.
-  chain: sites.Steps = [step(:drive, 0, 0), step(:drive, 2, 1), step(:drive, 2, 0)]
-  layouts: Layouts = [
-    Layout { first: step(:switch, 0, 2), rest: chain + [step(:sensor, 0, 0)] },
-    Layout { first: step(:drive, 0, 1), rest: [step(:drive, 0, 0), step(:switch, 0, 3)] },
-  ]
-
+fn check_each_change(layouts: Layouts) {
+  device_count = layouts.sum(layout => 1 + layout.rest.size)
   change: Change = each(
     :other_type(:valve),
     :swapped_cables(0),
@@ -415,12 +422,29 @@ test "any one change to any device, before or after the first run, agrees with t
     :removed_and_marked,
   )
 
-  changes: Changes = [(u8(each(0..8)), change)]
+  changes: Changes = [(u8(each(0..device_count)), change)]
   check_history(
     layouts,
     if each(true, false) { [changes] } else { [[], changes] },
     each(false, true),
   )
+}
+
+// Generated plants tend to be small, so this makes sure that each change meets each kind of place.
+test "any one change to any device, before or after the first run, agrees with the model" {
+  // A switch with a chain of three drives and a sensor, and a chain that starts at the computer.
+  chain: sites.Steps = [step(:drive, 0, 0), step(:drive, 2, 1), step(:drive, 2, 0)]
+  layouts: Layouts = [
+    Layout { first: step(:switch, 0, 2), rest: chain + [step(:sensor, 0, 0)] },
+    Layout { first: step(:drive, 0, 1), rest: [step(:drive, 0, 0), step(:switch, 0, 3)] },
+  ]
+
+  check_each_change(layouts)
+}
+
+test "any one change to a chain that starts with three-port drives agrees with the model" {
+  rest: sites.Steps = [step(:three_port_drive, 0, 0), step(:drive, 1, 0), step(:drive, 2, 1)]
+  check_each_change([Layout { first: step(:three_port_drive, 0, 0), rest }])
 }
 
 // The harm that counting is meant to prevent, said without counting.
@@ -447,6 +471,66 @@ test "whichever drives are missing from a chain, none gets another's address" (
       at = complete.find_where(found => found.serial == device.serial) else panic("it's new")
       expect device.address is none
         or device.address == site.drawing().networks[0].devices[at].address
+    }
+  }
+}
+
+// What's on port 3 of a three-port drive.
+type Side = nothing | fitted | missing | marked | undrawn
+
+data Head { side: Side, is_configured: Bool }
+type Heads = List<Head> where it.size <= 3
+
+// Drive n is drawn with the address ip(n), and its serial number is "D{n}". Drive 0 isn't drawn.
+fn row_of_drives(heads: [Head], drawn_count: Int, numbers: [Int]) -> (Drawing, Plant) {
+  var plan = List<drawing.Device>(), real = List<Device>()
+  for n in 1..=drawn_count {
+    on: Socket? = if n == 1 { none } else { socket("drive {n - 1}", 2) }
+    plan.push(drawn("drive {n}", "drive", u16(n), on))
+  }
+
+  for n in numbers {
+    real.push(drive("D{n}", real.last().map(last => socket(last.serial, 2))))
+  }
+
+  for at, head in heads {
+    real[at].ports = 3
+    if head.is_configured { real[at].address = plan[at].address }
+    if head.side is :fitted | :missing | :marked {
+      sensor = drawn("sensor {at}", "sensor", u16(100 + at), socket(plan[at].name, 3))
+      plan.push(drawing.Device { ..sensor, is_fitted: head.side is not :marked })
+    }
+
+    if head.side is :fitted | :undrawn {
+      real.push(Device { serial: "S{at}", model: "sensor", on: socket(real[at].serial, 3) })
+    }
+  }
+
+  (Drawing { networks: [drawing.Network { name: "line", devices: plan }] }, line(real))
+}
+
+test "whatever is beside the three-port drives that head a row, no drive gets another's address" (
+  heads: Heads,
+  gaps: [Bool; 4],
+  extra_at: u8?,
+) {
+  drawn_count = heads.size + gaps.size
+  var numbers = List<Int>()
+  for n in 1..=drawn_count {
+    if n <= heads.size or not gaps[n - heads.size - 1] { numbers.push(n) }
+  }
+
+  // One that made up for a gap couldn't be noticed.
+  if extra_at is some(at) and numbers.size == drawn_count {
+    numbers.insert(heads.size + Int(at) % (gaps.size + 1), 0)
+  }
+
+  (intended, real) = row_of_drives(heads, drawn_count, numbers)
+  with Wire = Referee(intended, real) {
+    _ = commission.run(intended, "register.json")
+    for at, n in numbers {
+      is_certain = at < heads.size or numbers.size == drawn_count
+      expect Wire.devices()[at].address == if is_certain { ip(u16(n)) } else { none }
     }
   }
 }

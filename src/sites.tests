@@ -8,11 +8,12 @@ import ./wiring { Name, PortNumber, Socket }
 
 pub const max_ports = 4
 
-pub table Kind | ports: Int {
-  switch       | max_ports
-  drive        | 2
-  valve        | 2
-  sensor       | 1
+pub table Kind     | model: Str | ports: Int {
+  switch           | "switch"   | max_ports
+  drive            | "drive"    | 2
+  three_port_drive | "drive"    | 3
+  valve            | "valve"    | 2
+  sensor           | "sensor"   | 1
 }
 
 // Adds one device, both to the drawing and to the plant.
@@ -75,7 +76,7 @@ fn Cell.add(edit self, step: Step, host: u16) {
   on: Socket? = if free.is_empty() { none } else { pick(free, step.port) }
   drawn_on = on.map(real => socket(@drawn[@position(real.device)].name, real.port))
 
-  model: Name = step.kind.name
+  model: Name = step.kind.model
   uplink = 1 + Int(step.uplink) % step.kind.ports
   device = Device { serial: "D{host}", model, ports: step.kind.ports, on, uplink }
   @drawn.push(drawing.Device { ..drawn("D{@drawn.size}", model, host, drawn_on), uplink })
@@ -153,7 +154,7 @@ fn Site.make(edit self, number: Int, at: Int, change: Change) {
   edit cell = @cells[number]
   device = copy cell.real[at]
   match change {
-    :other_type(kind) => cell.real[at].model = kind.name
+    :other_type(kind) => cell.real[at].model = kind.model
     :swapped_cables(choice) => if device.ports > 1 {
       port = pick(onward_ports(device), choice)
       cell.real[at].uplink = port
@@ -204,7 +205,7 @@ fn Site.make(edit self, number: Int, at: Int, change: Change) {
       if not free.is_empty() {
         cell.real.push(Device {
           serial,
-          model: kind.name,
+          model: kind.model,
           ports: kind.ports,
           on: pick(free, choice),
         })

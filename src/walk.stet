@@ -128,7 +128,7 @@ fn Walk.look(edit self) {
 
   claim if succeeds { are_held_if_blocked(@visits, @visits.size) }
   claim if succeeds {
-    are_counted(@visits, @visits, chain_lengths(@network), @visits.size)
+    are_counted(@visits, @visits, chain_positions(@network), @visits.size)
   }
 
   @visit_every_place()
