@@ -16,7 +16,7 @@
 10. If a run opens a port that was closed on a configured device, and the network answers its survey, the report tells me.
 11. Looking gives no address, and leaves the register as it was.
 12. After a look, a run on the same files, with the same `--network` if any, names exactly the devices that were ready, unless one of the two stops.
-13. No device gets an address in a counted chain of the wrong length, or behind a device that's refused or held back.
+13. No device gets an address in a counted chain of the wrong length, wherever the count starts, or behind a device that's refused or held back.
 14. With `--network`, no port is opened or closed, and no device gets an address, on any other network.
 
 ## Other rules
@@ -26,6 +26,7 @@
 - With `--network`, the report's count, last line and exit code cover only that network. A name that isn't exactly a drawn network's is refused after drawing.json and plant.json have been checked, and before the register is read or created. If the option is given twice, the last name counts.
 - "Matches" covers only the drawn networks that were worked on, and only devices that can answer.
 - A chain is a longest series of devices of one type, perhaps just one, each on the only onward cable of the one before. It's counted where a drawn chain's first place holds a device of its type with one or two ports, even a refused one. The count includes configured devices, and a silent or shared place ends it.
+- Where a drawn chain's first place holds a device of its type with more than two ports, whether it's fresh, configured or refused, the chain is taken to start at its next drawn device, and so on. Both lengths are counted from there, and that count doesn't hold back the devices before it.
 - A device in two wrong chains shows the lengths of the one that starts nearer the computer.
 - A gap among devices with more than two ports, or one that an extra device makes up for, can still shift addresses.
 - The factory address is 192.168.1.250. A drawn address has to be an IPv4 address for one device, other than that.

@@ -19,6 +19,7 @@ fn Walk.hold_back(edit self) {
 
 // With a device missing or added, each one further down its chain would get a neighbor's address.
 fn Walk.hold_wrong_chains(edit self) {
+  proved require are_parents_first(@visits)
   claim are_holds(old @visits, @visits)
   claim are_counted(old @visits, @visits, chain_positions(@network), @visits.size)
 
@@ -30,7 +31,9 @@ fn Walk.hold_wrong_chains(edit self) {
 
     drawn = @visits[first].place.drawn else continue
     ChainPosition { ahead, length } = positions.get(drawn.name) else continue
-    if ahead > 0 or not @visits[first].has_chain_device(drawn.model) { continue }
+    if not @visits[first].has_chain_device(drawn.model) { continue }
+    proof wide_devices_stay(old @visits, @visits, first, ahead)
+    if not has_wide_devices_ahead(@visits, first, ahead) { continue }
 
     chain = chains.follow(next, first)
     if chain.size == length { continue }
@@ -92,6 +95,31 @@ spec fn are_left_fresh(visits: [Visit], chain: [Int]) -> Bool {
 // The device here has this type, and at most one way onward.
 fn Visit.has_chain_device(self, model: Name) -> Bool {
   @outcome.device()?.model == model and @status is some(status) and status.port_count <= 2
+}
+
+// The device here has its drawn type, and more than one way onward.
+fn Visit.has_wide_device(self) -> Bool {
+  @place.drawn is some(drawn)
+    and @outcome.device()?.model == drawn.model
+    and @status is some(status)
+    and status.port_count > 2
+}
+
+// A count passes over the wide devices at a chain's start, and only those.
+fn has_wide_devices_ahead(visits: [Visit], first: Int, count: Size) -> Bool {
+  proved require 0 <= first < visits.size and are_parents_first(visits)
+  claim result == are_wide_ahead(visits, first, count)
+
+  var at = first
+  for passed in 0..count {
+    invariant 0 <= at < visits.size
+    invariant are_wide_ahead(visits, first, count) == are_wide_ahead(visits, at, count - passed)
+
+    at = visits[at].place.parent else return false
+    if not visits[at].has_wide_device() { return false }
+  }
+
+  true
 }
 
 // A place with no cable is no part of the real tree.

@@ -579,7 +579,7 @@ test "a drawing with no networks is refused, and nothing is written" with scenar
 
 test "README.md's steps recover from a gap that shifted addresses" with scenarios {
   var complete = plant.parse(right_plant)
-  complete.networks[0].devices[1].ports = 3  // So its chain isn't counted.
+  for edit device in complete.networks[0].devices[1..4] { device.ports = 3 }  // So none is counted.
   var real = copy complete
   carousel = real.networks[0].devices.remove(2)
   real.networks[0].devices[2].on = carousel.on

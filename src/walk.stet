@@ -127,14 +127,14 @@ fn Walk.look(edit self) {
   }
 
   claim if succeeds { are_held_if_blocked(@visits, @visits.size) }
-  claim if succeeds {
-    are_counted(@visits, @visits, chain_positions(@network), @visits.size)
+  claim if chain_positions(@network) returns positions {
+    if succeeds { are_counted(@visits, @visits, positions, @visits.size) }
   }
 
   @visit_every_place()
   spec seen = @visits
   @hold_back()
-  prove @visits.map(Visit.node) == seen.map(Visit.node)
+  proof counts_stay(seen, @visits)
 }
 
 // Goes depth first, by port number, so each visit comes after its parent's.

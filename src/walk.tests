@@ -159,7 +159,7 @@ test "a chain that's too short or too long stays fresh" {
     == "cabinet =S, belt A in 3 of 2, lift B in 3 of 2, ? extra D, fan =C"
 }
 
-test "a chain is counted unless its first device has more than two ports" {
+test "a chain is counted from its first device that has one or two ports" {
   var devices = as_drawn()
   devices.remove(2)
   devices[1].ports = 1
@@ -167,4 +167,7 @@ test "a chain is counted unless its first device has more than two ports" {
 
   devices[1].ports = 3
   expect walked(devices) == "cabinet =S, belt =A, lift missing, fan =C"
+
+  devices.append([drive("B", socket("A", 2)), drive("D", socket("B", 2))])
+  expect walked(devices) == "cabinet =S, belt =A, lift B in 2 of 1, ? extra D, fan =C"
 }
