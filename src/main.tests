@@ -1340,3 +1340,60 @@ test "an address that's heard on another network is recorded, and isn't given ou
     expect run_command("--network packing job").stdout == ended.stdout
   })
 }
+
+const two_cabinets: Str = `
+  {"networks": [
+    {"name": "filling", "devices": [{"name": "cabinet", "type": "switch", "address": "10.0.1.1"}]},
+    {"name": "packing", "devices": [{"name": "cabinet", "type": "switch", "address": "10.0.2.1"}]}
+  ]}
+  `
+
+fn warning(network: Str) -> Text {
+  "name-devices: Network {network} didn't answer, so the addresses in use there aren't known.\n"
+}
+
+test "a look at one network says that another is too slow to answer" with scenarios {
+  real = `
+    {"networks": [
+      {"name": "filling", "delay_ms": 2000, "devices": [
+        {"serial": "SW-1", "type": "switch", "ports": 8, "address": "10.0.1.1"}
+      ]},
+      {"name": "packing", "devices": [{"serial": "SW-2", "type": "switch", "ports": 8}]}
+    ]}
+    `
+
+  expected = """
+    Network packing
+      PLACE     NAME     TYPE    ADDRESS   SERIAL  RESULT
+      computer  cabinet  switch  10.0.2.1  SW-2    ready
+
+    1 device drawn: 1 ready, 0 already configured, 0 not.
+    Network packing matches the drawing.
+    """
+
+  with_files(two_cabinets, real, () => {
+    expect run_command("--look --network packing job")
+      == CommandResult { exit_code: 0, stdout: "{expected}\n", stderr: warning("filling") }
+  })
+}
+
+test "a run on one network says that another is absent, and still gives addresses" with scenarios {
+  real = `
+    {"networks": [{"name": "packing", "devices": [{"serial": "SW-2", "type": "switch", "ports": 8}]}]}
+    `
+
+  expected = """
+    Network packing
+      PLACE     NAME     TYPE    ADDRESS   SERIAL  RESULT
+      computer  cabinet  switch  10.0.2.1  SW-2    assigned
+
+    1 device drawn: 1 assigned now, 0 already configured, 0 not.
+    Network packing matches the drawing.
+    """
+
+  with_files(two_cabinets, real, () => {
+    expect run_command("--network packing job")
+      == CommandResult { exit_code: 0, stdout: "{expected}\n", stderr: warning("filling") }
+    expect saved_addresses() == ["SW-2 10.0.2.1"]
+  })
+}
