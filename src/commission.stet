@@ -5,6 +5,7 @@ must only panic explicitly
 
 import io
 import json
+import system
 import tasks
 import ./drawing { Drawing }
 import ./register { Entry, Register }
@@ -40,6 +41,22 @@ spec fn are_among(stations: [Station], entries: [Entry]) -> Bool {
   }
 }
 
+// If `only` names a network, each other one has answered its roll call, or the log says it didn't.
+pub spec fn are_others_heard_or_named(drawn: Drawing, only: Name?) -> Bool {
+  every network in drawn.networks {
+    only is none
+      or only == network.name
+      or wire.roll_call(network: network.name) returned _
+      or any Log.line(line) returned _ { line == unheard_warning(network.name) }
+  }
+}
+
+fn unheard_warning(network: Str) -> LogLine {
+  system.unquoted_line(
+    "name-devices: Network {network} didn't answer, so the addresses in use there aren't known."
+  )
+}
+
 // A look does all that a run does, apart from giving addresses and saving the register. If `only`
 // names a network, the others are just listened to, and have no result.
 pub fn run(
@@ -64,6 +81,8 @@ pub fn run(
 
   // Any other network than the named one gets nothing but a roll call.
   claim before Wire.send(to, request) { only is none or only == to or request is :roll_call }
+
+  claim are_others_heard_or_named(drawn, only)
 
   // No network is configured until each has been surveyed or listened to, and all that was found
   // has been saved.

@@ -126,6 +126,9 @@ fn run(job: Job, is_look: Bool, is_verbose: Bool) -> u8 {
     }
   }
 
+  // With --network, there's no report without a warning for each other network that didn't answer.
+  claim before io.write_stdout(_) { commission.are_others_heard_or_named(job.drawn, job.only) }
+
   var devices = Simulator(job.real)
   results = with Wire = edit devices, Wire = Delays(job.real), Wire = Tracer { is_on: is_verbose } {
     commission.run(job.drawn, job.register_file, is_look, job.only)

@@ -3,6 +3,7 @@ import server/scenarios {
   CommandResult, read_file, read_file_bytes, run_command, start_command, wait, write_file,
 }
 import ./register
+import ./samples
 
 const example_drawing: [u8] = embed "../examples/as-drawn/drawing.json"
 const right_plant: [u8] = embed "../examples/as-drawn/plant.json"
@@ -1395,5 +1396,61 @@ test "a run on one network says that another is absent, and still gives addresse
     expect run_command("--network packing job")
       == CommandResult { exit_code: 0, stdout: "{expected}\n", stderr: warning("filling") }
     expect saved_addresses() == ["SW-2 10.0.2.1"]
+  })
+}
+
+type Hearing = at_once | just_in_time | too_slow | absent
+
+// What happens while the other networks are being waited for.
+type Upset = nothing | ctrl_c | damaged_register | changed_plant
+
+// A network for each name, with one fresh switch. The plant lists them the other way round.
+fn cabinets(names: [Text], hearings: [Hearing]) -> (Drawing, Plant) {
+  var plans = List<drawing.Network>(), real = List<plant.Network>()
+  for at, name in names {
+    plans.push(drawing.Network { name, devices: [samples.drawn("cabinet", "switch", u16(at + 1))] })
+    delay_ms = match hearings[at] {
+      :at_once => 0
+      :just_in_time => 1999
+      :too_slow => 2000
+      :absent => continue
+    }
+
+    real.push(plant.Network { name, delay_ms, devices: [samples.switch("SW-{at}")] })
+  }
+
+  (Drawing { networks: plans }, Plant { networks: real.reversed() })
+}
+
+test "each other network that didn't answer is named, in order, however the run ends" (
+  hearings: [Hearing; 4],
+  choice: u8?,
+  is_look: Bool,
+  upset: Upset,
+) with scenarios {
+  names: List<Text> = ["packing", "filling", "Süd \"2\"", "long".repeat(300)]
+  only: Text? = if choice is some(n) { names[Int(n) % 2] } else { none }
+  var options = if is_look { "--look " } else { "" }, expected = ""
+  if only is some(named) {
+    options.add("--network {named} ")
+    for at, name in names {
+      if name != named and hearings[at] is :too_slow | :absent { expected.add(warning(name)) }
+    }
+  }
+
+  (drawn, real) = cabinets(names, hearings)
+  with_files(json.encode(drawn), real.file_text(), () => {
+    process = start_command("{options}job")
+    wait(1s)
+    match upset {
+      :nothing => {}
+      :ctrl_c => process.signal(:int)
+      :damaged_register => write_file("job/register.json", "[]")
+      :changed_plant => write_file("job/plant.json", "{real.file_text()}\n")
+    }
+
+    expect process.wait_for_exit(1m) is not none
+    (said, _) = process.stderr().cut_text("name-devices: plant.json was changed")
+    expect said == expected
   })
 }
