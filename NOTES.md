@@ -1,7 +1,7 @@
 # Notes
 
 ## Open questions about the spec
-- **With `--network`, should addresses be given out while a closed port hides devices on another network?** Today they are, as when any other part of the plant can't be heard. That port mustn't be opened, so if a device behind it has an address that's drawn for the named network, and isn't in the register, a fresh device gets that address too. Refusing would stop the work whenever a line in production has a port closed.
+None.
 
 ## Rules that must always hold
 1. A device gets an address only when it's the one unconfigured device in sight, and it's of the type that I drew. A quiet device still counts as in sight.
@@ -18,11 +18,13 @@
 12. After a look, a run on the same files, with the same `--network` if any, names exactly the devices that were ready, unless one of the two stops.
 13. No device gets an address in a counted chain of the wrong length, wherever the count starts, or behind a device that's refused or held back.
 14. With `--network`, no port is opened or closed, and no device gets an address, on any other network.
+15. With `--network`, I never get a report without being told of each other drawn network that didn't answer.
 
 ## Other rules
 - A replacement doesn't take over an address, and separate networks don't share one.
-- Addresses are given out while part of the plant can't be heard. One that somebody else set there isn't known to the register.
+- Addresses are given out while part of the plant can't be heard. One that somebody else set there isn't known to the register. With `--network`, that includes whatever a closed port hides on another network, and there's no warning of that.
 - With `--network`, each other drawn network is asked once which addresses are in use there, to keep rule 2. That changes nothing there. Those addresses count as found, so a run records them, and a device on the named network may read "the address belongs to" a device on another. One that doesn't answer adds nothing, and is waited for 2 seconds.
+- The warnings for the networks that didn't answer come before the named network is surveyed, so they're given however the run ends. A network that Ctrl-C keeps from being asked gets one too.
 - With `--network`, the report's count, last line and exit code cover only that network. A name that isn't exactly a drawn network's is refused after drawing.json and plant.json have been checked, and before the register is read or created. If the option is given twice, the last name counts.
 - "Matches" covers only the drawn networks that were worked on, and only devices that can answer.
 - A chain is a longest series of devices of one type, perhaps just one, each on the only onward cable of the one before. It's counted where a drawn chain's first place holds a device of its type with one or two ports, even a refused one. The count includes configured devices, and a silent or shared place ends it.

@@ -46,15 +46,9 @@ pub spec fn are_others_heard_or_named(drawn: Drawing, only: Name?) -> Bool {
   every network in drawn.networks {
     only is none
       or only == network.name
-      or wire.roll_call(network: network.name) returned _
-      or any Log.line(line) returned _ { line == unheard_warning(network.name) }
+      or listen(network: network.name) returned some(_)
+      or warn_unheard(network: network.name) returned _
   }
-}
-
-fn unheard_warning(network: Str) -> LogLine {
-  system.unquoted_line(
-    "name-devices: Network {network} didn't answer, so the addresses in use there aren't known."
-  )
 }
 
 // A look does all that a run does, apart from giving addresses and saving the register. If `only`
@@ -99,7 +93,7 @@ pub fn run(
           }
         } else {
           any listen(name) returned stations {
-            name == network.name and are_among(stations, known.entries)
+            name == network.name and are_among(stations else [], known.entries)
           }
         }
       }
@@ -221,13 +215,16 @@ fn survey(network: Str) -> Survey {
   Survey { opened, roll_call }
 }
 
-// The addresses that can be heard on the networks other than the named one, if one is named.
+// The addresses that can be heard on the networks other than the named one, if one is named. It
+// warns of those that don't answer, before any address is given.
 fn in_use_elsewhere(drawn: Drawing, only: Name?) -> List<Entry> {
   claim every network in drawn.networks {
-    only is none
-      or only == network.name
-      or any listen(name) returned stations { name == network.name and are_among(stations, result) }
+    only is none or only == network.name or any listen(name) returned stations {
+      name == network.name and are_among(stations else [], result)
+    }
   }
+
+  claim are_others_heard_or_named(drawn, only)
 
   others = drawn.networks.filter(network => only is some(name) and network.name != name)
   heard = tasks.map(others, network => listen(network.name))
@@ -235,11 +232,21 @@ fn in_use_elsewhere(drawn: Drawing, only: Name?) -> List<Entry> {
     any listen(name) returned stations { name == others[at].name and stations == heard[at] }
   }
 
-  heard.flat_map(entries_of)
+  for at, network in others {
+    invariant every done in 0..at {
+      listen(network: others[done].name) returned some(_)
+        or warn_unheard(network: others[done].name) returned _
+    }
+
+    if heard[at] is none { warn_unheard(network.name) }
+  }
+
+  heard.flat_map(stations => entries_of(stations else []))
 }
 
-// The configured devices that can be heard on a network, with its ports left as they are.
-fn listen(network: Str) -> List<Station> {
+// The configured devices that can be heard on a network, with its ports left as they are. It's none
+// if the network didn't answer.
+fn listen(network: Str) -> List<Station>? {
   claim before Wire.send(to, request) { to == network and request is :roll_call }
 
   // It always asks, and an answer is never dropped.
@@ -248,8 +255,17 @@ fn listen(network: Str) -> List<Station> {
     if answer is :reply(:stations(found)) { result == found }
   }
 
-  // As in a survey, a network that doesn't answer adds nothing, and doesn't stop the others.
-  wire.roll_call(network) catch _ { [] }
+  claim result is none or Wire.send(network: network) returned :reply(:stations(_))
+
+  // As in a survey, a network that doesn't answer doesn't stop the others.
+  wire.roll_call(network) catch _ { return none }
+}
+
+fn warn_unheard(network: Str) {
+  claim Log.line called
+
+  warning = "Network {network} didn't answer, so the addresses in use there aren't known."
+  Log.line("name-devices: {system.unquoted_line(warning)}")
 }
 
 fn Survey.entries(self) -> List<Entry> {

@@ -1288,8 +1288,12 @@ test "the report and the exit code cover only the named network" with scenarios 
     """
 
   with_files(two_lines, real, () => {
-    expect run_command("--network packing job")
-      == CommandResult { exit_code: 1, stdout: "{expected_of_packing}\n" }
+    expect run_command("--network packing job") == CommandResult {
+      exit_code: 1,
+      stdout: "{expected_of_packing}\n",
+      stderr: warning("filling"),
+    }
+
     expect run_command("--network filling job")
       == CommandResult { exit_code: 3, stdout: "{expected_of_filling}\n" }
   })
