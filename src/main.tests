@@ -1458,3 +1458,42 @@ test "each other network that didn't answer is named, in order, however the run 
     expect said == expected
   })
 }
+
+const two_fresh_switches: Str = `
+  {"networks": [
+    {"name": "filling", "devices": [{"serial": "SW-1", "type": "switch", "ports": 8}]},
+    {"name": "packing", "devices": [{"serial": "SW-2", "type": "switch", "ports": 8}]}
+  ]}
+  `
+
+test "a second --network is refused, and nothing is changed" with scenarios {
+  expected_of_both = """
+    Network filling
+      PLACE     NAME     TYPE    ADDRESS   SERIAL  RESULT
+      computer  cabinet  switch  10.0.1.1  SW-1    assigned
+
+    Network packing
+      PLACE     NAME     TYPE    ADDRESS   SERIAL  RESULT
+      computer  cabinet  switch  10.0.2.1  SW-2    assigned
+
+    2 devices drawn: 2 assigned now, 0 already configured, 0 not.
+    The wiring matches the drawing.
+    """
+
+  with_files(two_cabinets, two_fresh_switches, () => {
+    first = each("--network filling", "--network=filling", "--network packing", "--network=")
+    second = each("--network packing job", "--network=packing job", "job --look --network packing")
+    ended = run_command("{first} {second}")
+    expect ended.exit_code == 2 and ended.stdout == "" and ended.stderr.contains("--network")
+    expect read_file("job/plant.json") == two_fresh_switches
+    expect read_file("job/register.json") is none
+
+    expect run_command("job") == CommandResult { exit_code: 0, stdout: "{expected_of_both}\n" }
+  })
+}
+
+test "a flag may be given twice" with scenarios {
+  with_files(two_cabinets, two_fresh_switches, () => {
+    expect run_command("--look -v --look --verbose -vv job") == run_command("--look -v job")
+  })
+}
