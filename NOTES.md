@@ -25,7 +25,7 @@ None.
 - Addresses are given out while part of the plant can't be heard. One that somebody else set there isn't known to the register. With `--network`, that includes whatever a closed port hides on another network, and there's no warning of that.
 - With `--network`, each other drawn network is asked once which addresses are in use there, to keep rule 2. That changes nothing there. Those addresses count as found, so a run records them, and a device on the named network may read "the address belongs to" a device on another. One that doesn't answer adds nothing, and is waited for 2 seconds.
 - The warnings for the networks that didn't answer come before the named network is surveyed, so they're given however the run ends. A network that Ctrl-C keeps from being asked gets one too.
-- With `--network`, the report's count, last line and exit code cover only that network. A name that isn't exactly a drawn network's is refused after drawing.json and plant.json have been checked, and before the register is read or created. If the option is given twice, the last name counts.
+- With `--network`, the report's count, last line and exit code cover only that network. A name that isn't exactly a drawn network's is refused after drawing.json and plant.json have been checked, and before the register is read or created. If the option is given more than once, even with the same name, it's refused before the job's folder is looked at. `--look` and `--verbose` may be repeated.
 - "Matches" covers only the drawn networks that were worked on, and only devices that can answer.
 - A chain is a longest series of devices of one type, perhaps just one, each on the only onward cable of the one before. It's counted where a drawn chain's first place holds a device of its type with one or two ports, even a refused one. The count includes configured devices, and a silent or shared place ends it.
 - Where a drawn chain's first place holds a device of its type with more than two ports, whether it's fresh, configured or refused, the chain is taken to start at its next drawn device, and so on. Both lengths are counted from there, and that count doesn't hold back the devices before it.

@@ -179,7 +179,7 @@ fn main() -> u8 {
   // With --network, the run is kept to that network.
   claim before run(job, _, _) { was_asked_for(job.only) }
 
-  options = cli.read<Options>("name-devices") catch e { return cli.report(e) }
+  options = cli.read<Options>("name-devices", reject_repeats: true) catch e { return cli.report(e) }
   folder = options.job.path()
 
   // Two runs on one plant would open ports behind each other's backs.
