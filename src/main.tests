@@ -1497,3 +1497,42 @@ test "a flag may be given twice" with scenarios {
     expect run_command("--look -v --look --verbose -vv job") == run_command("--look -v job")
   })
 }
+
+const still_bound: Str =
+  "register.json still binds the addresses that this run gave out. To free one, delete its entry."
+
+test "a run that can't save says how to free the addresses that it gave" with scenarios {
+  swapped = `
+    {"networks": [{"name": "line", "delay_ms": 20, "devices": [
+      {"serial": "SW-1", "type": "switch", "ports": 8},
+      {"serial": "DR-1", "type": "drive", "on": {"device": "SW-1", "port": 3}},
+      {"serial": "DR-2", "type": "drive", "on": {"device": "SW-1", "port": 2}}
+    ]}]}
+    `
+
+  var mended = plant.parse(swapped)
+  for at in [1, 2] {
+    mended.networks[0].devices[at].on = samples.socket("SW-1", at + 1)
+  }
+
+  drawn = `
+    {"networks": [{"name": "line", "devices": [
+      {"name": "cabinet", "type": "switch", "address": "10.0.1.1"},
+      {"name": "infeed", "type": "drive", "address": "10.0.1.11", "on": {"device": "cabinet", "port": 2}},
+      {"name": "outfeed", "type": "drive", "address": "10.0.1.12", "on": {"device": "cabinet", "port": 3}}
+    ]}]}
+    `
+
+  with_files(drawn, swapped, () => {
+    process = start_command("job")
+    wait(200ms)
+    write_file("job/plant.json", mended.file_text())
+    expect process.wait_for_exit(1m) == 3 and process.stdout() == ""
+    problem = "plant.json was changed during the run, so its new settings aren't saved"
+    expect process.stderr() == "name-devices: {problem}. {still_bound}\n"
+    expect run_command("job").stdout.count("the address belongs to") == 2
+
+    write_file("job/register.json", `{"entries": [{"address": "10.0.1.1", "serial": "SW-1"}]}`)
+    expect run_command("job").exit_code == 0
+  })
+}
