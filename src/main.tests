@@ -1536,3 +1536,32 @@ test "a run that can't save says how to free the addresses that it gave" with sc
     expect run_command("job").exit_code == 0
   })
 }
+
+// Filling has a port to open, so even a look has new settings to save.
+test "whenever and however a save fails, the register is mentioned just if an address was given"
+    with scenarios {
+  var real = plant.parse(filling_in_production)
+  for edit network in real.networks { network.delay_ms = 100 }
+
+  with_files(two_lines, real.file_text(), () => {
+    is_look = each(false, true)
+    process = start_command(if is_look { "--verbose --look job" } else { "--verbose job" })
+    wait(each(1..=9) * if is_look { 200ms } else { 330ms })
+    match each(0..4) {
+      0 => write_file("job/plant.json", filling_in_production)
+      1 => scenarios.remove_file("job/plant.json")
+      2 => scenarios.set_disk_fault(:full)
+      else => scenarios.set_disk_fault(:error)
+    }
+
+    is_interrupted = each(false, true)
+    if is_interrupted { process.signal(:int) }
+    expect process.wait_for_exit(1m) == if is_interrupted { 130 } else { 3 }
+    expect process.stdout() == ""
+
+    log = process.stderr()
+    has_given = log.contains(": assign ")
+    expect log.ends_with(". {still_bound}\n") == has_given
+    expect log.contains("register.json") == has_given
+  })
+}
