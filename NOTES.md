@@ -53,4 +53,5 @@ None.
 - Time for which the command itself is held up, as by Ctrl-Z or a pager that stops reading `--verbose`, doesn't count toward those 2 seconds. The run just waits.
 - A second run on the same folder is refused while the first is at work.
 - A run goes by drawing.json and plant.json as they were when it began. If it has new settings to save, and plant.json has been changed or removed meanwhile, it leaves that file alone and exits with 3, with a message in place of the report.
-- A run that's killed, or can't save plant.json, leaves the simulated plant as it was, but what it added to the register stays.
+- A run that's killed, or can't save plant.json, leaves the simulated plant as it was, but what it added to the register stays. The command never frees an address itself.
+- If a run has given an address and then can't save plant.json, for whatever reason, its message goes on to say that register.json still binds those addresses, and how to free one. An address counts as given once a device has it. A look, or a run that gave none, doesn't say that, and one that's killed says nothing.

@@ -139,11 +139,8 @@ fn run(job: Job, is_look: Bool, is_verbose: Bool) -> u8 {
     tasks.uncanceled(forever, () => {
       job.plant_as_read.replace_if_unchanged(job.plant_file, after.file_text())
     }) catch e {
-      return if e.reason is :changed {
-        complain(3, "plant.json was changed during the run, so its new settings aren't saved")
-      } else {
-        complain(3, "the plant's new settings may not be saved: {e.unquoted()}")
-      }
+      has_given = after.configured_count() > job.real.configured_count()
+      return complain(3, unsaved_message(e, has_given))
     }
   }
 
@@ -153,6 +150,22 @@ fn run(job: Job, is_look: Bool, is_verbose: Bool) -> u8 {
   }
 
   report.verdict(results).exit_code
+}
+
+// `has_given` says whether the run gave any device an address.
+fn unsaved_message(error: io.Error, has_given: Bool) -> Text {
+  var message: Text = if error.reason is :changed {
+    "plant.json was changed during the run, so its new settings aren't saved"
+  } else {
+    "the plant's new settings may not be saved: {error.unquoted()}"
+  }
+
+  if has_given {
+    message.add(". register.json still binds the addresses that this run gave out.")
+    message.add(" To free one, delete its entry.")
+  }
+
+  message
 }
 
 fn complain(exit_code: u8, message: Str) -> u8 {

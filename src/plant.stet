@@ -46,6 +46,11 @@ pub fn parse(source: [u8]) -> Plant {
 
 pub fn Plant.file_text(self) -> Text { "{json.pretty(json.encode(self))}\n" }
 
+// How many devices have an address.
+pub fn Plant.configured_count(self) -> Int {
+  @networks.sum(network => network.devices.count(device => device.address is not none))
+}
+
 fn Device.cable(self) -> Cable { Cable { device: @serial, uplink: @uplink, on: @on } }
 
 fn Network.check_settings(self) {
