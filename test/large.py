@@ -36,7 +36,7 @@ for file, networks in (("drawing", drawing), ("plant", plant)):
 
 total = network_count * device_count
 for options, summary in (
-    (["--look"], f"{total} ready"),
+    (["--look"], f"\n{total} devices drawn: {total} ready"),
     (["--look", "--network", "0"], f"drawn: {device_count} ready"),
     ([], f"{total} assigned now"),
     (["--network", "0"], f"now, {device_count} already configured"),
