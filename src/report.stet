@@ -66,7 +66,8 @@ pub fn text(results: [NetworkResult], is_look: Bool = false, only: Name? = none)
   assigned = findings.count(finding => finding.outcome is :assigned(_) | :ready(_))
   kept = findings.count(finding => finding.outcome is :kept(_))
   label = if is_look { "ready" } else { "assigned now" }
-  output.add("{drawn.with_noun("device", "devices")} drawn: {assigned} {label}, ")
+  noun = if drawn == 1 { "device" } else { "devices" }
+  output.add("{drawn} {noun} drawn: {assigned} {label}, ")
   output.add("{kept} already configured, {drawn - assigned - kept} not.\n")
   output.add("{verdict(results).summary(only)}\n")
   output
