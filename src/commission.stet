@@ -93,7 +93,7 @@ pub fn run(
           }
         } else {
           any listen(name) returned stations {
-            name == network.name and are_among(stations else [], known.entries)
+            name == network.name and if stations is some(found) { are_among(found, known.entries) }
           }
         }
       }
@@ -220,7 +220,7 @@ fn survey(network: Str) -> Survey {
 fn in_use_elsewhere(drawn: Drawing, only: Name?) -> List<Entry> {
   claim every network in drawn.networks {
     only is none or only == network.name or any listen(name) returned stations {
-      name == network.name and are_among(stations else [], result)
+      name == network.name and if stations is some(found) { are_among(found, result) }
     }
   }
 
