@@ -42,7 +42,7 @@ spec fn are_among(stations: [Station], entries: [Entry]) -> Bool {
 }
 
 // If `only` names a network, each other one has answered its roll call, or the log says it didn't.
-pub spec fn are_others_heard_or_named(drawn: Drawing, only: Name?) -> Bool {
+spec fn are_others_heard_or_named(drawn: Drawing, only: Name?) -> Bool {
   every network in drawn.networks {
     only is none
       or only == network.name

@@ -113,21 +113,18 @@ fn run(job: Job, is_look: Bool, is_verbose: Bool) -> u8 {
     }
   }
 
-  claim before commission.run(_, _, is_only_looking, only) {
-    is_only_looking == is_look and only == job.only
+  claim before commission.run(drawn, _, is_only_looking, only) {
+    drawn == job.drawn and is_only_looking == is_look and only == job.only
   }
 
   claim before Snapshot.replace_if_unchanged(_, file, _) { file == job.plant_file }
 
-  // What's printed is the report on that run.
+  // What's printed is the report on that run, which has warned of any network that it didn't hear.
   claim before io.write_stdout(printed) {
     any commission.run(_, _, _, _) returned results {
       printed == report.text(results, is_look, job.only).bytes
     }
   }
-
-  // With --network, there's no report without a warning for each other network that didn't answer.
-  claim before io.write_stdout(_) { commission.are_others_heard_or_named(job.drawn, job.only) }
 
   var devices = Simulator(job.real)
   results = with Wire = edit devices, Wire = Delays(job.real), Wire = Tracer { is_on: is_verbose } {
