@@ -255,6 +255,7 @@ fn listen(network: Str) -> List<Station>? {
     if answer is :reply(:stations(found)) { result == found }
   }
 
+  // Silence is never taken for an answer.
   claim result is none or Wire.send(network: network) returned :reply(:stations(_))
 
   // As in a survey, a network that doesn't answer doesn't stop the others.

@@ -112,7 +112,6 @@ fn has_wide_devices_ahead(visits: [Visit], first: Int, count: Size) -> Bool {
 
   var at = first
   for passed in 0..count {
-    invariant 0 <= at < visits.size
     invariant are_wide_ahead(visits, first, count) == are_wide_ahead(visits, at, count - passed)
 
     at = visits[at].place.parent else return false

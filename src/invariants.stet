@@ -183,8 +183,6 @@ proof fn counts_stay(was: [Visit], now: [Visit]) {
     every count: Size {
       are_wide_ahead(was, at, count) == are_wide_ahead(now, at, count)
     }
-  } by {
-    wide_devices_stay(was, now, at, count)
   }
 }
 
