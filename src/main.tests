@@ -42,6 +42,12 @@ const right_addresses: List<Text> = [
   "SE-2975 10.0.2.21",
 ]
 
+// How a command ends that prints these lines as its report.
+fn reported(exit_code: Int, lines: Str, stderr: Str = "") -> CommandResult {
+  CommandResult { exit_code, stdout: "{lines}\n", stderr }
+}
+
+// How a command ends that can't start its job.
 fn refusal(message: Str) -> CommandResult {
   CommandResult { exit_code: 2, stderr: "name-devices: {message}\n" }
 }
@@ -83,7 +89,7 @@ test "a miswired plant is compared with the drawing" with scenarios {
     """
 
   with_job(miswired_plant, () => {
-    expect run_command("job") == CommandResult { exit_code: 1, stdout: "{expected}\n" }
+    expect run_command("job") == reported(1, expected)
     expect saved_devices().all(device => device.closed.is_empty())
   })
 }
@@ -359,12 +365,12 @@ test "a chain that's fed from its far end stays fresh until its cable is moved" 
     """
 
   with_files(drawn, real, () => {
-    expect run_command("job") == CommandResult { exit_code: 1, stdout: "{expected}\n" }
+    expect run_command("job") == reported(1, expected)
     expect saved_addresses() == ["SW-1 10.0.1.1", "SE-1 10.0.1.21"]
     expect saved_entries().map(entry => entry.serial) == ["SW-1", "SE-1"]
 
     write_file("job/plant.json", mended)
-    expect run_command("job") == CommandResult { exit_code: 0, stdout: "{expected_once_mended}\n" }
+    expect run_command("job") == reported(0, expected_once_mended)
   })
 }
 
@@ -410,7 +416,7 @@ test "a wrong uplink comes after a wrong type, and before an address that's take
 
   with_files(drawn, real, () => {
     write_file("job/register.json", `{"entries": [{"address": "10.0.1.15", "serial": "DR-OLD"}]}`)
-    expect run_command("job") == CommandResult { exit_code: 1, stdout: "{expected}\n" }
+    expect run_command("job") == reported(1, expected)
   })
 }
 
@@ -453,9 +459,7 @@ test "a network's first device needs its drawn uplink too" with scenarios {
     The wiring differs from the drawing.
     """
 
-  with_files(drawn, real, () => {
-    expect run_command("job") == CommandResult { exit_code: 1, stdout: "{expected}\n" }
-  })
+  with_files(drawn, real, () => { expect run_command("job") == reported(1, expected) })
 }
 
 test "a line that needs nothing isn't cut off, whatever the other network needs" with scenarios {
@@ -521,8 +525,8 @@ test "ports that were closed are listed by the run that opens them" with scenari
     """
 
   with_files(drawn, real, () => {
-    expect run_command("job") == CommandResult { exit_code: 0, stdout: "{expected}\n" }
-    expect run_command("job") == CommandResult { exit_code: 0, stdout: "{expected_next}\n" }
+    expect run_command("job") == reported(0, expected)
+    expect run_command("job") == reported(0, expected_next)
   })
 }
 
@@ -560,9 +564,7 @@ test "a port isn't listed if its device was fresh, or if it stays closed" with s
     The wiring differs from the drawing.
     """
 
-  with_files(drawn, real, () => {
-    expect run_command("job") == CommandResult { exit_code: 1, stdout: "{expected}\n" }
-  })
+  with_files(drawn, real, () => { expect run_command("job") == reported(1, expected) })
 }
 
 test "a drawing with no networks is refused, and nothing is written" with scenarios {
@@ -696,18 +698,17 @@ test "a chain with a drive missing stays fresh, until that drive is marked as no
     """
 
   with_files(drawn, real, () => {
-    expect run_command("job") == CommandResult { exit_code: 1, stdout: "{expected}\n" }
+    expect run_command("job") == reported(1, expected)
     expect saved_addresses() == ["SW-1 10.0.1.1", "SE-1 10.0.1.21"]
     expect saved_entries().map(entry => entry.serial) == ["SW-1", "SE-1"]
 
     write_file("job/drawing.json", marked)
-    expect run_command("job") == CommandResult { exit_code: 0, stdout: "{expected_once_marked}\n" }
+    expect run_command("job") == reported(0, expected_once_marked)
 
     write_file("job/drawing.json", drawn)
     write_file("job/plant.json", fitted)
     saved = read_file("job/register.json")
-    expect run_command("--look job")
-      == CommandResult { exit_code: 0, stdout: "{expected_once_fitted}\n" }
+    expect run_command("--look job") == reported(0, expected_once_fitted)
     expect read_file("job/register.json") == saved and read_file("job/plant.json") == fitted
   })
 }
@@ -776,9 +777,7 @@ test "devices that aren't fitted are left out of the comparison, wherever they a
     The wiring differs from the drawing.
     """
 
-  with_files(drawn, real, () => {
-    expect run_command("job") == CommandResult { exit_code: 1, stdout: "{expected}\n" }
-  })
+  with_files(drawn, real, () => { expect run_command("job") == reported(1, expected) })
 }
 
 test "a drawing in which two devices move up to one place is refused" with scenarios {
@@ -882,11 +881,11 @@ test "a look shows every mistake at once, and doesn't record the addresses that 
     """
 
   with_files(drawn, real, () => {
-    expect run_command("--look job") == CommandResult { exit_code: 1, stdout: "{expected}\n" }
+    expect run_command("--look job") == reported(1, expected)
     expect read_file("job/register.json") is none and read_file("job/plant.json") == real
 
     write_file("job/plant.json", real.replace(`, "address": "10.0.1.21"`, ""))
-    expect run_command("job") == CommandResult { exit_code: 1, stdout: "{expected_after_reset}\n" }
+    expect run_command("job") == reported(1, expected_after_reset)
   })
 }
 
@@ -963,7 +962,7 @@ test "a look counts chains up to a silent or shared place, and saves the ports t
 
   with_files(drawn, real, () => {
     before = saved_addresses()
-    expect run_command("--look job") == CommandResult { exit_code: 1, stdout: "{expected}\n" }
+    expect run_command("--look job") == reported(1, expected)
     expect saved_addresses() == before and read_file("job/register.json") is none
     closed = saved_devices().filter(device => not device.closed.is_empty())
     expect closed.map(device => device.serial) == ["DR-3"]
@@ -1012,7 +1011,7 @@ test "a one-port sensor doesn't get the address of a missing one in front of it"
     """
 
   with_files(drawn, real, () => {
-    expect run_command("job") == CommandResult { exit_code: 1, stdout: "{expected}\n" }
+    expect run_command("job") == reported(1, expected)
     expect saved_addresses() == ["SW-1 10.0.1.1"] and saved_entries().size == 1
   })
 }
@@ -1104,11 +1103,11 @@ test "a chain behind a three-port drive is counted, though the sensor beside it 
     """
 
   with_files(row_beside_sensor, real, () => {
-    expect run_command("job") == CommandResult { exit_code: 1, stdout: "{expected}\n" }
+    expect run_command("job") == reported(1, expected)
     expect saved_addresses() == ["DR-1 10.0.1.11"] and saved_entries().size == 1
 
     write_file("job/plant.json", mended)
-    expect run_command("job") == CommandResult { exit_code: 0, stdout: "{expected_once_mended}\n" }
+    expect run_command("job") == reported(0, expected_once_mended)
   })
 }
 
@@ -1138,7 +1137,7 @@ test "a count starts after all the three-port drives at a chain's start, configu
     """
 
   with_files(row_without_sensor(), real, () => {
-    expect run_command("--look job") == CommandResult { exit_code: 1, stdout: "{expected}\n" }
+    expect run_command("--look job") == reported(1, expected)
   })
 }
 
@@ -1164,7 +1163,7 @@ test "a three-port drive further down a chain is counted with the rest" with sce
     """
 
   with_files(row_without_sensor(), real, () => {
-    expect run_command("job") == CommandResult { exit_code: 1, stdout: "{expected}\n" }
+    expect run_command("job") == reported(1, expected)
   })
 }
 
@@ -1242,16 +1241,14 @@ test "packing is commissioned while filling is in production" with scenarios {
 
   with_files(two_lines, filling_in_production, () => {
     filling = saved_devices()
-    expect run_command("--look --network packing job")
-      == CommandResult { exit_code: 0, stdout: "{expected_look}\n" }
+    expect run_command("--look --network packing job") == reported(0, expected_look)
     expect read_file("job/plant.json") == filling_in_production
     expect read_file("job/register.json") is none
 
-    expect run_command("--network packing job")
-      == CommandResult { exit_code: 0, stdout: "{expected}\n" }
+    expect run_command("--network packing job") == reported(0, expected)
     expect saved_devices()[..3] == filling[..3]
 
-    expect run_command("job") == CommandResult { exit_code: 0, stdout: "{expected_of_both}\n" }
+    expect run_command("job") == reported(0, expected_of_both)
   })
 }
 
@@ -1288,14 +1285,9 @@ test "the report and the exit code cover only the named network" with scenarios 
     """
 
   with_files(two_lines, real, () => {
-    expect run_command("--network packing job") == CommandResult {
-      exit_code: 1,
-      stdout: "{expected_of_packing}\n",
-      stderr: warning("filling"),
-    }
-
-    expect run_command("--network filling job")
-      == CommandResult { exit_code: 3, stdout: "{expected_of_filling}\n" }
+    expect run_command("--network packing job")
+      == reported(1, expected_of_packing, stderr: warning("filling"))
+    expect run_command("--network filling job") == reported(3, expected_of_filling)
   })
 }
 
@@ -1378,7 +1370,7 @@ test "a look at one network says that another is too slow to answer" with scenar
 
   with_files(two_cabinets, real, () => {
     expect run_command("--look --network packing job")
-      == CommandResult { exit_code: 0, stdout: "{expected}\n", stderr: warning("filling") }
+      == reported(0, expected, stderr: warning("filling"))
   })
 }
 
@@ -1397,8 +1389,7 @@ test "a run on one network says that another is absent, and still gives addresse
     """
 
   with_files(two_cabinets, real, () => {
-    expect run_command("--network packing job")
-      == CommandResult { exit_code: 0, stdout: "{expected}\n", stderr: warning("filling") }
+    expect run_command("--network packing job") == reported(0, expected, stderr: warning("filling"))
     expect saved_addresses() == ["SW-2 10.0.2.1"]
   })
 }
@@ -1488,7 +1479,7 @@ test "a second --network is refused, and nothing is changed" with scenarios {
     expect read_file("job/plant.json") == two_fresh_switches
     expect read_file("job/register.json") is none
 
-    expect run_command("job") == CommandResult { exit_code: 0, stdout: "{expected_of_both}\n" }
+    expect run_command("job") == reported(0, expected_of_both)
   })
 }
 
