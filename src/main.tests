@@ -5,32 +5,48 @@ import server/scenarios {
 import ./register
 import ./samples
 
-const example_drawing: [u8] = embed "../examples/as-drawn/drawing.json"
-const right_plant: [u8] = embed "../examples/as-drawn/plant.json"
-const miswired_plant: [u8] = embed "../examples/miswired/plant.json"
-
-fn with_files(drawn: [u8], real: [u8], scene: fn()) {
+// Plays the scene on a machine whose folder "job" holds this drawing and this plant.
+pub fn with_files(drawn: [u8], real: [u8], scene: fn()) {
   files: [(Str, [u8])] = [("job/drawing.json", drawn), ("job/plant.json", real)]
   scenarios.run(main, autostart: false, files: files, scene)
 }
 
-fn with_job(real: [u8], scene: fn()) { with_files(example_drawing, real, scene) }
+// The same, with the example's drawing.
+pub fn with_job(real: [u8], scene: fn()) { with_files(example_drawing, real, scene) }
 
-fn saved_devices() -> List<plant.Device> {
+// How a command ends that prints these lines as its report.
+pub fn reported(exit_code: Int, lines: Str, stderr: Str = "") -> CommandResult {
+  CommandResult { exit_code, stdout: "{lines}\n", stderr }
+}
+
+// How a command ends that can't start its job.
+pub fn refusal(message: Str) -> CommandResult {
+  CommandResult { exit_code: 2, stderr: "name-devices: {message}\n" }
+}
+
+pub fn saved_devices() -> List<plant.Device> {
   saved = plant.parse(read_file("job/plant.json") else panic("the plant is gone"))
   saved.networks.flat_map(network => network.devices)
 }
 
-fn saved_addresses() -> List<Text> {
+// The serial number and the address of each device that has one, in the plant's order.
+pub fn saved_addresses() -> List<Text> {
   saved_devices().filter_map(device => "{device.serial} {try device.address}")
 }
 
-fn saved_entries() -> List<register.Entry> {
+pub fn saved_entries() -> List<register.Entry> {
   saved = read_file("job/register.json") else panic("there's no register")
   json.decode_saved<register.Register>(saved).entries
 }
 
-const right_addresses: List<Text> = [
+// The rest are the jobs that several subjects share.
+
+// README.md's example has two networks, with five devices on filling and four on packing.
+pub const example_drawing: [u8] = embed "../examples/as-drawn/drawing.json"
+pub const right_plant: [u8] = embed "../examples/as-drawn/plant.json"
+pub const miswired_plant: [u8] = embed "../examples/miswired/plant.json"
+
+pub const right_addresses: List<Text> = [
   "SW-4410 10.0.1.1",
   "DR-7731 10.0.1.11",
   "DR-0284 10.0.1.12",
@@ -42,15 +58,44 @@ const right_addresses: List<Text> = [
   "SE-2975 10.0.2.21",
 ]
 
-// How a command ends that prints these lines as its report.
-fn reported(exit_code: Int, lines: Str, stderr: Str = "") -> CommandResult {
-  CommandResult { exit_code, stdout: "{lines}\n", stderr }
-}
+pub const two_lines: Str = `
+  {"networks": [
+    {"name": "filling", "devices": [
+      {"name": "cabinet", "type": "switch", "address": "10.0.1.1"},
+      {"name": "infeed", "type": "drive", "address": "10.0.1.11", "on": {"device": "cabinet", "port": 2}},
+      {"name": "level", "type": "sensor", "address": "10.0.1.21", "on": {"device": "cabinet", "port": 3}}
+    ]},
+    {"name": "packing", "devices": [
+      {"name": "cabinet", "type": "switch", "address": "10.0.2.1"},
+      {"name": "belt", "type": "drive", "address": "10.0.2.11", "on": {"device": "cabinet", "port": 2}},
+      {"name": "lift", "type": "drive", "address": "10.0.2.12", "on": {"device": "belt", "port": 2}}
+    ]}
+  ]}
+  `
 
-// How a command ends that can't start its job.
-fn refusal(message: Str) -> CommandResult {
-  CommandResult { exit_code: 2, stderr: "name-devices: {message}\n" }
-}
+// A plant for `two_lines`.
+// Filling has a port that was closed on purpose, and a fresh sensor. All of packing is fresh.
+pub const filling_in_production: Str = `
+  {"networks": [
+    {"name": "filling", "devices": [
+      {"serial": "SW-1", "type": "switch", "ports": 8, "address": "10.0.1.1", "closed": [5]},
+      {"serial": "DR-1", "type": "drive", "on": {"device": "SW-1", "port": 2}, "address": "10.0.1.11"},
+      {"serial": "SE-1", "type": "sensor", "on": {"device": "SW-1", "port": 3}, "ports": 1}
+    ]},
+    {"name": "packing", "devices": [
+      {"serial": "SW-2", "type": "switch", "ports": 8},
+      {"serial": "DR-2", "type": "drive", "on": {"device": "SW-2", "port": 2}},
+      {"serial": "DR-3", "type": "drive", "on": {"device": "DR-2", "port": 2}}
+    ]}
+  ]}
+  `
+
+pub const two_cabinets: Str = `
+  {"networks": [
+    {"name": "filling", "devices": [{"name": "cabinet", "type": "switch", "address": "10.0.1.1"}]},
+    {"name": "packing", "devices": [{"name": "cabinet", "type": "switch", "address": "10.0.2.1"}]}
+  ]}
+  `
 
 test "a plant that's wired as drawn is configured, and a second run changes nothing"
     with scenarios {
@@ -305,161 +350,6 @@ test "whenever one of the job's files is edited, the edit is kept" with scenario
     expect read_file(file) is some(saved) and saved.contains("EDITED")
     expect run_command("job").exit_code == 0 and saved_addresses() == right_addresses
   })
-}
-
-test "a chain that's fed from its far end stays fresh until its cable is moved" with scenarios {
-  drawn = `
-    {"networks": [{"name": "line", "devices": [
-      {"name": "cabinet", "type": "switch", "address": "10.0.1.1"},
-      {"name": "infeed", "type": "drive", "address": "10.0.1.11", "on": {"device": "cabinet", "port": 2}},
-      {"name": "carousel", "type": "drive", "address": "10.0.1.12", "on": {"device": "infeed", "port": 2}},
-      {"name": "outfeed", "type": "drive", "address": "10.0.1.13", "on": {"device": "carousel", "port": 2}},
-      {"name": "level", "type": "sensor", "address": "10.0.1.21", "on": {"device": "cabinet", "port": 3}}
-    ]}]}
-    `
-
-  real = `
-    {"networks": [{"name": "line", "devices": [
-      {"serial": "SW-1", "type": "switch", "ports": 8},
-      {"serial": "DR-3", "type": "drive", "on": {"device": "SW-1", "port": 2}, "uplink": 2},
-      {"serial": "DR-2", "type": "drive", "on": {"device": "DR-3", "port": 1}, "uplink": 2},
-      {"serial": "DR-1", "type": "drive", "on": {"device": "DR-2", "port": 1}, "uplink": 2},
-      {"serial": "SE-1", "type": "sensor", "on": {"device": "SW-1", "port": 3}, "ports": 1}
-    ]}]}
-    `
-
-  expected = """
-    Network line
-       PLACE       NAME      TYPE    ADDRESS    SERIAL  RESULT
-       computer    cabinet   switch  10.0.1.1   SW-1    assigned
-    !  cabinet:2   infeed    drive   10.0.1.11  DR-3    wrong uplink: port 2, not 1
-    !  infeed:1    carousel  drive   10.0.1.12  DR-2    wrong uplink: port 2, not 1
-    !  carousel:1  outfeed   drive   10.0.1.13  DR-1    wrong uplink: port 2, not 1
-       cabinet:3   level     sensor  10.0.1.21  SE-1    assigned
-
-    5 devices drawn: 2 assigned now, 0 already configured, 3 not.
-    The wiring differs from the drawing.
-    """
-
-  mended = `
-    {"networks": [{"name": "line", "devices": [
-      {"serial": "SW-1", "type": "switch", "ports": 8, "address": "10.0.1.1"},
-      {"serial": "DR-1", "type": "drive", "on": {"device": "SW-1", "port": 2}},
-      {"serial": "DR-2", "type": "drive", "on": {"device": "DR-1", "port": 2}},
-      {"serial": "DR-3", "type": "drive", "on": {"device": "DR-2", "port": 2}},
-      {"serial": "SE-1", "type": "sensor", "on": {"device": "SW-1", "port": 3}, "ports": 1, "address": "10.0.1.21"}
-    ]}]}
-    `
-
-  expected_once_mended = """
-    Network line
-      PLACE       NAME      TYPE    ADDRESS    SERIAL  RESULT
-      computer    cabinet   switch  10.0.1.1   SW-1    already configured
-      cabinet:2   infeed    drive   10.0.1.11  DR-1    assigned
-      infeed:2    carousel  drive   10.0.1.12  DR-2    assigned
-      carousel:2  outfeed   drive   10.0.1.13  DR-3    assigned
-      cabinet:3   level     sensor  10.0.1.21  SE-1    already configured
-
-    5 devices drawn: 3 assigned now, 2 already configured, 0 not.
-    The wiring matches the drawing.
-    """
-
-  with_files(drawn, real, () => {
-    expect run_command("job") == reported(1, expected)
-    expect saved_addresses() == ["SW-1 10.0.1.1", "SE-1 10.0.1.21"]
-    expect saved_entries().map(entry => entry.serial) == ["SW-1", "SE-1"]
-
-    write_file("job/plant.json", mended)
-    expect run_command("job") == reported(0, expected_once_mended)
-  })
-}
-
-test "a wrong uplink comes after a wrong type, and before an address that's taken" with scenarios {
-  drawn = `
-    {"networks": [{"name": "line", "devices": [
-      {"name": "cabinet", "type": "switch", "address": "10.0.1.1"},
-      {"name": "infeed", "type": "drive", "address": "10.0.1.11", "on": {"device": "cabinet", "port": 2}},
-      {"name": "carousel", "type": "drive", "address": "10.0.1.12", "on": {"device": "infeed", "port": 2}},
-      {"name": "outfeed", "type": "drive", "address": "10.0.1.13", "on": {"device": "carousel", "port": 2}},
-      {"name": "lift", "type": "drive", "address": "10.0.1.14", "on": {"device": "cabinet", "port": 3}},
-      {"name": "belt", "type": "drive", "address": "10.0.1.15", "on": {"device": "cabinet", "port": 4}},
-      {"name": "hoist", "type": "drive", "address": "10.0.1.16", "on": {"device": "cabinet", "port": 5}, "uplink": 2}
-    ]}]}
-    `
-
-  real = `
-    {"networks": [{"name": "line", "devices": [
-      {"serial": "SW-1", "type": "switch", "ports": 8},
-      {"serial": "DR-1", "type": "drive", "on": {"device": "SW-1", "port": 2}, "uplink": 2, "address": "10.0.1.11"},
-      {"serial": "DR-2", "type": "drive", "on": {"device": "DR-1", "port": 1}},
-      {"serial": "DR-3", "type": "drive", "on": {"device": "DR-2", "port": 2}},
-      {"serial": "IO-1", "type": "io", "on": {"device": "SW-1", "port": 3}, "uplink": 2},
-      {"serial": "DR-5", "type": "drive", "on": {"device": "SW-1", "port": 4}, "uplink": 2},
-      {"serial": "DR-6", "type": "drive", "on": {"device": "SW-1", "port": 5}, "uplink": 2}
-    ]}]}
-    `
-
-  expected = """
-    Network line
-       PLACE       NAME      TYPE    ADDRESS    SERIAL  RESULT
-       computer    cabinet   switch  10.0.1.1   SW-1    assigned
-    !  cabinet:2   infeed    drive   10.0.1.11  DR-1    already configured, but its uplink is port 2, not 1
-       infeed:1    carousel  drive   10.0.1.12  DR-2    assigned
-       carousel:2  outfeed   drive   10.0.1.13  DR-3    assigned
-    !  cabinet:3   lift      drive   10.0.1.14  IO-1    wrong type: found io
-    !  cabinet:4   belt      drive   10.0.1.15  DR-5    wrong uplink: port 2, not 1
-       cabinet:5   hoist     drive   10.0.1.16  DR-6    assigned
-
-    7 devices drawn: 4 assigned now, 1 already configured, 2 not.
-    The wiring differs from the drawing.
-    """
-
-  with_files(drawn, real, () => {
-    write_file("job/register.json", `{"entries": [{"address": "10.0.1.15", "serial": "DR-OLD"}]}`)
-    expect run_command("job") == reported(1, expected)
-  })
-}
-
-test "a network's first device needs its drawn uplink too" with scenarios {
-  drawn = `
-    {"networks": [
-      {"name": "line", "devices": [
-        {"name": "cabinet", "type": "switch", "address": "10.0.1.1"},
-        {"name": "infeed", "type": "drive", "address": "10.0.1.11", "on": {"device": "cabinet", "port": 2}}
-      ]},
-      {"name": "packing", "devices": [
-        {"name": "cabinet", "type": "switch", "address": "10.0.2.1", "uplink": 8}
-      ]}
-    ]}
-    `
-
-  real = `
-    {"networks": [
-      {"name": "line", "devices": [
-        {"serial": "SW-1", "type": "switch", "ports": 8, "uplink": 8},
-        {"serial": "DR-1", "type": "drive", "on": {"device": "SW-1", "port": 2}}
-      ]},
-      {"name": "packing", "devices": [
-        {"serial": "SW-2", "type": "switch", "ports": 8, "uplink": 8}
-      ]}
-    ]}
-    `
-
-  expected = """
-    Network line
-       PLACE      NAME     TYPE    ADDRESS    SERIAL  RESULT
-    !  computer   cabinet  switch  10.0.1.1   SW-1    wrong uplink: port 8, not 1
-    !  cabinet:2  infeed   drive   10.0.1.11  DR-1    held back by cabinet
-
-    Network packing
-      PLACE     NAME     TYPE    ADDRESS   SERIAL  RESULT
-      computer  cabinet  switch  10.0.2.1  SW-2    assigned
-
-    3 devices drawn: 1 assigned now, 0 already configured, 2 not.
-    The wiring differs from the drawing.
-    """
-
-  with_files(drawn, real, () => { expect run_command("job") == reported(1, expected) })
 }
 
 test "a line that needs nothing isn't cut off, whatever the other network needs" with scenarios {
@@ -1167,37 +1057,6 @@ test "a three-port drive further down a chain is counted with the rest" with sce
   })
 }
 
-const two_lines: Str = `
-  {"networks": [
-    {"name": "filling", "devices": [
-      {"name": "cabinet", "type": "switch", "address": "10.0.1.1"},
-      {"name": "infeed", "type": "drive", "address": "10.0.1.11", "on": {"device": "cabinet", "port": 2}},
-      {"name": "level", "type": "sensor", "address": "10.0.1.21", "on": {"device": "cabinet", "port": 3}}
-    ]},
-    {"name": "packing", "devices": [
-      {"name": "cabinet", "type": "switch", "address": "10.0.2.1"},
-      {"name": "belt", "type": "drive", "address": "10.0.2.11", "on": {"device": "cabinet", "port": 2}},
-      {"name": "lift", "type": "drive", "address": "10.0.2.12", "on": {"device": "belt", "port": 2}}
-    ]}
-  ]}
-  `
-
-// Filling has a port that was closed on purpose, and a fresh sensor. All of packing is fresh.
-const filling_in_production: Str = `
-  {"networks": [
-    {"name": "filling", "devices": [
-      {"serial": "SW-1", "type": "switch", "ports": 8, "address": "10.0.1.1", "closed": [5]},
-      {"serial": "DR-1", "type": "drive", "on": {"device": "SW-1", "port": 2}, "address": "10.0.1.11"},
-      {"serial": "SE-1", "type": "sensor", "on": {"device": "SW-1", "port": 3}, "ports": 1}
-    ]},
-    {"name": "packing", "devices": [
-      {"serial": "SW-2", "type": "switch", "ports": 8},
-      {"serial": "DR-2", "type": "drive", "on": {"device": "SW-2", "port": 2}},
-      {"serial": "DR-3", "type": "drive", "on": {"device": "DR-2", "port": 2}}
-    ]}
-  ]}
-  `
-
 test "packing is commissioned while filling is in production" with scenarios {
   expected_look = """
     Network packing
@@ -1337,13 +1196,6 @@ test "an address that's heard on another network is recorded, and isn't given ou
     expect run_command("--network packing job").stdout == ended.stdout
   })
 }
-
-const two_cabinets: Str = `
-  {"networks": [
-    {"name": "filling", "devices": [{"name": "cabinet", "type": "switch", "address": "10.0.1.1"}]},
-    {"name": "packing", "devices": [{"name": "cabinet", "type": "switch", "address": "10.0.2.1"}]}
-  ]}
-  `
 
 fn warning(network: Str) -> Text {
   "name-devices: Network {network} didn't answer, so the addresses in use there aren't known.\n"
