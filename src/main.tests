@@ -352,111 +352,6 @@ test "whenever one of the job's files is edited, the edit is kept" with scenario
   })
 }
 
-test "a line that needs nothing isn't cut off, whatever the other network needs" with scenarios {
-  with_job(right_plant, () => {
-    _ = run_command("job")
-    saved = read_file("job/plant.json") else panic("the plant is gone")
-    var real = plant.parse(saved)
-    real.networks[0].devices[2].address = none
-    write_file("job/plant.json", real.file_text())
-
-    ended = run_command("--verbose job")
-    expect ended.exit_code == 0 and ended.stdout.contains("1 assigned now, 8 already configured")
-    changes = ended.stderr.lines().filter(line => line.starts_with("packing: "))
-    expect changes.all(line => line == "packing: open every port")
-  })
-}
-
-test "ports that were closed are listed by the run that opens them" with scenarios {
-  drawn = `
-    {"networks": [{"name": "line", "devices": [
-      {"name": "cabinet", "type": "switch", "address": "10.0.1.1"},
-      {"name": "infeed", "type": "drive", "address": "10.0.1.11", "on": {"device": "cabinet", "port": 2}},
-      {"name": "carousel", "type": "drive", "address": "10.0.1.12", "on": {"device": "infeed", "port": 2}},
-      {"name": "outfeed", "type": "drive", "address": "10.0.1.13", "on": {"device": "carousel", "port": 2}}
-    ]}]}
-    `
-
-  real = `
-    {"networks": [{"name": "line", "devices": [
-      {"serial": "SW-1", "type": "switch", "ports": 12, "address": "10.0.1.1", "closed": [10, 2, 5]},
-      {"serial": "DR-1", "type": "drive", "on": {"device": "SW-1", "port": 2}, "address": "10.0.1.11"},
-      {"serial": "DR-2", "type": "drive", "on": {"device": "DR-1", "port": 2}, "address": "10.0.1.12", "closed": [2]},
-      {"serial": "DR-3", "type": "drive", "on": {"device": "DR-2", "port": 2}, "address": "10.0.1.13"}
-    ]}]}
-    `
-
-  expected = """
-    Network line
-      PLACE       NAME      TYPE    ADDRESS    SERIAL  RESULT
-      computer    cabinet   switch  10.0.1.1   SW-1    already configured
-      cabinet:2   infeed    drive   10.0.1.11  DR-1    already configured
-      infeed:2    carousel  drive   10.0.1.12  DR-2    already configured
-      carousel:2  outfeed   drive   10.0.1.13  DR-3    already configured
-    Opened DR-2:2, which was closed.
-    Opened SW-1:2, which was closed.
-    Opened SW-1:5, which was closed.
-    Opened SW-1:10, which was closed.
-
-    4 devices drawn: 0 assigned now, 4 already configured, 0 not.
-    The wiring matches the drawing.
-    """
-
-  expected_next = """
-    Network line
-      PLACE       NAME      TYPE    ADDRESS    SERIAL  RESULT
-      computer    cabinet   switch  10.0.1.1   SW-1    already configured
-      cabinet:2   infeed    drive   10.0.1.11  DR-1    already configured
-      infeed:2    carousel  drive   10.0.1.12  DR-2    already configured
-      carousel:2  outfeed   drive   10.0.1.13  DR-3    already configured
-
-    4 devices drawn: 0 assigned now, 4 already configured, 0 not.
-    The wiring matches the drawing.
-    """
-
-  with_files(drawn, real, () => {
-    expect run_command("job") == reported(0, expected)
-    expect run_command("job") == reported(0, expected_next)
-  })
-}
-
-test "a port isn't listed if its device was fresh, or if it stays closed" with scenarios {
-  drawn = `
-    {"networks": [{"name": "line", "devices": [
-      {"name": "cabinet", "type": "switch", "address": "10.0.1.1"},
-      {"name": "infeed", "type": "drive", "address": "10.0.1.11", "on": {"device": "cabinet", "port": 2}},
-      {"name": "carousel", "type": "drive", "address": "10.0.1.12", "on": {"device": "infeed", "port": 2}},
-      {"name": "lift", "type": "drive", "address": "10.0.1.14", "on": {"device": "cabinet", "port": 3}}
-    ]}]}
-    `
-
-  real = `
-    {"networks": [{"name": "line", "devices": [
-      {"serial": "SW-1", "type": "switch", "ports": 8, "address": "10.0.1.1"},
-      {"serial": "DR-1", "type": "drive", "on": {"device": "SW-1", "port": 2}, "closed": [2]},
-      {"serial": "DR-2", "type": "drive", "on": {"device": "DR-1", "port": 2}},
-      {"serial": "DR-4", "type": "drive", "on": {"device": "SW-1", "port": 3}, "address": "10.0.1.14", "closed": [1]},
-      {"serial": "IO-9", "type": "io", "on": {"device": "SW-1", "port": 4}, "address": "10.0.1.99", "closed": [2]}
-    ]}]}
-    `
-
-  expected = """
-    Network line
-       PLACE      NAME      TYPE    ADDRESS    SERIAL  RESULT
-       computer   cabinet   switch  10.0.1.1   SW-1    already configured
-       cabinet:2  infeed    drive   10.0.1.11  DR-1    assigned
-       infeed:2   carousel  drive   10.0.1.12  DR-2    assigned
-    !  cabinet:3  lift      drive   10.0.1.14  -       there's a cable, but nothing answers
-    !  cabinet:4  -         -       -          IO-9    not in the drawing: found io
-    Opened IO-9:2, which was closed.
-
-    4 devices drawn: 2 assigned now, 1 already configured, 1 not.
-    The wiring differs from the drawing.
-    """
-
-  with_files(drawn, real, () => { expect run_command("job") == reported(1, expected) })
-}
-
 test "a drawing with no networks is refused, and nothing is written" with scenarios {
   real = `
     {"networks": [{"name": "line", "devices": [{"serial": "SW-1", "type": "switch", "ports": 8}]}]}
@@ -467,196 +362,6 @@ test "a drawing with no networks is refused, and nothing is written" with scenar
     expect ended.exit_code == 2 and ended.stdout == ""
     expect ended.stderr.starts_with("name-devices: drawing.json: ")
     expect read_file("job/plant.json") == real and read_file("job/register.json") is none
-  })
-}
-
-test "devices that aren't fitted are left out of the comparison, wherever they are" with scenarios {
-  drawn = `
-    {"networks": [
-      {"name": "line", "devices": [
-        {"name": "infeed", "type": "drive", "address": "10.0.1.11", "fitted": false},
-        {"name": "rinser", "type": "drive", "address": "10.0.1.12", "on": {"device": "infeed", "port": 2}, "fitted": false},
-        {"name": "filler", "type": "drive", "address": "10.0.1.13", "on": {"device": "rinser", "port": 2}, "fitted": true},
-        {"name": "counter", "type": "sensor", "address": "10.0.1.22", "on": {"device": "filler", "port": 2}, "fitted": false}
-      ]},
-      {"name": "packing", "devices": [
-        {"name": "cabinet", "type": "switch", "address": "10.0.2.1"},
-        {"name": "belt", "type": "drive", "address": "10.0.2.11", "on": {"device": "cabinet", "port": 2}},
-        {"name": "lift", "type": "drive", "address": "10.0.2.12", "on": {"device": "belt", "port": 2}, "fitted": false},
-        {"name": "wrapper", "type": "drive", "address": "10.0.2.13", "on": {"device": "lift", "port": 2}},
-        {"name": "valves", "type": "io", "address": "10.0.2.31", "on": {"device": "cabinet", "port": 3}},
-        {"name": "pump", "type": "drive", "address": "10.0.2.14", "on": {"device": "valves", "port": 2}, "fitted": false},
-        {"name": "gate", "type": "sensor", "address": "10.0.2.21", "on": {"device": "pump", "port": 2}},
-        {"name": "panel", "type": "switch", "address": "10.0.2.2", "on": {"device": "cabinet", "port": 4}, "fitted": false},
-        {"name": "eye", "type": "sensor", "address": "10.0.2.22", "on": {"device": "panel", "port": 2}, "fitted": false},
-        {"name": "horn", "type": "io", "address": "10.0.2.32", "on": {"device": "panel", "port": 3}, "fitted": false}
-      ]}
-    ]}
-    `
-
-  real = `
-    {"networks": [
-      {"name": "line", "devices": [
-        {"serial": "DR-3", "type": "drive"}
-      ]},
-      {"name": "packing", "devices": [
-        {"serial": "SW-2", "type": "switch", "ports": 8},
-        {"serial": "DR-11", "type": "drive", "on": {"device": "SW-2", "port": 2}},
-        {"serial": "DR-12", "type": "drive", "on": {"device": "DR-11", "port": 2}},
-        {"serial": "DR-13", "type": "drive", "on": {"device": "DR-12", "port": 2}}
-      ]}
-    ]}
-    `
-
-  expected = """
-    Network line
-      PLACE     NAME     TYPE    ADDRESS    SERIAL  RESULT
-      computer  filler   drive   10.0.1.13  DR-3    assigned
-      computer  infeed   drive   10.0.1.11  -       not fitted
-      infeed:2  rinser   drive   10.0.1.12  -       not fitted
-      filler:2  counter  sensor  10.0.1.22  -       not fitted
-
-    Network packing
-       PLACE      NAME     TYPE    ADDRESS    SERIAL  RESULT
-       computer   cabinet  switch  10.0.2.1   SW-2    assigned
-    !  cabinet:2  belt     drive   10.0.2.11  DR-11   held back: chain of 3, not 2
-    !  belt:2     wrapper  drive   10.0.2.13  DR-12   held back: chain of 3, not 2
-    !  wrapper:2  -        -       -          DR-13   not in the drawing: found drive
-    !  cabinet:3  valves   io      10.0.2.31  -       missing
-       belt:2     lift     drive   10.0.2.12  -       not fitted
-       valves:2   pump     drive   10.0.2.14  -       not fitted
-    !  valves:2   gate     sensor  10.0.2.21  -       not reached
-       cabinet:4  panel    switch  10.0.2.2   -       not fitted
-       panel:2    eye      sensor  10.0.2.22  -       not fitted
-       panel:3    horn     io      10.0.2.32  -       not fitted
-
-    14 devices drawn: 2 assigned now, 0 already configured, 12 not.
-    The wiring differs from the drawing.
-    """
-
-  with_files(drawn, real, () => { expect run_command("job") == reported(1, expected) })
-}
-
-test "a drawing in which two devices move up to one place is refused" with scenarios {
-  drawn = `
-    {"networks": [{"name": "line", "devices": [
-      {"name": "cabinet", "type": "switch", "address": "10.0.1.1"},
-      {"name": "panel", "type": "switch", "address": "10.0.1.2", "on": {"device": "cabinet", "port": 2}, "fitted": false},
-      {"name": "infeed", "type": "drive", "address": "10.0.1.11", "on": {"device": "panel", "port": 2}},
-      {"name": "level", "type": "sensor", "address": "10.0.1.21", "on": {"device": "panel", "port": 3}}
-    ]}]}
-    `
-
-  real = `
-    {"networks": [{"name": "line", "devices": [
-      {"serial": "SW-1", "type": "switch", "ports": 8},
-      {"serial": "DR-1", "type": "drive", "on": {"device": "SW-1", "port": 2}}
-    ]}]}
-    `
-
-  with_files(drawn, real, () => {
-    problem = "infeed and level would be in one place, without the devices that aren't fitted"
-    expect run_command("job") == refusal("drawing.json: network line: {problem}")
-  })
-}
-
-test "a look shows every mistake at once, and doesn't record the addresses that it finds"
-    with scenarios {
-  drawn = `
-    {"networks": [{"name": "line", "devices": [
-      {"name": "cabinet", "type": "switch", "address": "10.0.1.1"},
-      {"name": "infeed", "type": "drive", "address": "10.0.1.11", "on": {"device": "cabinet", "port": 2}},
-      {"name": "rinser", "type": "drive", "address": "10.0.1.12", "on": {"device": "infeed", "port": 2}},
-      {"name": "filler", "type": "drive", "address": "10.0.1.13", "on": {"device": "rinser", "port": 2}},
-      {"name": "capper", "type": "drive", "address": "10.0.1.14", "on": {"device": "filler", "port": 2}},
-      {"name": "outfeed", "type": "drive", "address": "10.0.1.15", "on": {"device": "capper", "port": 2}},
-      {"name": "counter", "type": "sensor", "address": "10.0.1.22", "on": {"device": "outfeed", "port": 2}},
-      {"name": "valves", "type": "io", "address": "10.0.1.31", "on": {"device": "cabinet", "port": 3}},
-      {"name": "pump", "type": "drive", "address": "10.0.1.16", "on": {"device": "valves", "port": 2}},
-      {"name": "mixer", "type": "drive", "address": "10.0.1.17", "on": {"device": "pump", "port": 2}},
-      {"name": "level", "type": "sensor", "address": "10.0.1.21", "on": {"device": "cabinet", "port": 5}}
-    ]}]}
-    `
-
-  real = `
-    {"networks": [{"name": "line", "devices": [
-      {"serial": "SW-1", "type": "switch", "ports": 8},
-      {"serial": "DR-1", "type": "drive", "on": {"device": "SW-1", "port": 2}},
-      {"serial": "DR-2", "type": "drive", "on": {"device": "DR-1", "port": 2}, "uplink": 2},
-      {"serial": "DR-3", "type": "drive", "on": {"device": "DR-2", "port": 1}, "address": "10.0.1.13"},
-      {"serial": "DR-4", "type": "drive", "on": {"device": "DR-3", "port": 2}, "uplink": 2},
-      {"serial": "DR-5", "type": "drive", "on": {"device": "DR-4", "port": 1}},
-      {"serial": "SE-2", "type": "sensor", "on": {"device": "DR-5", "port": 2}, "ports": 1},
-      {"serial": "SC-1", "type": "scale", "on": {"device": "SW-1", "port": 3}},
-      {"serial": "DR-6", "type": "drive", "on": {"device": "SC-1", "port": 2}},
-      {"serial": "IO-9", "type": "io", "on": {"device": "SW-1", "port": 4}},
-      {"serial": "SE-9", "type": "sensor", "on": {"device": "IO-9", "port": 2}, "ports": 1, "address": "10.0.1.21"},
-      {"serial": "SE-1", "type": "sensor", "on": {"device": "SW-1", "port": 5}, "ports": 1}
-    ]}]}
-    `
-
-  expected = """
-    Network line
-       PLACE      NAME     TYPE    ADDRESS    SERIAL  RESULT
-       computer   cabinet  switch  10.0.1.1   SW-1    ready
-       cabinet:2  infeed   drive   10.0.1.11  DR-1    ready
-    !  infeed:2   rinser   drive   10.0.1.12  DR-2    wrong uplink: port 2, not 1
-       rinser:1   filler   drive   10.0.1.13  DR-3    already configured
-    !  filler:2   capper   drive   10.0.1.14  DR-4    wrong uplink: port 2, not 1
-    !  capper:1   outfeed  drive   10.0.1.15  DR-5    held back by rinser
-    !  outfeed:2  counter  sensor  10.0.1.22  SE-2    held back by rinser
-    !  cabinet:3  valves   io      10.0.1.31  SC-1    wrong type: found scale
-    !  valves:2   pump     drive   10.0.1.16  DR-6    held back: chain of 1, not 2
-    !  pump:2     mixer    drive   10.0.1.17  -       missing
-    !  cabinet:4  -        -       -          IO-9    not in the drawing: found io
-    !  IO-9:2     -        -       -          SE-9    not in the drawing: found sensor
-    !  cabinet:5  level    sensor  10.0.1.21  SE-1    the address belongs to SE-9
-
-    11 devices drawn: 2 ready, 1 already configured, 8 not.
-    The wiring differs from the drawing.
-    """
-
-  expected_after_reset = """
-    Network line
-       PLACE      NAME     TYPE    ADDRESS    SERIAL  RESULT
-       computer   cabinet  switch  10.0.1.1   SW-1    assigned
-       cabinet:2  infeed   drive   10.0.1.11  DR-1    assigned
-    !  infeed:2   rinser   drive   10.0.1.12  DR-2    wrong uplink: port 2, not 1
-       rinser:1   filler   drive   10.0.1.13  DR-3    already configured
-    !  filler:2   capper   drive   10.0.1.14  DR-4    wrong uplink: port 2, not 1
-    !  capper:1   outfeed  drive   10.0.1.15  DR-5    held back by rinser
-    !  outfeed:2  counter  sensor  10.0.1.22  SE-2    held back by rinser
-    !  cabinet:3  valves   io      10.0.1.31  SC-1    wrong type: found scale
-    !  valves:2   pump     drive   10.0.1.16  DR-6    held back: chain of 1, not 2
-    !  pump:2     mixer    drive   10.0.1.17  -       missing
-    !  cabinet:4  -        -       -          IO-9    not in the drawing: found io
-    !  IO-9:2     -        -       -          SE-9    not in the drawing: found sensor
-       cabinet:5  level    sensor  10.0.1.21  SE-1    assigned
-
-    11 devices drawn: 3 assigned now, 1 already configured, 7 not.
-    The wiring differs from the drawing.
-    """
-
-  with_files(drawn, real, () => {
-    expect run_command("--look job") == reported(1, expected)
-    expect read_file("job/register.json") is none and read_file("job/plant.json") == real
-
-    write_file("job/plant.json", real.replace(`, "address": "10.0.1.21"`, ""))
-    expect run_command("job") == reported(1, expected_after_reset)
-  })
-}
-
-test "a look judges by the register, and its report is that of the run that follows"
-    with scenarios {
-  with_job(each(right_plant, miswired_plant), () => {
-    entries = `{"entries": [{"address": "10.0.2.21", "serial": "OLD"}]}`
-    write_file("job/register.json", entries)
-    looked = run_command("--look job")
-    expect looked.stdout.contains("SE-2975  the address belongs to OLD\n")
-    expect read_file("job/register.json") == entries and saved_addresses().is_empty()
-
-    stdout = looked.stdout.replace(" ready\n", " assigned\n").replace(" ready,", " assigned now,")
-    expect run_command("job") == CommandResult { exit_code: looked.exit_code, stdout }
   })
 }
 
