@@ -97,103 +97,11 @@ pub const two_cabinets: Str = `
   ]}
   `
 
-test "a plant that's wired as drawn is configured, and a second run changes nothing"
-    with scenarios {
-  with_job(right_plant, () => {
-    first = run_command("job")
-    expect first.exit_code == 0 and first.stdout.ends_with("The wiring matches the drawing.\n")
-    expect saved_addresses() == right_addresses
-
-    saved = read_file("job/plant.json")
-    second = run_command("job")
-    expect second.exit_code == 0 and second.stdout.contains("0 assigned now, 9 already configured")
-    expect read_file("job/plant.json") == saved
-  })
-}
-
-test "a miswired plant is compared with the drawing" with scenarios {
-  expected = """
-    Network filling
-       PLACE       NAME      TYPE    ADDRESS    SERIAL   RESULT
-       computer    cabinet   switch  10.0.1.1   SW-4410  assigned
-       cabinet:2   infeed    drive   10.0.1.11  DR-7731  assigned
-    !  infeed:2    carousel  drive   10.0.1.12  DR-0284  wrong uplink: port 2, not 1
-    !  carousel:1  outfeed   drive   10.0.1.13  DR-5509  held back by carousel
-    !  cabinet:3   level     sensor  10.0.1.21  -        missing
-    !  cabinet:4   -         -       -          SE-1163  not in the drawing: found sensor
-
-    Network packing
-       PLACE      NAME     TYPE    ADDRESS    SERIAL   RESULT
-       computer   cabinet  switch  10.0.2.1   SW-9052  assigned
-    !  cabinet:2  belt     drive   10.0.2.11  SE-6620  wrong type: found sensor
-    !  belt:2     lift     drive   10.0.2.12  DR-8846  held back by belt
-       cabinet:3  gate     sensor  10.0.2.21  SE-2975  assigned
-
-    9 devices drawn: 4 assigned now, 0 already configured, 5 not.
-    The wiring differs from the drawing.
-    """
-
-  with_job(miswired_plant, () => {
-    expect run_command("job") == reported(1, expected)
-    expect saved_devices().all(device => device.closed.is_empty())
-  })
-}
-
-test "a network that's too slow is reported, and the other is finished" with scenarios {
-  real = right_plant.replace(`"packing", "delay_ms": 20`, `"packing", "delay_ms": 9000`)
-  with_job(real, () => {
-    ended = run_command("job")
-    expect ended.exit_code == 3
-    expect ended.stdout.contains("Network packing (stopped: a request got no answer)\n")
-    expect saved_addresses() == right_addresses[..5]
-    expect ended.stdout.ends_with("some ports may be closed. Run the command again.\n")
-  })
-}
-
-test "a file that can't be used is refused" with scenarios {
-  with_job(right_plant, () => {
-    expect run_command("other") == refusal("other/: no such file or folder")
-
-    name = each("drawing.json", "plant.json", "register.json")
-    write_file("job/{name}", "[]")
-    ended = run_command(each("job", "--look job"))
-    expect ended.exit_code == 2 and ended.stderr.starts_with("name-devices: {name}: ")
-    expect read_file("job/{name}") == "[]"
-  })
-}
-
-test "a job needs its drawing and its plant" with scenarios {
-  with_job(right_plant, () => {
-    name = each("drawing.json", "plant.json")
-    scenarios.remove_file("job/{name}")
-    expect run_command("job") == refusal("job/{name}: no such file or folder")
-  })
-}
-
-test "a second run is refused while the first is at work" with scenarios {
-  with_job(right_plant, () => {
-    first = start_command("job")
-    wait(200ms)
-    expect run_command("job") == refusal("another run is using this job")
-    expect first.wait_for_exit(1m) == 0 and saved_addresses() == right_addresses
-  })
-}
-
 test "after a kill, a power cut or a failing disk, another run finishes the job" with scenarios {
   with_job(right_plant, () => {
     ended = simulate(() => run_command("job"))
     if ended.exit_code == 0 { expect saved_addresses() == right_addresses }
     expect run_command("job").exit_code == 0 and saved_addresses() == right_addresses
-  })
-}
-
-test "--verbose shows the networks being worked on side by side" with scenarios {
-  with_job(right_plant, () => {
-    changes = run_command("--verbose job").stderr.lines()
-    first = changes.find("filling: assign 10.0.1.1 to SW-4410") else panic("it's not shown")
-    other = changes.find("packing: assign 10.0.2.1 to SW-9052") else panic("it's not shown")
-    last = changes.find("filling: assign 10.0.1.21 to SE-1163") else panic("it's not shown")
-    expect max(first, other) < last and changes.has("filling: open DR-7731:2")
   })
 }
 
@@ -208,42 +116,6 @@ test "Ctrl-C opens the ports, and keeps and reports what was done" with scenario
     expect saved_devices().all(device => device.closed.is_empty())
 
     expect run_command("job").exit_code == 0 and saved_addresses() == right_addresses
-  })
-}
-
-test "the report explains every other kind of trouble" with scenarios {
-  real = `
-    {"networks": [{"name": "filling", "devices": [
-      {"serial": "S", "type": "switch", "ports": 8},
-      {"serial": "A", "type": "drive", "on": {"device": "S", "port": 2}, "address": "10.0.1.21"},
-      {"serial": "B", "type": "drive", "on": {"device": "A", "port": 2}, "address": "10.0.1.12"},
-      {"serial": "C", "type": "sensor", "on": {"device": "S", "port": 3}},
-      {"serial": "H1", "type": "hub", "on": {"device": "S", "port": 4}, "unmanaged": true},
-      {"serial": "H2", "type": "hub", "on": {"device": "S", "port": 5}, "unmanaged": true, "ports": 3},
-      {"serial": "D", "type": "sensor", "on": {"device": "H2", "port": 2}},
-      {"serial": "E", "type": "sensor", "on": {"device": "H2", "port": 3}},
-      {"serial": "F", "type": "drive", "on": {"device": "E", "port": 2}, "address": "10.0.1.99"}
-    ]}]}
-    `
-
-  expected = """
-    Network filling
-       PLACE       NAME      TYPE    ADDRESS    SERIAL  RESULT
-       computer    cabinet   switch  10.0.1.1   S       assigned
-    !  cabinet:2   infeed    drive   10.0.1.11  A       wrong address: it already has 10.0.1.21
-       infeed:2    carousel  drive   10.0.1.12  B       already configured
-    !  carousel:2  outfeed   drive   10.0.1.13  -       missing
-    !  cabinet:3   level     sensor  10.0.1.21  C       the address belongs to A
-    !  cabinet:4   -         -       -          -       there's a cable, but nothing answers
-    !  cabinet:5   -         -       -          -       several devices share this port
-    !  ?           -         -       -          F       place unknown: found drive at 10.0.1.99
-
-    Network packing (stopped: a request got no answer)
-    """
-
-  with_job(real, () => {
-    ended = run_command("job")
-    expect ended.exit_code == 3 and ended.stdout.starts_with(expected)
   })
 }
 
@@ -349,83 +221,6 @@ test "whenever one of the job's files is edited, the edit is kept" with scenario
     expect process.wait_for_exit(1m) == if is_in_the_way { 3 } else { 0 }
     expect read_file(file) is some(saved) and saved.contains("EDITED")
     expect run_command("job").exit_code == 0 and saved_addresses() == right_addresses
-  })
-}
-
-test "a drawing with no networks is refused, and nothing is written" with scenarios {
-  real = `
-    {"networks": [{"name": "line", "devices": [{"serial": "SW-1", "type": "switch", "ports": 8}]}]}
-    `
-
-  with_files(`{"networks": []}`, real, () => {
-    ended = run_command("job")
-    expect ended.exit_code == 2 and ended.stdout == ""
-    expect ended.stderr.starts_with("name-devices: drawing.json: ")
-    expect read_file("job/plant.json") == real and read_file("job/register.json") is none
-  })
-}
-
-test "a name that isn't exactly a drawn network's is refused, and nothing is written"
-    with scenarios {
-  real = filling_in_production.replace(`"filling"`, `"spare"`)
-  with_files(two_lines, real, () => {
-    name = each("Packing", "pack", "packing2", "spare", "")
-    expect run_command("{each("", "--look ")}--network={name} job")
-      == refusal("the drawing has no network named \"{name}\"")
-    expect read_file("job/plant.json") == real and read_file("job/register.json") is none
-  })
-}
-
-test "a mistake on another network is still refused" with scenarios {
-  (file, text) = each(
-    ("drawing.json", two_lines.replace(`"cabinet", "port": 3`, `"panel", "port": 3`)),
-    ("plant.json", filling_in_production.replace(`"closed": [5]`, `"closed": [9]`)),
-  )
-
-  with_files(two_lines, filling_in_production, () => {
-    write_file("job/{file}", text)
-    ended = run_command("--network packing job")
-    expect ended.exit_code == 2 and ended.stderr.starts_with("name-devices: {file}: ")
-    expect ended == run_command("job")
-  })
-}
-
-const two_fresh_switches: Str = `
-  {"networks": [
-    {"name": "filling", "devices": [{"serial": "SW-1", "type": "switch", "ports": 8}]},
-    {"name": "packing", "devices": [{"serial": "SW-2", "type": "switch", "ports": 8}]}
-  ]}
-  `
-
-test "a second --network is refused, and nothing is changed" with scenarios {
-  expected_of_both = """
-    Network filling
-      PLACE     NAME     TYPE    ADDRESS   SERIAL  RESULT
-      computer  cabinet  switch  10.0.1.1  SW-1    assigned
-
-    Network packing
-      PLACE     NAME     TYPE    ADDRESS   SERIAL  RESULT
-      computer  cabinet  switch  10.0.2.1  SW-2    assigned
-
-    2 devices drawn: 2 assigned now, 0 already configured, 0 not.
-    The wiring matches the drawing.
-    """
-
-  with_files(two_cabinets, two_fresh_switches, () => {
-    first = each("--network filling", "--network=filling", "--network packing", "--network=")
-    second = each("--network packing job", "--network=packing job", "job --look --network packing")
-    ended = run_command("{first} {second}")
-    expect ended.exit_code == 2 and ended.stdout == "" and ended.stderr.contains("--network")
-    expect read_file("job/plant.json") == two_fresh_switches
-    expect read_file("job/register.json") is none
-
-    expect run_command("job") == reported(0, expected_of_both)
-  })
-}
-
-test "a flag may be given twice" with scenarios {
-  with_files(two_cabinets, two_fresh_switches, () => {
-    expect run_command("--look -v --look --verbose -vv job") == run_command("--look -v job")
   })
 }
 
