@@ -3,7 +3,7 @@ import system { FakeDisk }
 import ./plant { Plant }
 import ./referee { Referee }
 import ./report
-import ./samples { at_address, drawn, drive, ip, socket, switch }
+import ./samples { at_address, drive, ip, socket }
 import ./simulator { Delays }
 import ./tracing { Tracer }
 import ./wire { Wire }
@@ -13,33 +13,15 @@ with Fs, Disk, FileInfo, FileControl = FakeDisk.new()
 
 const file: Path = "register.json"
 
-// Cell n has a switch with a chain of two drives on port 2, and a third drive on port 3.
-fn drawn_cell(n: u16) -> drawing.Network {
-  drawing.Network {
-    name: "cell {n}",
-    devices: [
-      drawn("cabinet", "switch", n * 10),
-      drawn("belt", "drive", n * 10 + 1, socket("cabinet", 2)),
-      drawn("lift", "drive", n * 10 + 2, socket("belt", 2)),
-      drawn("fan", "drive", n * 10 + 3, socket("cabinet", 3)),
-    ],
-  }
-}
-
 fn real_cell(n: u16) -> plant.Network {
-  plant.Network {
-    name: "cell {n}",
-    delay_ms: 100,
-    devices: [
-      switch("S{n}"),
-      drive("A{n}", socket("S{n}", 2)),
-      drive("B{n}", socket("A{n}", 2)),
-      drive("C{n}", socket("S{n}", 3)),
-    ],
-  }
+  plant.Network { name: "cell {n}", delay_ms: 100, devices: samples.cell_devices("{n}") }
 }
 
-fn drawn_cells(cells: [u16]) -> Drawing { Drawing { networks: cells.map(drawn_cell) } }
+// Cell n's addresses start at ip(n * 10), and its serial numbers end with n.
+fn drawn_cells(cells: [u16]) -> Drawing {
+  Drawing { networks: cells.map(n => samples.drawn_cell("cell {n}", n * 10)) }
+}
+
 fn real_cells(cells: [u16]) -> Plant { Plant { networks: cells.map(real_cell) } }
 
 fn refereed(real: Plant) -> Referee { Referee(drawn_cells([1, 2, 3, 4, 5]), real) }

@@ -29,3 +29,27 @@ pub fn line(devices: [Device]) -> Plant {
 pub fn drawn(name: Name, model: Name, host: u16, on: Socket? = none) -> drawing.Device {
   drawing.Device { name, model, address: ip(host), on }
 }
+
+// A cell has a switch, with a chain of two drives on port 2, and a third drive on port 3. Its
+// addresses count up from `first_host`.
+pub fn drawn_cell(name: Name, first_host: u16) -> drawing.Network {
+  drawing.Network {
+    name,
+    devices: [
+      drawn("cabinet", "switch", first_host),
+      drawn("belt", "drive", first_host + 1, socket("cabinet", 2)),
+      drawn("lift", "drive", first_host + 2, socket("belt", 2)),
+      drawn("fan", "drive", first_host + 3, socket("cabinet", 3)),
+    ],
+  }
+}
+
+// A cell's real devices, fresh and wired as drawn. Their serial numbers end with `suffix`.
+pub fn cell_devices(suffix: Str = "") -> List<Device> {
+  [
+    switch("S{suffix}"),
+    drive("A{suffix}", socket("S{suffix}", 2)),
+    drive("B{suffix}", socket("A{suffix}", 2)),
+    drive("C{suffix}", socket("S{suffix}", 3)),
+  ]
+}

@@ -1,14 +1,11 @@
 import sim
 import ./samples { at_address, drive, hub, ip, line, socket, switch }
 
-// A configured switch, with a chain of two fresh drives on port 2, and a third drive on port 3.
+// A cell whose switch is configured, and whose three drives are fresh.
 fn cell() -> Plant {
-  line([
-    at_address(switch("S"), 1),
-    drive("A", socket("S", 2)),
-    drive("B", socket("A", 2)),
-    drive("C", socket("S", 3)),
-  ])
+  var devices = samples.cell_devices()
+  devices[0] = at_address(devices[0], 1)
+  line(devices)
 }
 
 fn one_drive(serial: Name) -> Sight { :one(Identity { serial, model: "drive" }, 1) }

@@ -1,28 +1,12 @@
 import system { FakeDisk }
 import ./plant
 import ./referee { Referee }
-import ./samples { at_address, drawn, drive, hub, line, socket, switch }
+import ./samples { at_address, cell_devices, drive, hub, line, socket, switch }
 import ./wire { Wire }
 
 with Fs, Disk, FileInfo, FileControl = FakeDisk.new()
 
-// A switch, with a chain of two drives on port 2, and a third drive on port 3.
-fn cell() -> drawing.Network {
-  drawing.Network {
-    name: "line",
-    devices: [
-      drawn("cabinet", "switch", 1),
-      drawn("belt", "drive", 2, socket("cabinet", 2)),
-      drawn("lift", "drive", 3, socket("belt", 2)),
-      drawn("fan", "drive", 4, socket("cabinet", 3)),
-    ],
-  }
-}
-
-// The devices of `cell`, wired as drawn.
-fn as_drawn() -> List<plant.Device> {
-  [switch("S"), drive("A", socket("S", 2)), drive("B", socket("A", 2)), drive("C", socket("S", 3))]
-}
+fn cell() -> drawing.Network { samples.drawn_cell("line", 1) }
 
 fn word(outcome: Outcome) -> Text {
   match outcome {
@@ -62,35 +46,35 @@ fn walked(devices: [plant.Device]) -> Text {
 }
 
 test "each device is named by its place, down a chain" {
-  expect walked(as_drawn()) == "cabinet =S, belt =A, lift =B, fan =C"
+  expect walked(cell_devices()) == "cabinet =S, belt =A, lift =B, fan =C"
 }
 
 test "a fresh device is reached through configured ones" {
-  var devices = as_drawn()
+  var devices = cell_devices()
   for at in [0, 1, 3] { devices[at] = at_address(devices[at], u16(at + 1)) }
   expect walked(devices) == "cabinet kept S, belt kept A, lift =B, fan kept C"
 }
 
 test "a configured device is reached through a fresh one" {
-  var devices = as_drawn()
+  var devices = cell_devices()
   devices[2] = at_address(devices[2], 3)
   expect walked(devices) == "cabinet =S, belt =A, lift kept B, fan =C"
 }
 
 test "a device of the wrong type holds back its chain, and is hidden from the next port" {
-  var devices = as_drawn()
+  var devices = cell_devices()
   devices[1].model = "sensor"
   expect walked(devices) == "cabinet =S, belt wrong type A, lift B waits for belt, fan =C"
 }
 
 test "a cable in the wrong port is one missing device and one extra" {
-  var devices = as_drawn()
+  var devices = cell_devices()
   devices[3].on = socket("S", 7)
   expect walked(devices) == "cabinet =S, belt =A, lift =B, fan missing, ? extra C"
 }
 
 test "a chain is named past a device whose two cables are swapped, unless it's fresh" {
-  var devices = as_drawn()
+  var devices = cell_devices()
   devices[1].uplink = 2
   devices[2].on = socket("A", 1)
   expect walked(devices) == "cabinet =S, belt wrong uplink A, lift B waits for belt, fan =C"
@@ -100,7 +84,7 @@ test "a chain is named past a device whose two cables are swapped, unless it's f
 }
 
 test "the computer is plugged into a port that's drawn for a device" {
-  var devices = as_drawn()
+  var devices = cell_devices()
   devices[0].uplink = 3
   devices[3].on = socket("S", 1)
   expect walked(devices)
@@ -111,7 +95,7 @@ test "the computer is plugged into a port that's drawn for a device" {
 }
 
 test "devices that share a port through an unmanaged switch get nothing" {
-  var devices = [switch("S"), hub("H", socket("S", 2))] + as_drawn()[1..]
+  var devices = [switch("S"), hub("H", socket("S", 2))] + cell_devices()[1..]
   devices[2].on = socket("H", 2)
   devices[3].on = socket("H", 3)
   for at in 2..each(2, 3, 4) { devices[at] = at_address(devices[at], u16(at)) }
@@ -124,20 +108,20 @@ test "a cable that leads to nothing is silent" {
 }
 
 test "an address that's in use further on isn't given out" {
-  var devices = as_drawn()
+  var devices = cell_devices()
   devices[3] = at_address(devices[3], 2)
   expect walked(devices)
     == "cabinet =S, belt A loses to C, lift B waits for belt, fan wrong address C"
 }
 
 test "a device that shares its address with another doesn't count as right" {
-  var devices = as_drawn()
+  var devices = cell_devices()
   for at in [2, 3] { devices[at] = at_address(devices[at], 3) }
   expect walked(devices) == "cabinet =S, belt =A, lift B loses to C, fan wrong address C"
 }
 
 test "a configured device between a refused one and a fresh one doesn't lift the hold" {
-  var devices = as_drawn()
+  var devices = cell_devices()
   devices[0].model = "router"
   devices[1] = at_address(devices[1], 2)
   expect walked(devices)
@@ -145,22 +129,22 @@ test "a configured device between a refused one and a fresh one doesn't lift the
 }
 
 test "a shared place behind a fresh device that's refused is hidden from the next port" {
-  var devices = as_drawn() + [hub("H", socket("A", 2)), drive("D", socket("H", 3))]
+  var devices = cell_devices() + [hub("H", socket("A", 2)), drive("D", socket("H", 3))]
   devices[1].model = "sensor"
   devices.push(plant.Device { ..devices.remove(2), on: socket("H", 2) })
   expect walked(devices) == "cabinet =S, belt wrong type A, lift crowded, fan =C"
 }
 
 test "a chain that's too short or too long stays fresh" {
-  var devices = as_drawn()
+  var devices = cell_devices()
   devices.remove(2)
   expect walked(devices) == "cabinet =S, belt A in 1 of 2, lift missing, fan =C"
-  expect walked(as_drawn() + [drive("D", socket("B", 2))])
+  expect walked(cell_devices() + [drive("D", socket("B", 2))])
     == "cabinet =S, belt A in 3 of 2, lift B in 3 of 2, ? extra D, fan =C"
 }
 
 test "a chain is counted from its first device that has one or two ports" {
-  var devices = as_drawn()
+  var devices = cell_devices()
   devices.remove(2)
   devices[1].ports = 1
   expect walked(devices) == "cabinet =S, belt A in 1 of 2, lift missing, fan =C"
