@@ -1,5 +1,6 @@
 import sim
 import system { FakeDisk }
+import ./moments
 import ./plant { Plant }
 import ./referee { Referee }
 import ./report
@@ -13,8 +14,15 @@ with Fs, Disk, FileInfo, FileControl = FakeDisk.new()
 
 const file: Path = "register.json"
 
+const cell_size = 4
+const delay = 100ms  // How long a request takes, in the tests that use Delays.
+const requests_per_cell = moments.last_request(cell_size)
+
+// Cancels fall this far apart, so that each request meets at least one.
+const cancel_step = 70ms
+
 fn real_cell(n: u16) -> plant.Network {
-  plant.Network { name: "cell {n}", delay_ms: 100, devices: samples.cell_devices("{n}") }
+  plant.Network { name: "cell {n}", delay_ms: delay.ms(), devices: samples.cell_devices("{n}") }
 }
 
 // Cell n's addresses start at ip(n * 10), and its serial numbers end with n.
@@ -39,6 +47,16 @@ fn time_to_configure(cells: [u16]) -> Duration {
     with Wire = Delays(real_cells(cells)) { _ = run(drawn_cells(cells), file) }
     expect Wire.plant().networks == cells.map(finished_cell)
     Clock.monotonic() - start
+  }
+}
+
+test "a run's requests come in the order that moments.tests says" {
+  _ = run(drawn_cells([1]), file)
+  requests = Wire.send.calls.map(call => call.args.request)
+  expect requests.size == requests_per_cell
+  for at, device in real_cell(1).devices {
+    request = requests[moments.assignment(at + 1, cell_size) - 1]
+    expect request is :assign(serial, _) and serial == device.serial
   }
 }
 
@@ -133,14 +151,19 @@ test "whatever is lost or late, a look gives no address, and another run finishe
 }
 
 test "an assignment that arrives late still finds its device alone" {
-  results =
-    simulate(replay: "late_request(Wire.send, 27, 1001ms)", () => run(drawn_cells([1]), file))
+  first_assignment = moments.assignment(1, cell_size)
+  fault = "late_request(Wire.send, {first_assignment}, 1001ms)"
+  results = simulate(replay: fault, () => run(drawn_cells([1]), file))
   expect results[0].stop == :no_answer and Wire.devices()[0].address == ip(10)
 }
 
 test "a run that's canceled opens the ports again" {
+  all_named = delay * moments.assignment(cell_size, cell_size)
   results = with Wire = Delays(real_cells([1, 2])) {
-    tasks.limit_waits(70ms * each(0..52), () => run(drawn_cells([1, 2]), file))
+    tasks.limit_waits(
+      moments.each_before(all_named, cancel_step),
+      () => run(drawn_cells([1, 2]), file),
+    )
   }
 
   expect results.all(ended => ended.stop == :interrupted)
@@ -181,10 +204,6 @@ Spoiler is Wire {
   }
 }
 
-// Two for the survey and two to start the look, which takes four for the switch and five for each
-// drive. Two to start naming, two for the switch, three for each drive, and one to open the ports.
-const requests_per_cell = 37
-
 test "a missing or garbled answer to any request stops that network, and only that one" {
   spoiled = each(1..=requests_per_cell)
   results = with Wire = Spoiler { spoiled, is_garbled: each(false, true) } {
@@ -204,20 +223,27 @@ fn with_closed_port() -> Referee {
   refereed(real)
 }
 
+// A switch that's already configured takes seven more than a fresh one.
+const requests_with_closed_port = requests_per_cell + 7
+
 fn is_opening_reported(results: [NetworkResult]) -> Bool {
   report.text(results).contains("\nOpened S1:5, which was closed.\n\n")
 }
 
 test "an opened port is reported, whichever later request gets no answer"
     with Wire = with_closed_port() {
-  spoiled = each(2..=requests_per_cell + 7)  // A configured switch takes seven more.
+  spoiled = each(2..=requests_with_closed_port)
   results = with Wire = Spoiler { spoiled, is_garbled: false } { run(drawn_cells([1]), file) }
   expect results[0].stop == :no_answer and is_opening_reported(results)
 }
 
 test "an opened port is reported, whenever the run is canceled" with Wire = with_closed_port() {
+  past_the_end = delay * (requests_with_closed_port + 1)
   results = with Wire = Delays(real_cells([1])) {
-    tasks.limit_waits(70ms * each(0..65), () => run(drawn_cells([1]), file))
+    tasks.limit_waits(
+      moments.each_before(past_the_end, cancel_step),
+      () => run(drawn_cells([1]), file),
+    )
   }
 
   expect is_opening_reported(results) == Wire.devices()[0].closed.is_empty()
@@ -269,7 +295,7 @@ test "no address is given until all of a network has been seen" {
   expect requests[..first].count(request => request is :keep_quiet(_)) == 4
 }
 
-// Puts another drive in the place of B1, once the look is over.
+// Puts another drive in the place of B1, once the first pass is over.
 data Fitter {}
 
 Fitter is Wire {
@@ -351,7 +377,7 @@ test "another network that doesn't answer holds the named one up only once" {
     start = Clock.monotonic()
     results = with Wire = Delays(real) { run(drawn_cells([1, 2, 3, 4]), file, only: "cell 1") }
     expect results.size == 1 and Wire.plant().networks[0] == finished_cell(1)
-    expect Clock.monotonic() - start <= wire.time_limit + 100ms * requests_per_cell
+    expect Clock.monotonic() - start <= wire.time_limit + delay * requests_per_cell
   }
 }
 
@@ -368,8 +394,11 @@ test "whatever is lost or late, a run on one network leaves the other as it was"
 
 test "a run on one network that's canceled opens the ports of just that one"
     with Wire = refereed_on_cell_1(beside_production()) {
+  // Cell 2's roll call comes first, and the fan is refused, so the third device is named last.
+  all_named = delay * (1 + moments.assignment(3, cell_size))
+  cancel_at = moments.each_before(all_named, cancel_step)
   results = with Wire = Delays(beside_production()) {
-    tasks.limit_waits(70ms * each(0..48), () => run(drawn_cells([1, 2]), file, only: "cell 1"))
+    tasks.limit_waits(cancel_at, () => run(drawn_cells([1, 2]), file, only: "cell 1"))
   }
 
   expect results.size == 1 and results[0].stop == :interrupted

@@ -39,10 +39,24 @@ pub fn saved_entries() -> List<register.Entry> {
 
 // The rest are the jobs that several subjects share.
 
-// README.md's example has two networks, with five devices on filling and four on packing.
+// README.md's example, which has two networks.
 pub const example_drawing: [u8] = embed "../examples/as-drawn/drawing.json"
 pub const right_plant: [u8] = embed "../examples/as-drawn/plant.json"
 pub const miswired_plant: [u8] = embed "../examples/miswired/plant.json"
+
+pub const devices_on_filling = 5
+pub const devices_on_packing = 4
+pub const example_delay = 20ms
+
+// A run on either of those plants is over by then, with its saves.
+pub const example_run_end = 1140ms
+
+// The right plant, with requests so slow that a test can aim at any one of them.
+pub fn slow_plant() -> List<u8> {
+  right_plant.replace("\"delay_ms\": {example_delay.ms()}", "\"delay_ms\": {slow_delay.ms()}")
+}
+
+pub const slow_delay = 1s
 
 pub const right_addresses: List<Text> = [
   "SW-4410 10.0.1.1",
@@ -71,8 +85,8 @@ pub const two_lines: Str = `
   ]}
   `
 
-// A plant for `two_lines`.
-// Filling has a port that was closed on purpose, and a fresh sensor. All of packing is fresh.
+// A plant for `two_lines`. Filling has a port that was closed on purpose, and a fresh sensor. All
+// of packing is fresh.
 pub const filling_in_production: Str = `
   {"networks": [
     {"name": "filling", "devices": [

@@ -1,16 +1,19 @@
 // The register keeps an address from going to a second device.
 import server/scenarios { start_command, wait, write_file }
-import ../main { right_addresses, right_plant, saved_addresses, saved_devices, with_job }
+import ../main {
+  devices_on_filling, right_addresses, saved_addresses, saved_devices, slow_delay, slow_plant,
+  with_job,
+}
+import ../moments
 
 test "emptying the register during a run doesn't free an address in use" with scenarios {
   // The last sensor on the other network has the address that's drawn for the first drive.
-  real = right_plant
-    .replace(`"delay_ms": 20`, `"delay_ms": 1000`)
-    .replace(`"serial": "SE-2975",`, `"serial": "SE-2975", "address": "10.0.1.11",`)
+  real =
+    slow_plant().replace(`"serial": "SE-2975",`, `"serial": "SE-2975", "address": "10.0.1.11",`)
 
   with_job(real, () => {
     process = start_command("job")
-    wait(8s)
+    wait(moments.early_in_first_pass(slow_delay))
     if each(true, false) {
       scenarios.remove_file("job/register.json")
     } else {
@@ -25,9 +28,9 @@ test "emptying the register during a run doesn't free an address in use" with sc
 
 test "an address that's entered in the register during a run holds back what's behind its device"
     with scenarios {
-  with_job(right_plant.replace(`"delay_ms": 20`, `"delay_ms": 1000`), () => {
+  with_job(slow_plant(), () => {
     process = start_command("job")
-    wait(8s)
+    wait(moments.early_in_first_pass(slow_delay))
     write_file("job/register.json", `{"entries": [{"address": "10.0.1.11", "serial": "OLD"}]}`)
     expect process.wait_for_exit(1m) == 1
     expect process.stdout().contains("DR-7731  the address belongs to OLD\n")
@@ -37,9 +40,9 @@ test "an address that's entered in the register during a run holds back what's b
 }
 
 test "a register that's damaged during a run stops the assignments" with scenarios {
-  with_job(right_plant.replace(`"delay_ms": 20`, `"delay_ms": 1000`), () => {
+  with_job(slow_plant(), () => {
     process = start_command("job")
-    wait(31.5s)
+    wait(moments.during(moments.assignment(1, devices_on_filling), slow_delay))
     write_file("job/register.json", "[]")
     expect process.wait_for_exit(1m) == 3
     expect process.stdout().contains("Network filling (stopped: the register couldn't be updated: ")

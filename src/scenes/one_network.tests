@@ -215,7 +215,7 @@ test "each other network that didn't answer is named, in order, however the run 
   (drawn, real) = cabinets(names, hearings)
   with_files(json.encode(drawn), real.file_text(), () => {
     process = start_command("{options}job")
-    wait(1s)
+    wait(1s)  // This is halfway through the wait for a slow network.
     match upset {
       :nothing => {}
       :ctrl_c => process.signal(:int)

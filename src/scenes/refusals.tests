@@ -1,9 +1,10 @@
 // A job that can't be started is refused with exit code 2, for its files or for its command line.
 import server/scenarios { read_file, run_command, start_command, wait, write_file }
 import ../main {
-  filling_in_production, refusal, reported, right_addresses, right_plant, saved_addresses,
-  two_cabinets, two_lines, with_files, with_job,
+  example_delay, filling_in_production, refusal, reported, right_addresses, right_plant,
+  saved_addresses, two_cabinets, two_lines, with_files, with_job,
 }
+import ../moments
 
 const two_fresh_switches: Str = `
   {"networks": [
@@ -62,7 +63,7 @@ test "a mistake on another network is still refused" with scenarios {
 test "a second run is refused while the first is at work" with scenarios {
   with_job(right_plant, () => {
     first = start_command("job")
-    wait(200ms)
+    wait(moments.early_in_first_pass(example_delay))
     expect run_command("job") == refusal("another run is using this job")
     expect first.wait_for_exit(1m) == 0 and saved_addresses() == right_addresses
   })

@@ -1,9 +1,10 @@
 // A run keeps any edit to the job's files, and says so if it can't save plant.json.
 import server/scenarios { read_file, read_file_bytes, run_command, start_command, wait, write_file }
 import ../main {
-  example_drawing, filling_in_production, miswired_plant, right_addresses, right_plant,
-  saved_addresses, two_lines, with_files, with_job,
+  example_delay, example_drawing, example_run_end, filling_in_production, miswired_plant,
+  right_addresses, right_plant, saved_addresses, two_lines, with_files, with_job,
 }
+import ../moments
 import ../plant
 import ../samples
 
@@ -13,7 +14,7 @@ const still_bound: Str =
 test "wiring that's mended during a run isn't undone" with scenarios {
   with_job(miswired_plant, () => {
     process = start_command("job")
-    wait(200ms)
+    wait(moments.early_in_first_pass(example_delay))
     write_file("job/plant.json", right_plant)
     exit_code = process.wait_for_exit(1m)
     expect read_file_bytes("job/plant.json") == copy right_plant
@@ -32,7 +33,9 @@ test "whenever one of the job's files is edited, the edit is kept" with scenario
 
   with_job(right_plant, () => {
     process = start_command("job")
-    wait(20ms * each(1..57))
+
+    // The first of these comes after the job has been read.
+    wait(moments.each_before(example_run_end, step: example_delay, start: example_delay))
     is_in_the_way = file == "job/plant.json" and saved_addresses() != right_addresses
     write_file(file, edited)
 
@@ -67,7 +70,7 @@ test "a run that can't save says how to free the addresses that it gave" with sc
 
   with_files(drawn, swapped, () => {
     process = start_command("job")
-    wait(200ms)
+    wait(moments.early_in_first_pass(delay: 20ms))
     write_file("job/plant.json", mended.file_text())
     expect process.wait_for_exit(1m) == 3 and process.stdout() == ""
     problem = "plant.json was changed during the run, so its new settings aren't saved"
@@ -88,7 +91,10 @@ test "whenever and however a save fails, the register is mentioned just if an ad
   with_files(two_lines, real.file_text(), () => {
     is_look = each(false, true)
     process = start_command(if is_look { "--verbose --look job" } else { "--verbose job" })
-    wait(each(1..=9) * if is_look { 200ms } else { 330ms })
+
+    // Nine moments are spread over the work, and all of them come before the save.
+    step = if is_look { 200ms } else { 330ms }
+    wait(step * each(1..=9))
     match each(0..4) {
       0 => write_file("job/plant.json", filling_in_production)
       1 => scenarios.remove_file("job/plant.json")
