@@ -102,6 +102,29 @@ pub const filling_in_production: Str = `
   ]}
   `
 
+pub const belt_and_gate: Str = `
+  {"networks": [
+    {"name": "filling", "devices": [
+      {"name": "cabinet", "type": "switch", "address": "10.0.1.1"},
+      {"name": "infeed", "type": "drive", "address": "10.0.1.11", "on": {"device": "cabinet", "port": 2}}
+    ]},
+    {"name": "packing", "devices": [
+      {"name": "cabinet", "type": "switch", "address": "10.0.2.1"},
+      {"name": "belt", "type": "drive", "address": "10.0.2.11", "on": {"device": "cabinet", "port": 2}},
+      {"name": "gate", "type": "sensor", "address": "10.0.2.21", "on": {"device": "belt", "port": 2}}
+    ]}
+  ]}
+  `
+
+// A plant for `belt_and_gate`. Packing is fresh and wired as drawn, and filling is absent.
+pub const only_packing: Str = `
+  {"networks": [{"name": "packing", "devices": [
+    {"serial": "SW-2", "type": "switch", "ports": 8},
+    {"serial": "DR-2", "type": "drive", "on": {"device": "SW-2", "port": 2}},
+    {"serial": "SE-2", "type": "sensor", "on": {"device": "DR-2", "port": 2}, "ports": 1}
+  ]}]}
+  `
+
 pub const two_cabinets: Str = `
   {"networks": [
     {"name": "filling", "devices": [{"name": "cabinet", "type": "switch", "address": "10.0.1.1"}]},

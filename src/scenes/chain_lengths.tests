@@ -267,8 +267,20 @@ test "a device in two wrong chains shows the lengths of the one nearer the compu
     ]}]}
     `
 
+  expected = """
+    Network line
+       PLACE     NAME    TYPE    ADDRESS    SERIAL  RESULT
+    !  computer  infeed  drive   10.0.1.11  DR-1    held back: chain of 2, not 1
+    !  infeed:2  rinser  drive   10.0.1.12  DR-2    held back: chain of 2, not 1
+    !  rinser:2  filler  drive   10.0.1.13  -       missing
+    !  infeed:3  level   sensor  10.0.1.21  -       missing
+
+    4 devices drawn: 0 assigned now, 0 already configured, 4 not.
+    The wiring differs from the drawing.
+    """
+
   with_files(drawn, real.replace(`"ports": 1`, each(`"ports": 1`, `"ports": 2`)), () => {
-    expect run_command("job").stdout.contains("DR-2    held back: chain of 2, not 1\n")
+    expect run_command("job") == reported(1, expected)
   })
 }
 

@@ -1,8 +1,8 @@
 // A job that can't be started is refused with exit code 2, for its files or for its command line.
 import server/scenarios { read_file, run_command, start_command, wait, write_file }
 import ../main {
-  example_delay, filling_in_production, refusal, reported, right_addresses, right_plant,
-  saved_addresses, two_cabinets, two_lines, with_files, with_job,
+  belt_and_gate, example_delay, filling_in_production, only_packing, refusal, reported,
+  right_addresses, right_plant, saved_addresses, two_cabinets, two_lines, with_files, with_job,
 }
 import ../moments
 
@@ -43,6 +43,27 @@ test "a drawing with no networks is refused, and nothing is written" with scenar
     expect ended.exit_code == 2 and ended.stdout == ""
     expect ended.stderr.starts_with("name-devices: drawing.json: ")
     expect read_file("job/plant.json") == real and read_file("job/register.json") is none
+  })
+}
+
+test "a drawing that has one address on two networks is refused, and nothing is written"
+    with scenarios {
+  drawn = two_cabinets.replace("10.0.2.1", "10.0.1.1")
+  with_files(drawn, only_packing, () => {
+    expect run_command("job") == refusal("drawing.json: the address 10.0.1.1 is used twice")
+    expect read_file("job/drawing.json") == drawn and read_file("job/plant.json") == only_packing
+    expect read_file("job/register.json") is none
+  })
+}
+
+test "a look refuses a register that's cut short, and nothing is written" with scenarios {
+  with_files(belt_and_gate, only_packing, () => {
+    cut_short = "\{\"entries\": [\n"
+    write_file("job/register.json", cut_short)
+    expect run_command("--look job") == refusal("register.json: must be JSON, but ends too soon")
+    expect read_file("job/drawing.json") == belt_and_gate
+      and read_file("job/plant.json") == only_packing
+    expect read_file("job/register.json") == cut_short
   })
 }
 

@@ -1,7 +1,8 @@
 // A run on every network: what it configures, and how it compares the wiring with the drawing.
 import server/scenarios { read_file, run_command }
 import ../main {
-  miswired_plant, reported, right_addresses, right_plant, saved_addresses, saved_devices, with_job,
+  belt_and_gate, miswired_plant, only_packing, reported, right_addresses, right_plant,
+  saved_addresses, saved_devices, with_files, with_job,
 }
 
 test "a plant that's wired as drawn is configured, and a second run changes nothing"
@@ -82,6 +83,44 @@ test "the report explains every other kind of trouble" with scenarios {
   })
 }
 
+test "an unmanaged switch is noticed only if several devices share it" with scenarios {
+  drawn = `
+    {"networks": [{"name": "line", "devices": [
+      {"name": "cabinet", "type": "switch", "address": "10.0.1.1"},
+      {"name": "infeed", "type": "drive", "address": "10.0.1.11", "on": {"device": "cabinet", "port": 2}},
+      {"name": "outfeed", "type": "drive", "address": "10.0.1.12", "on": {"device": "infeed", "port": 2}},
+      {"name": "level", "type": "sensor", "address": "10.0.1.21", "on": {"device": "cabinet", "port": 3}}
+    ]}]}
+    `
+
+  real = `
+    {"networks": [{"name": "line", "devices": [
+      {"serial": "SW-1", "type": "switch", "ports": 8},
+      {"serial": "HUB-1", "type": "hub", "on": {"device": "SW-1", "port": 2}, "ports": 4, "unmanaged": true},
+      {"serial": "DR-1", "type": "drive", "on": {"device": "HUB-1", "port": 2}},
+      {"serial": "DR-2", "type": "drive", "on": {"device": "DR-1", "port": 2}, "address": "10.0.1.12"},
+      {"serial": "IO-9", "type": "io", "on": {"device": "HUB-1", "port": 3}},
+      {"serial": "HUB-2", "type": "hub", "on": {"device": "SW-1", "port": 3}, "ports": 4, "unmanaged": true},
+      {"serial": "SE-1", "type": "sensor", "on": {"device": "HUB-2", "port": 2}, "ports": 1}
+    ]}]}
+    `
+
+  expected = """
+    Network line
+       PLACE      NAME     TYPE    ADDRESS    SERIAL  RESULT
+       computer   cabinet  switch  10.0.1.1   SW-1    assigned
+    !  cabinet:2  infeed   drive   10.0.1.11  -       several devices share this port
+       cabinet:3  level    sensor  10.0.1.21  SE-1    assigned
+    !  infeed:2   outfeed  drive   10.0.1.12  -       not reached
+    !  ?          -        -       -          DR-2    place unknown: found drive at 10.0.1.12
+
+    4 devices drawn: 2 assigned now, 0 already configured, 2 not.
+    The wiring differs from the drawing.
+    """
+
+  with_files(drawn, real, () => { expect run_command("job") == reported(1, expected) })
+}
+
 test "a network that's too slow is reported, and the other is finished" with scenarios {
   real = right_plant.replace(`"packing", "delay_ms": 20`, `"packing", "delay_ms": 9000`)
   with_job(real, () => {
@@ -90,6 +129,28 @@ test "a network that's too slow is reported, and the other is finished" with sce
     expect ended.stdout.contains("Network packing (stopped: a request got no answer)\n")
     expect saved_addresses() == right_addresses[..5]
     expect ended.stdout.ends_with("some ports may be closed. Run the command again.\n")
+  })
+}
+
+test "a network that isn't in the plant is reported, and the other is finished" with scenarios {
+  expected = """
+    Network filling (stopped: a request got no answer)
+       PLACE      NAME     TYPE    ADDRESS    SERIAL  RESULT
+    !  computer   cabinet  switch  10.0.1.1   -       not reached
+    !  cabinet:2  infeed   drive   10.0.1.11  -       not reached
+
+    Network packing
+      PLACE      NAME     TYPE    ADDRESS    SERIAL  RESULT
+      computer   cabinet  switch  10.0.2.1   SW-2    assigned
+      cabinet:2  belt     drive   10.0.2.11  DR-2    assigned
+      belt:2     gate     sensor  10.0.2.21  SE-2    assigned
+
+    5 devices drawn: 3 assigned now, 0 already configured, 2 not.
+    The work isn't finished, and some ports may be closed. Run the command again.
+    """
+
+  with_files(belt_and_gate, only_packing, () => {
+    expect run_command("job") == reported(3, expected)
   })
 }
 
