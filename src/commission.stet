@@ -5,9 +5,9 @@ must only panic explicitly
 
 import io
 import json
-import system
 import tasks
 import ./drawing { Drawing }
+import ./messages
 import ./register { Entry, Register }
 import ./rules { OwnConnection, WiringChanged }
 import ./walk { Finding, Walk }
@@ -42,7 +42,7 @@ spec fn are_among(stations: [Station], entries: [Entry]) -> Bool {
 }
 
 // If `only` names a network, each other one has answered its roll call, or the log says it didn't.
-spec fn are_others_heard_or_named(drawn: Drawing, only: Name?) -> Bool {
+spec fn are_others_heard_or_warned_of(drawn: Drawing, only: Name?) -> Bool {
   every network in drawn.networks {
     only is none
       or only == network.name
@@ -76,7 +76,7 @@ pub fn run(
   // Any other network than the named one gets nothing but a roll call.
   claim before Wire.send(to, request) { only is none or only == to or request is :roll_call }
 
-  claim are_others_heard_or_named(drawn, only)
+  claim are_others_heard_or_warned_of(drawn, only)
 
   // No network is configured until each has been surveyed or listened to, and all that was found
   // has been saved.
@@ -224,7 +224,7 @@ fn in_use_elsewhere(drawn: Drawing, only: Name?) -> List<Entry> {
     }
   }
 
-  claim are_others_heard_or_named(drawn, only)
+  claim are_others_heard_or_warned_of(drawn, only)
 
   others = drawn.networks.filter(network => only is some(name) and network.name != name)
   heard = tasks.map(others, network => listen(network.name))
@@ -266,7 +266,7 @@ fn warn_unheard(network: Str) {
   claim Log.line called
 
   warning = "Network {network} didn't answer, so the addresses in use there aren't known."
-  Log.line("name-devices: {system.unquoted_line(warning)}")
+  Log.line(messages.line(warning))
 }
 
 fn Survey.entries(self) -> List<Entry> {

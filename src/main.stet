@@ -6,10 +6,10 @@ import file_changes { Snapshot }
 import io
 import json
 import sockets
-import system
 import tasks
 import ./commission
 import ./drawing { Drawing }
+import ./messages
 import ./plant { Plant }
 import ./report
 import ./simulator { Delays, Simulator }
@@ -165,9 +165,7 @@ fn unsaved_message(error: io.Error, has_given: Bool) -> Text {
   message
 }
 
-fn complain(exit_code: u8, message: Str) -> u8 {
-  io.report(exit_code, "name-devices: {system.unquoted_line(message)}")
-}
+fn complain(exit_code: u8, message: Str) -> u8 { io.report(exit_code, messages.line(message)) }
 
 spec fn was_asked_to_look() -> Bool {
   any cli.read<Options>(_, _, _, _, _) returned options { options.look }
