@@ -28,16 +28,25 @@ pub data NetworkResult {
 // Ports stay opened even if the roll call that follows them gets no answer.
 data Survey { opened: List<Socket>, roll_call: RollCall }
 
-// A network's devices that had an address when the run began.
+// A network's devices that had an address when the run began, or why they aren't known.
 type RollCall = found(List<Station>) | stopped(Stop)
 
-spec fn Survey.is_recorded_in(self, known: Register) -> Bool {
-  if @roll_call is :found(stations) { are_among(stations, known.entries) }
+fn RollCall.entries(self) -> List<Entry> {
+  claim if self is :found(stations) {
+    every station in stations {
+      result.has(Entry { address: station.address, serial: station.identity.serial })
+    }
+  }
+
+  :found(stations) = self else return []
+  stations.map(station => Entry { address: station.address, serial: station.identity.serial })
 }
 
-spec fn are_among(stations: [Station], entries: [Entry]) -> Bool {
-  every station in stations {
-    entries.has(Entry { address: station.address, serial: station.identity.serial })
+spec fn RollCall.is_recorded_in(self, known: Register) -> Bool {
+  if self is :found(stations) {
+    every station in stations {
+      known.entries.has(Entry { address: station.address, serial: station.identity.serial })
+    }
   }
 }
 
@@ -46,7 +55,7 @@ spec fn are_others_heard_or_warned_of(drawn: Drawing, only: Name?) -> Bool {
   every network in drawn.networks {
     only is none
       or only == network.name
-      or listen(network: network.name) returned some(_)
+      or listen(network: network.name) returned :found(_)
       or warn_unheard(network: network.name) returned _
   }
 }
@@ -86,17 +95,11 @@ pub fn run(
       and (is_look or any register.note_in_file(noted_in, _) returned saved {
         noted_in == file and saved == known
       })
-      and every network in drawn.networks {
-        if only is none or only == network.name {
-          any survey(name) returned surveyed {
-            name == network.name and surveyed.is_recorded_in(known)
-          }
-        } else {
-          any listen(name) returned stations {
-            name == network.name and if stations is some(found) { are_among(found, known.entries) }
-          }
-        }
-      }
+      and (every network in chosen { survey(network: network.name) returned _ })
+      and (every network in drawn.networks {
+        only is none or only == network.name or listen(network: network.name) returned _
+      })
+      and every listen(_) returned roll_call { roll_call.is_recorded_in(known) }
   }
 
   // Each is compared with all that its own survey found.
@@ -133,21 +136,28 @@ pub fn run(
   claim survey.calls.size <= chosen.size  // A second one would find those ports open.
 
   // An address could be in use on any network, so all are asked before any address is given.
-  elsewhere = in_use_elsewhere(drawn, only)
+  elsewhere = listen_to_others_and_warn(drawn, only)
+  prove every listen(_) returned roll_call { elsewhere.has(roll_call) }
   networks = drawn.chosen(only)
   surveys = tasks.map(networks, network => survey(network.name))
   prove every at in 0..surveys.size {
     any survey(name) returned surveyed { name == networks[at].name and surveyed == surveys[at] }
   }
 
-  found = surveys.flat_map(Survey.entries) + elsewhere
+  prove every listen(_) returned roll_call {
+    elsewhere.has(roll_call) or any surveyed in surveys { surveyed.roll_call == roll_call }
+  }
+
+  roll_calls = surveys.map(surveyed => surveyed.roll_call) + elsewhere
+  prove every listen(_) returned roll_call { roll_calls.has(roll_call) }
+  found = roll_calls.flat_map(RollCall.entries)
   known = known_addresses(register_file, found, is_look) catch e {
     return List.filled_by(surveys.size, at => {
       not_started(networks[at], surveys[at].opened, register_failure("{e}"))
     })
   }
 
-  prove every surveyed in surveys { surveyed.is_recorded_in(known) }
+  prove every roll_call in roll_calls { roll_call.is_recorded_in(known) }
   tasks.map_index(networks.size, at => {
     Survey { opened, roll_call } = surveys[at]
     match roll_call {
@@ -191,6 +201,11 @@ fn survey(network: Str) -> Survey {
     }
   }
 
+  // The answer comes through `listen`, as `run` claims to record what that hears.
+  claim every listen(_) returned roll_call { result.roll_call == roll_call }
+  claim result.roll_call is :stopped(_)
+    or any listen(name) returned roll_call { name == network and roll_call == result.roll_call }
+
   // It has just the ports that the devices said they opened, whatever happens after that.
   claim every socket: Socket {
     result.opened.has(socket)
@@ -199,67 +214,64 @@ fn survey(network: Str) -> Survey {
       }
   }
 
-  var opened = List<Socket>()
-  roll_call = {
-    opened = wire.open_all(network)  // A run that was cut off may have left devices hidden.
-    RollCall.found(wire.roll_call(network))
-  } catch e {
-    RollCall.stopped(match e {
-      NoAnswer(_) => :no_answer
-      Interrupted(_) => :interrupted
-    })
+  // A run that was cut off may have left devices hidden.
+  var opened = wire.open_all(network) catch e {
+    stop: Stop = if e is NoAnswer(_) { :no_answer } else { :interrupted }
+    return Survey { opened: [], roll_call: :stopped(stop) }
   }
 
   opened.sort_by(socket => (socket.device[..], socket.port))
   opened.dedup()
-  Survey { opened, roll_call }
+  Survey { opened, roll_call: listen(network) }
 }
 
-// The addresses that can be heard on the networks other than the named one, if one is named. It
-// warns of those that don't answer, before any address is given.
-fn in_use_elsewhere(drawn: Drawing, only: Name?) -> List<Entry> {
+// Calls the roll on the networks other than the named one, if one is named, and warns of each that
+// doesn't answer.
+fn listen_to_others_and_warn(drawn: Drawing, only: Name?) -> List<RollCall> {
+  claim every listen(_) returned roll_call { result.has(roll_call) }
   claim every network in drawn.networks {
-    only is none or only == network.name or any listen(name) returned stations {
-      name == network.name and if stations is some(found) { are_among(found, result) }
-    }
+    only is none or only == network.name or listen(network: network.name) returned _
   }
 
   claim are_others_heard_or_warned_of(drawn, only)
 
   others = drawn.networks.filter(network => only is some(name) and network.name != name)
-  heard = tasks.map(others, network => listen(network.name))
+  roll_calls = tasks.map(others, network => listen(network.name))
   prove every at in 0..others.size {
-    any listen(name) returned stations { name == others[at].name and stations == heard[at] }
+    any listen(name) returned roll_call { name == others[at].name and roll_call == roll_calls[at] }
   }
 
   for at, network in others {
     invariant every done in 0..at {
-      listen(network: others[done].name) returned some(_)
+      listen(network: others[done].name) returned :found(_)
         or warn_unheard(network: others[done].name) returned _
     }
 
-    if heard[at] is none { warn_unheard(network.name) }
+    if roll_calls[at] is :stopped(_) { warn_unheard(network.name) }
   }
 
-  heard.flat_map(stations => entries_of(stations else []))
+  roll_calls
 }
 
-// The configured devices that can be heard on a network, with its ports left as they are. It's none
-// if the network didn't answer.
-fn listen(network: Str) -> List<Station>? {
+// Calls the roll on a network, with its ports left as they are. It never fails, so a network that
+// doesn't answer doesn't stop the others.
+fn listen(network: Str) -> RollCall {
   claim before Wire.send(to, request) { to == network and request is :roll_call }
 
   // It always asks, and an answer is never dropped.
   claim wire.roll_call(network: network) called
   claim every Wire.send(_, _) returned answer {
-    if answer is :reply(:stations(found)) { result == found }
+    if answer is :reply(:stations(found)) { result == :found(found) }
   }
 
   // Silence is never taken for an answer.
-  claim result is none or Wire.send(network: network) returned :reply(:stations(_))
+  claim result is :stopped(_) or Wire.send(network: network) returned :reply(:stations(_))
 
-  // As in a survey, a network that doesn't answer doesn't stop the others.
-  wire.roll_call(network) catch _ { return none }
+  stations = wire.roll_call(network) catch e {
+    return :stopped(if e is NoAnswer(_) { :no_answer } else { :interrupted })
+  }
+
+  :found(stations)
 }
 
 fn warn_unheard(network: Str) {
@@ -267,15 +279,6 @@ fn warn_unheard(network: Str) {
 
   warning = "Network {network} didn't answer, so the addresses in use there aren't known."
   Log.line(messages.line(warning))
-}
-
-fn Survey.entries(self) -> List<Entry> {
-  :found(stations) = @roll_call else return []
-  entries_of(stations)
-}
-
-fn entries_of(stations: [Station]) -> List<Entry> {
-  stations.map(station => Entry { address: station.address, serial: station.identity.serial })
 }
 
 // This never fails, as a failure would cancel the other networks' tasks.
