@@ -6,7 +6,7 @@ fn Walk.hold_back(edit self) {
   proved require are_parents_first(@visits)
   claim are_holds(old @visits, @visits)
   claim are_held_if_blocked(@visits, @visits.size)
-  claim are_counted(old @visits, @visits, chain_positions(@network), @visits.size)
+  claim are_counted(old @visits, @visits, drawn_chains.members(@network), @visits.size)
 
   @hold_wrong_chains()
   spec counted = @visits
@@ -21,16 +21,16 @@ fn Walk.hold_back(edit self) {
 fn Walk.hold_wrong_chains(edit self) {
   proved require are_parents_first(@visits)
   claim are_holds(old @visits, @visits)
-  claim are_counted(old @visits, @visits, chain_positions(@network), @visits.size)
+  claim are_counted(old @visits, @visits, drawn_chains.members(@network), @visits.size)
 
-  positions = chain_positions(@network)
+  members = drawn_chains.members(@network)
   next = chains.links(@visits.map(Visit.node))
   for first in 0..@visits.size {
     invariant are_holds(old @visits, @visits)
-    invariant are_counted(old @visits, @visits, positions, first)
+    invariant are_counted(old @visits, @visits, members, first)
 
     drawn = @visits[first].place.drawn else continue
-    ChainPosition { ahead, length } = positions.get(drawn.name) else continue
+    ChainMember { ahead, length } = members.get(drawn.name) else continue
     if not @visits[first].has_chain_device(drawn.model) { continue }
     proof wide_devices_stay(old @visits, @visits, first, ahead)
     if not has_wide_devices_ahead(@visits, first, ahead) { continue }
@@ -55,18 +55,18 @@ fn Walk.hold_wrong_chains(edit self) {
 spec fn are_counted(
   seen: [Visit],
   now: [Visit],
-  positions: Map<Name, ChainPosition>,
+  members: Map<Name, ChainMember>,
   count: Int,
 ) -> Bool {
   count <= seen.size and every first in 0..count {
     if seen[first].place.drawn is some(drawn)
-        and positions.get(drawn.name) is some(position)
+        and members.get(drawn.name) is some(member)
         and seen[first].outcome.device()?.model == drawn.model
         and seen[first].status?.port_count is some(1 | 2)
-        and are_wide_ahead(seen, first, position.ahead) {
+        and are_wide_ahead(seen, first, member.ahead) {
       any chain: List<Int> {
         chains.is_chain(seen.map(Visit.node), first, chain)
-          and (chain.size == position.length or are_left_fresh(now, chain))
+          and (chain.size == member.length or are_left_fresh(now, chain))
       }
     }
   }
@@ -127,35 +127,6 @@ fn Visit.node(self) -> Node {
     parent: if @place.has_cable { @place.parent } else { none },
     model: @outcome.device()?.model,
   }
-}
-
-// Where a device is in its drawn chain.
-data ChainPosition {
-  ahead: Size,  // How many of the chain's devices are nearer the computer.
-  length: Int,  // The chain's length from this device on.
-}
-
-// The position of each fitted device, by its name.
-fn chain_positions(network: drawing.Network) -> Map<Name, ChainPosition> {
-  fitted = network.devices.filter(device => device.is_fitted)
-  var indexes = Map<Name, Int>(), positions = Map<Name, ChainPosition>()
-  for at, device in fitted { indexes[device.name] = at }
-
-  next = chains.links(fitted.map(device => Node {
-    parent: if device.on is some(on) { indexes.get(on.device) } else { none },
-    model: device.model,
-  }))
-
-  followers = Set.of(next.values())
-  for first in 0..fitted.size {
-    if followers.has(first) { continue }
-    chain = chains.follow(next, first)
-    for ahead, at in chain {
-      positions[fitted[at].name] = ChainPosition { ahead, length: chain.size - ahead }
-    }
-  }
-
-  positions
 }
 
 // Finds one visit's blocker. Those before it have to have theirs already.

@@ -174,8 +174,8 @@ proof fn wide_devices_stay(was: [Visit], now: [Visit], at: Int, count: Size) {
 // The holds change nothing that a count goes by.
 proof fn counts_stay(was: [Visit], now: [Visit]) {
   require are_updates(was, now)
-  claim every positions: Map<Name, ChainPosition> {
-    if are_counted(was, now, positions, now.size) { are_counted(now, now, positions, now.size) }
+  claim every members: Map<Name, ChainMember> {
+    if are_counted(was, now, members, now.size) { are_counted(now, now, members, now.size) }
   }
 
   prove now.map(Visit.node) == was.map(Visit.node)

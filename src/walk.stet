@@ -13,6 +13,7 @@ part evidence, holding, invariants, naming
 
 import ./chains { Node }
 import ./drawing
+import ./drawn_chains { ChainMember }
 import ./register { Register }
 import ./rules { Outcome }
 import ./wire { Identity, NoAnswer, Station, Status, Wire }
@@ -127,8 +128,8 @@ fn Walk.look(edit self) {
   }
 
   claim if succeeds { are_held_if_blocked(@visits, @visits.size) }
-  claim if chain_positions(@network) returns positions {
-    if succeeds { are_counted(@visits, @visits, positions, @visits.size) }
+  claim if drawn_chains.members(@network) returns members {
+    if succeeds { are_counted(@visits, @visits, members, @visits.size) }
   }
 
   @visit_every_place()
