@@ -162,30 +162,6 @@ spec fn are_holds(was: [Visit], now: [Visit]) -> Bool {
   }
 }
 
-proof fn wide_devices_stay(was: [Visit], now: [Visit], at: Int, count: Size) {
-  require are_updates(was, now)
-  claim are_wide_ahead(was, at, count) == are_wide_ahead(now, at, count)
-
-  if count > 0 and was.get(at)?.place.parent is some(parent) {
-    wide_devices_stay(was, now, parent, count - 1)
-  }
-}
-
-// The holds change nothing that a count goes by.
-proof fn counts_stay(was: [Visit], now: [Visit]) {
-  require are_updates(was, now)
-  claim every members: Map<Name, ChainMember> {
-    if are_counted(was, now, members, now.size) { are_counted(now, now, members, now.size) }
-  }
-
-  prove now.map(Visit.node) == was.map(Visit.node)
-  prove every at in 0..was.size {
-    every count: Size {
-      are_wide_ahead(was, at, count) == are_wide_ahead(now, at, count)
-    }
-  }
-}
-
 // What `configure` claims of each request, where the answer doesn't depend on an earlier pass.
 spec fn keeps_the_rules(
   to: Str,

@@ -9,7 +9,7 @@
 // only asks questions there.
 must only panic explicitly
 
-part evidence, holding, invariants, naming
+part counting, evidence, holding, invariants, naming
 
 import ./chains { Node }
 import ./drawing
