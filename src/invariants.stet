@@ -26,7 +26,7 @@ spec fn are_unnamed(visits: [Visit]) -> Bool {
   every visit in visits { is_unnamed(visit.outcome, visit.place.drawn) }
 }
 
-// It's something that a look can find, where this device is drawn.
+// It's something that the first pass can find, where this device is drawn.
 spec fn is_unnamed(outcome: Outcome, drawn: drawing.Device?) -> Bool {
   outcome is not :assigned(_) | :not_fitted
     and if outcome is :ready(found) | :kept(found) {
@@ -162,34 +162,40 @@ spec fn are_holds(was: [Visit], now: [Visit]) -> Bool {
   }
 }
 
-// What `configure` claims of each request, where the answer doesn't depend on an earlier pass.
-spec fn keeps_the_rules(
-  to: Str,
+// The rest are what `configure` claims of each request.
+
+spec fn spares_own_connection(to: Str, request: wire.Request) -> Bool {
+  if request is :close(socket) { rules.is_safe_to_close(to, socket) }
+}
+
+spec fn closes_only_after_fresh_device(request: wire.Request) -> Bool {
+  if request is :close(_) | :isolate_fresh { rules.has_seen_fresh_device() }
+}
+
+// The file has the address for this device, and no other had it when the run began.
+spec fn assigns_only_reserved_address(
   request: wire.Request,
-  network: drawing.Network,
   register_file: Path,
   known: Register,
 ) -> Bool {
-  to == network.name and rules.are_all_answered() and match request {
-    :close(socket) => rules.is_safe_to_close(to, socket)
-    :assign(serial, address) => {
-      register.reserve_in_file(file: register_file, address: address, serial: serial) returned _
-        and known.rival(address, serial) is none
-    }
-    else => true
+  if request is :assign(serial, address) {
+    register.reserve_in_file(file: register_file, address: address, serial: serial) returned _
+      and known.rival(address, serial) is none
   }
 }
 
-// The rest of what it claims, which rests on both passes.
-spec fn follows_the_look(to: Str, request: wire.Request, network: drawing.Network) -> Bool {
-  match request {
-    :close(_) | :isolate_fresh => rules.has_seen_fresh_device()
-    :assign(serial, address) => rules.is_none_quiet() and any device in network.devices {
+// The device is alone in sight, in the place that the address is drawn for.
+spec fn assigns_only_exposed_device(
+  to: Str,
+  request: wire.Request,
+  network: drawing.Network,
+) -> Bool {
+  if request is :assign(serial, address) {
+    rules.is_none_quiet() and any device in network.devices {
       device.is_fitted
         and device.address == address
         and rules.is_alone_in_sight(to, serial, device)
         and rules.is_exposed(network, device)
     }
-    else => true
   }
 }

@@ -1,9 +1,9 @@
 // The second pass, which gives the addresses once all of the wiring has been seen.
 part of walk
 
-// Names the devices that `look` found ready. It goes on only past accepted devices, so any other
-// fresh one stays behind a closed port. If it fails, what it has done so far is kept.
-fn Walk.name_ready_devices(edit self, register_file: Path) {
+// Names the devices that the first pass found ready. It goes on only past accepted devices, so any
+// other fresh one stays behind a closed port. If it fails, what it has done so far is kept.
+fn Walk.second_pass(edit self, register_file: Path) {
   proved require is_tree(@visits, @network) and are_unnamed(@visits)
   claim are_named(old @visits, @visits)
   claim if succeeds {
@@ -17,7 +17,10 @@ fn Walk.name_ready_devices(edit self, register_file: Path) {
   }
 
   claim before Wire.send(to, request) {
-    keeps_the_rules(to, request, old @network, register_file, old @known)
+    to == (old @network).name
+      and rules.are_all_answered()
+      and spares_own_connection(to, request)
+      and assigns_only_reserved_address(request, register_file, old @known)
       and (any visit in old @visits { visit.outcome is :ready(_) })
       and if request is :assign(_, _) {
         Wire.send(request: :open_all) returned :reply(:opened(_)) and rules.is_none_quiet()

@@ -1,5 +1,6 @@
-// Works through one network from the computer outward, exposing one place at a time. It does so
-// twice: first to see all of the wiring, and then to name the devices that are ready.
+// Works through one network from the computer outward, exposing one place at a time. The first pass
+// sees all of the wiring, and the second names the devices that are ready. A look, as with --look,
+// ends after the first.
 //
 // Between two places, no unconfigured device can be heard: each port that leads onward from a
 // finished device is closed until its turn, and each fresh device that was found is quiet or has
@@ -83,10 +84,10 @@ pub fn Walk.run(edit self, register_file: Path, is_look: Bool) {
     every finding in @findings() { finding.outcome is not :ready(_) }
   }
 
-  // An address goes only to a device that the look found ready for it.
+  // An address goes only to a device that the first pass found ready for it.
   claim before Wire.send(_, request) {
     if request is :assign(serial, address) {
-      any Walk.look(seen) returned _ {
+      any Walk.first_pass(seen) returned _ {
         any visit in seen.visits { visit.is_ready_for(serial, address) }
       }
     }
@@ -95,20 +96,24 @@ pub fn Walk.run(edit self, register_file: Path, is_look: Bool) {
   // `configure` spells these rules out, and its proof starts from here.
   claim rules.are_all_answered() or fails NoAnswer
   claim before Wire.send(to, request) {
-    keeps_the_rules(to, request, old @network, register_file, old @known)
-      and follows_the_look(to, request, old @network)
+    to == (old @network).name
+      and rules.are_all_answered()
+      and spares_own_connection(to, request)
+      and closes_only_after_fresh_device(request)
+      and assigns_only_reserved_address(request, register_file, old @known)
+      and assigns_only_exposed_device(to, request, old @network)
       and not (is_look and request is :assign(_, _))
   }
 
-  @look()
+  @first_pass()
   prove rules.has_seen_fresh_device() or every visit in @visits { visit.outcome is not :ready(_) }
-  if not is_look { @name_ready_devices(register_file) }
+  if not is_look { @second_pass(register_file) }
 }
 
 fn Walk.findings(self) -> List<Finding> { @visits.map(Visit.finding) }
 
 // Compares the wiring with the drawing, and gives no address.
-fn Walk.look(edit self) {
+fn Walk.first_pass(edit self) {
   proved require @visits.is_empty()
   claim before Wire.send(to, request) {
     to == (old @network).name and rules.are_all_answered() and match request {
@@ -206,7 +211,7 @@ fn Walk.visit(self, place: Place, is_running: Bool) -> Visit {
   outcome: Outcome = if not place.has_cable {
     :missing
   } else if is_running {
-    @look_at(place)
+    @read_running_line(place)
   } else {
     @expose(place)
   }
@@ -228,7 +233,7 @@ fn Place.close(self, network: Str) {
 }
 
 // Finds what's at a place without changing anything. No unconfigured device may be in sight.
-fn Walk.look_at(self, place: Place) -> Outcome {
+fn Walk.read_running_line(self, place: Place) -> Outcome {
   match wire.neighbors(@network.name, place.socket) {
     [] => :silent
     [station] => judge(station, place.drawn, @known)
