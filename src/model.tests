@@ -3,11 +3,11 @@ import io
 import system { FakeDisk }
 import ./commission { NetworkResult }
 import ./drawing { Drawing }
+import ./judging { Outcome }
 import ./plant { Device, Plant }
 import ./referee { Referee, is_in_sight, is_reachable }
 import ./register { Entry }
 import ./report
-import ./rules { Outcome }
 import ./samples { drawn, drive, ip, line, socket }
 import ./sites { Change, Changes, Layout, Layouts, Site, Step, Visits, max_ports }
 import ./walk { Finding }

@@ -1,4 +1,4 @@
-import ./rules { Outcome }
+import ./judging { Outcome }
 import ./samples { drawn, socket }
 import ./wire { Identity }
 

@@ -1,43 +1,13 @@
 // The two actions that can do harm: closing a port, and giving out an address. Each asks the
-// network for the facts just before it acts, so it's safe whatever its caller believes.
+// network for the facts just before it acts, so it's safe whatever its caller believes. The
+// terms in which claims say that they're safe are here too.
 must only panic explicitly
 
 import ./drawing
+import ./judging { Outcome, judge_fresh }
 import ./register { Register, Taken }
-import ./wire { Identity, Station, Wire }
-import ./wiring { Address, Name, PortNumber, Socket }
-
-// What was found at one place in the wiring, and what was done about it.
-pub type Outcome =
-  | assigned(Identity)
-  | ready(Identity)  // It's fresh, and nothing stands in the way of naming it.
-  | kept(Identity)   // It already had the right address.
-  | missing          // The port has no cable that leads onward.
-  | silent           // There's a cable, but nothing answers.
-  | crowded          // Several devices answer, and no port can separate them.
-  | extra(Identity)  // Nothing is drawn here.
-  | wrong_type(Identity)
-  | wrong_uplink(Identity, real: PortNumber, drawn: PortNumber)  // It's fresh, and stays so.
-  | wrong_address(Station)
-  | taken(Identity, by: Name)
-  | wrong_chain(Identity, real: Int, drawn: Int)  // It's fresh, in a chain of the wrong length.
-  | held_back(Identity, by: Name)  // It's fresh, and is behind a device that isn't accepted.
-  | not_reached
-  | not_fitted  // The drawing says so, and it isn't looked for.
-
-// The device that was found, if one could be told apart.
-pub fn Outcome.device(self) -> Identity? {
-  match self {
-    :assigned(found) | :kept(found) | :extra(found) | :wrong_type(found) | :taken(found, _) => found
-    :ready(found) | :wrong_uplink(found, _, _) => found
-    :wrong_chain(found, _, _) | :held_back(found, _) => found
-    :wrong_address(station) => station.identity
-    :missing | :silent | :crowded | :not_reached | :not_fitted => none
-  }
-}
-
-// The device has its drawn address, or is about to get it.
-pub fn Outcome.is_accepted(self) -> Bool { self is :assigned(_) | :ready(_) | :kept(_) }
+import ./wire { Identity, Wire }
+import ./wiring { Address, Name, Socket }
 
 // A place no longer holds just the fresh device that was found there.
 pub data WiringChanged {}
@@ -150,26 +120,6 @@ pub fn close_port(network: Str, socket: Socket) {
   wire.order(network, :close(socket))
 }
 
-// Compares the unconfigured device that can be heard with the one that's drawn in its place.
-// `known` is the register as it was after the survey.
-pub fn judge_device_in_sight(network: Str, drawn: drawing.Device?, known: Register) -> Outcome {
-  (seen, uplink) = match wire.probe(network) {
-    :nobody => return :silent
-    :several => return :crowded
-    :one(identity, port) => (identity, port)
-  }
-
-  device = drawn else return :extra(seen)
-  if seen.model != device.model { return :wrong_type(seen) }
-
-  // It may be the last device of a chain that's fed from its far end.
-  if uplink != device.uplink { return :wrong_uplink(seen, uplink, device.uplink) }
-
-  // The file alone won't do, since somebody may have deleted or edited it during the run.
-  if known.rival(device.address, seen.serial) is some(by) { return :taken(seen, by) }
-  :ready(seen)
-}
-
 // Gives the address of `drawn` to a device that was found ready, if it's alone in sight and that's
 // still allowed. No device may be quiet.
 pub fn name_device_in_sight(
@@ -199,7 +149,7 @@ pub fn name_device_in_sight(
     )
   }
 
-  if judge_device_in_sight(network, drawn, known) != :ready(ready) { fail WiringChanged {} }
+  if judge_fresh(wire.probe(network), drawn, known) != :ready(ready) { fail WiringChanged {} }
   register.reserve_in_file(register_file, drawn.address, ready.serial) catch Taken(taken) {
     return :taken(ready, taken.by)
   }

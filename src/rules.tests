@@ -3,6 +3,7 @@ import system { FakeDisk }
 import ./plant
 import ./samples { at_address, drawn, drive, ip, line, socket, switch }
 import ./simulator { Simulator }
+import ./wire { Station }
 
 // A configured switch, whose cable to the computer is on port 5, with two fresh drives.
 with Wire = Simulator(line([
@@ -22,7 +23,7 @@ fn known() -> Register { register.note_in_file("empty.json", []) }
 
 fn belt() -> drawing.Device { drawn("belt", "drive", 2) }
 
-fn judge_as(wanted: drawing.Device?) -> Outcome { judge_device_in_sight("line", wanted, known()) }
+fn judge_as(wanted: drawing.Device?) -> Outcome { judge_fresh(wire.probe("line"), wanted, known()) }
 
 fn name_as(serial: Name, wanted: drawing.Device) -> Outcome {
   name_device_in_sight("line", identity(serial), wanted, file, known())

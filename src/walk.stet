@@ -15,9 +15,10 @@ part counting, evidence, holding, invariants, naming
 import ./chains { Node }
 import ./drawing
 import ./drawn_chains { ChainMember }
+import ./judging { Outcome, judge_configured, judge_fresh }
 import ./register { Register }
-import ./rules { Outcome }
-import ./wire { Identity, NoAnswer, Station, Status, Wire }
+import ./rules
+import ./wire { Identity, NoAnswer, Status, Wire }
 import ./wiring { Address, Name, PortNumber, Socket }
 
 // One line of the comparison between the drawing and the real wiring.
@@ -236,7 +237,7 @@ fn Place.close(self, network: Str) {
 fn Walk.read_running_line(self, place: Place) -> Outcome {
   match wire.neighbors(@network.name, place.socket) {
     [] => :silent
-    [station] => judge(station, place.drawn, @known)
+    [station] => judge_configured(station, place.drawn, @known)
     else => :crowded
   }
 }
@@ -251,7 +252,7 @@ fn Walk.expose(self, place: Place) -> Outcome {
   place.open(network)
   match wire.neighbors(network, place.socket) {
     [] => {
-      outcome = rules.judge_device_in_sight(network, place.drawn, @known)
+      outcome = judge_fresh(wire.probe(network), place.drawn, @known)
       if outcome.device() is some(found) { wire.order(network, :keep_quiet(found.serial)) }
       outcome
     }
@@ -259,7 +260,11 @@ fn Walk.expose(self, place: Place) -> Outcome {
       close_onward_ports(network, station.identity.serial)
 
       // A fresh device that can still be heard shares the port, through an unmanaged switch.
-      if wire.probe(network) is :nobody { judge(station, place.drawn, @known) } else { :crowded }
+      if wire.probe(network) is :nobody {
+        judge_configured(station, place.drawn, @known)
+      } else {
+        :crowded
+      }
     }
     else => :crowded
   }
@@ -270,16 +275,6 @@ fn close_onward_ports(network: Str, serial: Name) {
   for port in status.linked {
     if port != status.uplink { rules.close_port(network, Socket { device: serial, port }) }
   }
-}
-
-// Compares a device that already has an address with the one that's drawn in its place.
-fn judge(station: Station, drawn: drawing.Device?, known: Register) -> Outcome {
-  Station { identity, address } = station
-  device = drawn else return :extra(identity)
-  if identity.model != device.model { return :wrong_type(identity) }
-  if address != device.address { return :wrong_address(station) }
-  if known.rival(address, identity.serial) is some(by) { return :taken(identity, by) }
-  :kept(identity)
 }
 
 // A place for each port of the visit's device that has a cable leading onward, or is drawn with
