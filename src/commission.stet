@@ -10,6 +10,7 @@ import ./drawing { Drawing }
 import ./messages
 import ./register { Entry, Register }
 import ./rules { OwnConnection, WiringChanged }
+import ./run_options { RunOptions }
 import ./walk { Finding, Walk }
 import ./wire { Interrupted, NoAnswer, Station, Wire }
 import ./wiring { Name, Socket }
@@ -60,15 +61,10 @@ spec fn are_others_heard_or_warned_of(drawn: Drawing, only: Name?) -> Bool {
   }
 }
 
-// A look does all that a run does, apart from giving addresses and saving the register. If `only`
-// names a network, the others are just listened to, and have no result.
-pub fn run(
-  drawn: Drawing,
-  register_file: Path,
-  is_look: Bool = false,
-  only: Name? = none,
-) -> List<NetworkResult> {
-  spec chosen = drawn.chosen(only)
+// A look does all that a run does, apart from giving addresses and saving the register. If one
+// network is named, the others are just listened to, and have no result.
+pub fn run(drawn: Drawing, options: RunOptions) -> List<NetworkResult> {
+  spec chosen = drawn.chosen(options.only)
   claim succeeds  // A failure in one network's task would cancel the others.
   claim never uses Wire except [survey, listen, configure]
   claim never uses files except [
@@ -79,34 +75,35 @@ pub fn run(
   claim never uses register.reserve_in_file except [configure]
 
   // A look gives no address, and writes to no file.
-  claim before Wire.send(_, request) { not (is_look and request is :assign(_, _)) }
-  claim if is_look { io.update never called }
+  claim before Wire.send(_, request) { not (options.is_look and request is :assign(_, _)) }
+  claim if options.is_look { io.update never called }
 
   // Any other network than the named one gets nothing but a roll call.
-  claim before Wire.send(to, request) { only is none or only == to or request is :roll_call }
+  claim before Wire.send(to, request) {
+    options.only is none or options.only == to or request is :roll_call
+  }
 
-  claim are_others_heard_or_warned_of(drawn, only)
+  claim are_others_heard_or_warned_of(drawn, options.only)
 
   // No network is configured until each has been surveyed or listened to, and all that was found
   // has been saved.
-  claim before configure(_, _, _, file, known, is_only_looking) {
-    file == register_file
-      and is_only_looking == is_look
-      and (is_look or any register.note_in_file(noted_in, _) returned saved {
-        noted_in == file and saved == known
+  claim before configure(_, _, known, passed_on) {
+    passed_on == options
+      and (options.is_look or any register.note_in_file(noted_in, _) returned saved {
+        noted_in == options.register_file and saved == known
       })
       and (every network in chosen { survey(network: network.name) returned _ })
       and (every network in drawn.networks {
-        only is none or only == network.name or listen(network: network.name) returned _
+        options.only is none
+          or options.only == network.name
+          or listen(network: network.name) returned _
       })
       and every listen(_) returned roll_call { roll_call.is_recorded_in(known) }
   }
 
   // Each is compared with all that its own survey found.
-  claim before configure(network, stations, _, _, _, _) {
-    any survey(name) returned surveyed {
-      name == network.name and surveyed.roll_call == :found(stations)
-    }
+  claim before configure(network, passed_on, _, _) {
+    any survey(name) returned surveyed { name == network.name and surveyed == passed_on }
   }
 
   // Each chosen network has its result, with a finding for each drawn device.
@@ -116,13 +113,13 @@ pub fn run(
 
   // A network that didn't stop has the result that `configure` gave for it.
   claim every at in 0..result.size {
-    result[at].stop is not none or any configure(network, _, _, _, _, _) returned ended {
+    result[at].stop is not none or any configure(network, _, _, _) returned ended {
       network == chosen[at] and ended == result[at]
     }
   }
 
   // Only a look leaves a device ready.
-  claim is_look or every ended in result {
+  claim options.is_look or every ended in result {
     every finding in ended.findings { finding.outcome is not :ready(_) }
   }
 
@@ -136,9 +133,9 @@ pub fn run(
   claim survey.calls.size <= chosen.size  // A second one would find those ports open.
 
   // An address could be in use on any network, so all are asked before any address is given.
-  elsewhere = listen_to_others_and_warn(drawn, only)
+  elsewhere = listen_to_others_and_warn(drawn, options.only)
   prove every listen(_) returned roll_call { elsewhere.has(roll_call) }
-  networks = drawn.chosen(only)
+  networks = drawn.chosen(options.only)
   surveys = tasks.map(networks, network => survey(network.name))
   prove every at in 0..surveys.size {
     any survey(name) returned surveyed { name == networks[at].name and surveyed == surveys[at] }
@@ -151,32 +148,26 @@ pub fn run(
   roll_calls = surveys.map(surveyed => surveyed.roll_call) + elsewhere
   prove every listen(_) returned roll_call { roll_calls.has(roll_call) }
   found = roll_calls.flat_map(RollCall.entries)
-  known = known_addresses(register_file, found, is_look) catch e {
+  known = known_addresses(found, options) catch e {
     return List.filled_by(surveys.size, at => {
       not_started(networks[at], surveys[at].opened, register_failure("{e}"))
     })
   }
 
   prove every roll_call in roll_calls { roll_call.is_recorded_in(known) }
-  tasks.map_index(networks.size, at => {
-    Survey { opened, roll_call } = surveys[at]
-    match roll_call {
-      :found(stations) => configure(networks[at], stations, opened, register_file, known, is_look)
-      :stopped(stop) => not_started(networks[at], opened, stop)
-    }
-  })
+  tasks.map_index(networks.size, at => configure(networks[at], surveys[at], known, options))
 }
 
 // The register, with the addresses that were `found` in use.
-pub fn known_addresses(register_file: Path, found: [Entry], is_look: Bool) -> Register {
+pub fn known_addresses(found: [Entry], options: RunOptions) -> Register {
   claim if succeeds {
     every entry in found { result.entries.has(entry) }
   }
 
-  if is_look {
-    register.note_in_memory(register_file, found)
+  if options.is_look {
+    register.note_in_memory(options.register_file, found)
   } else {
-    register.note_in_file(register_file, found)
+    register.note_in_file(options.register_file, found)
   }
 }
 
@@ -284,19 +275,20 @@ fn warn_unheard(network: Str) {
 // This never fails, as a failure would cancel the other networks' tasks.
 fn configure(
   network: drawing.Network,
-  stations: [Station],
-  opened: [Socket],
-  register_file: Path,
+  surveyed: Survey,
   known: Register,
-  is_look: Bool,
+  options: RunOptions,
 ) -> NetworkResult {
   // The rules hold for every request of the walk, so it can't go around the rules module.
   claim before Wire.send(to, request) {
     to == network.name and match request {
       :close(socket) => rules.is_safe_to_close(to, socket)
       :assign(serial, address) => {
-        register.reserve_in_file(file: register_file, address: address, serial: serial) returned _
-          and known.rival(address, serial) is none
+        register.reserve_in_file(
+          file: options.register_file,
+          address: address,
+          serial: serial,
+        ) returned _ and known.rival(address, serial) is none
       }
       else => true
     }
@@ -322,7 +314,7 @@ fn configure(
 
   // A quiet device would still be in sight, though the probe doesn't hear it.
   claim before Wire.send(_, request) {
-    if request is :assign(_, _) { not is_look and rules.is_none_quiet() }
+    if request is :assign(_, _) { not options.is_look and rules.is_none_quiet() }
   }
 
   // Nothing enters the register for a device that's refused for its type or its uplink.
@@ -332,15 +324,15 @@ fn configure(
     }
   }
 
-  // Nothing follows a request that may still be on its way.
-  claim before Wire.send(_, _) { rules.are_all_answered() }
+  // Nothing follows a request that may still be on its way, even one of the survey's.
+  claim before Wire.send(_, _) { surveyed.roll_call is :found(_) and rules.are_all_answered() }
 
   // However the walk ends, the last request opens every port, or else the result says it stopped.
   claim if result.stop is none {
     last Wire.send(_, request) returned :reply(:opened(_)) and request == :open_all
   }
 
-  claim result.opened == opened
+  claim result.opened == surveyed.opened
   claim result.name == network.name and walk.covers_drawing(result.findings, network)
 
   // What's reported as configured is what the devices said. Unless the network stopped, each of
@@ -353,7 +345,7 @@ fn configure(
     }
   }
 
-  claim is_look or every finding in result.findings { finding.outcome is not :ready(_) }
+  claim options.is_look or every finding in result.findings { finding.outcome is not :ready(_) }
 
   // What the integrator takes "the wiring matches" to mean.
   claim if result.stop is none and walk.are_as_drawn(result.findings) {
@@ -366,14 +358,22 @@ fn configure(
 
   // A configured device that the survey found is in a finding, or else is listed as having no
   // place.
-  claim every station in stations {
-    result.unplaced.has(station) or any finding in result.findings {
-      finding.outcome.device()?.serial == station.identity.serial
+  claim if surveyed.roll_call is :found(stations) {
+    every station in stations {
+      result.unplaced.has(station) or any finding in result.findings {
+        finding.outcome.device()?.serial == station.identity.serial
+      }
     }
   }
 
+  Survey { opened, roll_call } = surveyed
+  stations = match roll_call {
+    :found(found) => found
+    :stopped(stop) => return not_started(network, opened, stop)
+  }
+
   var progress = Walk(network, known), stop: Stop? = none
-  progress.run(register_file, is_look) catch e {
+  progress.run(options) catch e {
     stop = match e {
       NoAnswer(_) => :no_answer
       Interrupted(_) => :interrupted

@@ -4,15 +4,13 @@ import ./moments
 import ./plant { Plant }
 import ./referee { Referee }
 import ./report
-import ./samples { at_address, drive, ip, socket }
+import ./samples { at_address, drive, ip, options, register_file, socket }
 import ./simulator { Delays }
 import ./tracing { Tracer }
 import ./wire { Wire }
 
 with Wire = refereed(real_cells([1, 2]))
 with Fs, Disk, FileInfo, FileControl = FakeDisk.new()
-
-const file: Path = "register.json"
 
 const cell_size = 4
 const delay = 100ms  // How long a request takes, in the tests that use Delays.
@@ -44,14 +42,14 @@ fn finished_cell(n: u16) -> plant.Network {
 fn time_to_configure(cells: [u16]) -> Duration {
   with Wire = refereed(real_cells(cells)) {
     start = Clock.monotonic()
-    with Wire = Delays(real_cells(cells)) { _ = run(drawn_cells(cells), file) }
+    with Wire = Delays(real_cells(cells)) { _ = run(drawn_cells(cells), options()) }
     expect Wire.plant().networks == cells.map(finished_cell)
     Clock.monotonic() - start
   }
 }
 
 test "a run's requests come in the order that moments.tests says" {
-  _ = run(drawn_cells([1]), file)
+  _ = run(drawn_cells([1]), options())
   requests = Wire.send.calls.map(call => call.args.request)
   expect requests.size == requests_per_cell
   for at, device in real_cell(1).devices {
@@ -66,13 +64,13 @@ test "four networks take about as long as one" {
 }
 
 test "networks share the register in any order" with Wire = refereed(real_cells([1, 2, 3])) {
-  _ = simulate(only: [], () => run(drawn_cells([1, 2, 3]), file))
+  _ = simulate(only: [], () => run(drawn_cells([1, 2, 3]), options()))
   expect Wire.plant().networks == [finished_cell(1), finished_cell(2), finished_cell(3)]
-  expect register.note_in_file(file, []).entries.size == 12
+  expect register.note_in_file(register_file, []).entries.size == 12
 }
 
 test "a network that doesn't answer stops alone" with Wire = refereed(real_cells([2])) {
-  results = run(drawn_cells([1, 2]), file)
+  results = run(drawn_cells([1, 2]), options())
   expect results[0].stop == :no_answer and results[1].stop is none
   expect results[0].findings.all(finding => finding.outcome is :not_reached)
   expect Wire.plant().networks == [finished_cell(2)]
@@ -83,18 +81,18 @@ test "an address that's hidden behind a closed port on another network isn't giv
   real.networks[1].devices[0].closed = [3]
   real.networks[1].devices[3].address = ip(10)
   with Wire = refereed(real) {
-    results = run(drawn_cells([1, 2]), file)
+    results = run(drawn_cells([1, 2]), options())
     expect results[0].findings[0].outcome is :taken(_, "C2")
   }
 }
 
 test "a replacement doesn't get the old device's address" with Wire = refereed(real_cells([1])) {
-  _ = run(drawn_cells([1]), file)
+  _ = run(drawn_cells([1]), options())
   var real = Wire.plant()
   real.networks[0].devices[3] = drive("new", socket("S1", 3))
   Wire.rebuild(real)
 
-  expect run(drawn_cells([1]), file)[0].findings[3].outcome is :taken(_, "C1")
+  expect run(drawn_cells([1]), options())[0].findings[3].outcome is :taken(_, "C1")
   expect Wire.plant() == real
 }
 
@@ -103,7 +101,7 @@ test "a configured device behind a refused one is found in its place" {
   real.networks[0].devices[1].model = "sensor"
   real.networks[0].devices[2].address = ip(12)
   with Wire = refereed(real) {
-    ended = run(drawn_cells([1]), file)[0]
+    ended = run(drawn_cells([1]), options())[0]
     expect ended.findings[2].outcome is :kept(found) and found.serial == "B1"
     expect ended.unplaced.is_empty()
   }
@@ -117,7 +115,8 @@ test "a configured device behind a shared place is listed" {
   devices[3].address = ip(12)
   devices[4].on = socket("H", 3)
   with Wire = refereed(real) {
-    expect run(drawn_cells([1]), file)[0].unplaced.map(found => found.identity.serial) == ["B1"]
+    expect run(drawn_cells([1]), options())[0].unplaced.map(found => found.identity.serial)
+      == ["B1"]
   }
 }
 
@@ -131,29 +130,29 @@ fn check_then_finish(results: [NetworkResult]) {
     }
   }
 
-  expect run(drawn_cells([1, 2]), file).all(again => again.stop is none)
+  expect run(drawn_cells([1, 2]), options()).all(again => again.stop is none)
   expect Wire.plant().networks == [finished_cell(1), finished_cell(2)]
 }
 
 test "whatever is lost or late, no address is wrong, and another run finishes the job" {
-  check_then_finish(simulate(() => run(drawn_cells([1, 2]), file)))
+  check_then_finish(simulate(() => run(drawn_cells([1, 2]), options())))
 }
 
 test "whatever is lost or late, a look gives no address, and another run finishes the job" {
-  results = simulate(() => run(drawn_cells([1, 2]), file, is_look: true))
-  expect Wire.devices().all(device => device.address is none) and not io.exists(file)
+  results = simulate(() => run(drawn_cells([1, 2]), options(is_look: true)))
+  expect Wire.devices().all(device => device.address is none) and not io.exists(register_file)
   for ended in results {
     expect ended.findings.all(finding => (finding.outcome is :ready(_)) == (ended.stop is none))
   }
 
-  expect run(drawn_cells([1, 2]), file).all(again => again.stop is none)
+  expect run(drawn_cells([1, 2]), options()).all(again => again.stop is none)
   expect Wire.plant().networks == [finished_cell(1), finished_cell(2)]
 }
 
 test "an assignment that arrives late still finds its device alone" {
   first_assignment = moments.assignment(1, cell_size)
   fault = "late_request(Wire.send, {first_assignment}, 1001ms)"
-  results = simulate(replay: fault, () => run(drawn_cells([1]), file))
+  results = simulate(replay: fault, () => run(drawn_cells([1]), options()))
   expect results[0].stop == :no_answer and Wire.devices()[0].address == ip(10)
 }
 
@@ -162,7 +161,7 @@ test "a run that's canceled opens the ports again" {
   results = with Wire = Delays(real_cells([1, 2])) {
     tasks.limit_waits(
       moments.each_before(all_named, cancel_step),
-      () => run(drawn_cells([1, 2]), file),
+      () => run(drawn_cells([1, 2]), options()),
     )
   }
 
@@ -177,7 +176,7 @@ test "whatever fails, a device's address doesn't pass to its replacement"
     // The real simulator ends with the process, so no request lives on into the next run. This
     // one survives a crash, so the last run's requests need time to arrive.
     _ = tasks.sleep(10m)
-    _ = run(drawn_cells([1]), file)
+    _ = run(drawn_cells([1]), options())
   }))
 
   Disk.restart(Sim.below(9))
@@ -186,7 +185,7 @@ test "whatever fails, a device's address doesn't pass to its replacement"
   var real = Wire.plant()
   real.networks[0].devices[3] = drive("new", socket("S1", 3))
   Wire.rebuild(real)
-  _ = run(drawn_cells([1]), file)
+  _ = run(drawn_cells([1]), options())
   if had_address { expect Wire.devices()[3].address is none }
 }
 
@@ -207,7 +206,7 @@ Spoiler is Wire {
 test "a missing or garbled answer to any request stops that network, and only that one" {
   spoiled = each(1..=requests_per_cell)
   results = with Wire = Spoiler { spoiled, is_garbled: each(false, true) } {
-    run(drawn_cells([1, 2]), file)
+    run(drawn_cells([1, 2]), options())
   }
 
   expect results[0].stop == :no_answer and results[1].stop is none
@@ -227,13 +226,13 @@ fn with_closed_port() -> Referee {
 const requests_with_closed_port = requests_per_cell + 7
 
 fn is_opening_reported(results: [NetworkResult]) -> Bool {
-  report.text(results).contains("\nOpened S1:5, which was closed.\n\n")
+  report.text(results, options()).contains("\nOpened S1:5, which was closed.\n\n")
 }
 
 test "an opened port is reported, whichever later request gets no answer"
     with Wire = with_closed_port() {
   spoiled = each(2..=requests_with_closed_port)
-  results = with Wire = Spoiler { spoiled, is_garbled: false } { run(drawn_cells([1]), file) }
+  results = with Wire = Spoiler { spoiled, is_garbled: false } { run(drawn_cells([1]), options()) }
   expect results[0].stop == :no_answer and is_opening_reported(results)
 }
 
@@ -242,7 +241,7 @@ test "an opened port is reported, whenever the run is canceled" with Wire = with
   results = with Wire = Delays(real_cells([1])) {
     tasks.limit_waits(
       moments.each_before(past_the_end, cancel_step),
-      () => run(drawn_cells([1]), file),
+      () => run(drawn_cells([1]), options()),
     )
   }
 
@@ -251,7 +250,7 @@ test "an opened port is reported, whenever the run is canceled" with Wire = with
 
 test "an opened port is reported if the register can't be saved" with Wire = with_closed_port() {
   Disk.free_bytes = 0
-  results = run(drawn_cells([1]), file)
+  results = run(drawn_cells([1]), options())
   expect results[0].stop is some(:register_failed(_)) and is_opening_reported(results)
 }
 
@@ -265,7 +264,7 @@ test "an opened port is listed once, by serial number as text and then by port n
   }
 
   with Wire = refereed(real) {
-    opened = run(drawn_cells([1]), file)[0].opened
+    opened = run(drawn_cells([1]), options())[0].opened
     expect opened.map(port => "{port.device}:{port.port}").join(" ") == "S1:2 S1:5 S1:10 X10:2 X9:2"
   }
 }
@@ -282,14 +281,14 @@ test "whatever is lost or late, a miswired plant gets no wrong address" {
   var finished = copy real
   finished.networks[0].devices[0].address = ip(10)
   with Wire = refereed(real) {
-    results = simulate(() => run(drawn_cells([1]), file))
+    results = simulate(() => run(drawn_cells([1]), options()))
     if results[0].stop is none { expect Wire.plant() == finished }
-    expect run(drawn_cells([1]), file)[0].stop is none and Wire.plant() == finished
+    expect run(drawn_cells([1]), options())[0].stop is none and Wire.plant() == finished
   }
 }
 
 test "no address is given until all of a network has been seen" {
-  _ = run(drawn_cells([1]), file)
+  _ = run(drawn_cells([1]), options())
   requests = Wire.send.calls.map(call => call.args.request)
   first = requests.find_where(request => request is :assign(_, _)) else panic("none was given")
   expect requests[..first].count(request => request is :keep_quiet(_)) == 4
@@ -311,7 +310,7 @@ Fitter is Wire {
 }
 
 test "a device that's replaced after it was seen stops its network" {
-  results = with Wire = Fitter {} { run(drawn_cells([1]), file) }
+  results = with Wire = Fitter {} { run(drawn_cells([1]), options()) }
   expect results[0].stop == :wiring_changed
   expect Wire.devices()[..4].map(device => device.address) == [ip(10), ip(11), none, none]
   expect results[0].findings[2..].all(finding => finding.outcome is :not_reached)
@@ -336,7 +335,7 @@ const changes_per_cell = 19
 test "whichever line of the log has to wait for its reader, every network is finished" {
   with Log = StalledLog { lines_to_go: each(1..=2 * changes_per_cell) } {
     results = with Wire = Delays(real_cells([1, 2])), Wire = Tracer { is_on: true } {
-      run(drawn_cells([1, 2]), file)
+      run(drawn_cells([1, 2]), options())
     }
 
     expect Log.line.calls.size == 2 * changes_per_cell
@@ -363,10 +362,10 @@ fn refereed_on_cell_1(real: Plant) -> Referee {
 test "an address that's in use on another network isn't given out on the named one"
     with Wire = refereed_on_cell_1(beside_production()) {
   is_look = each(false, true)
-  [ended] = run(drawn_cells([1, 2]), file, is_look, only: "cell 1") else panic("one was named")
+  [ended] = run(drawn_cells([1, 2]), options(is_look, only: "cell 1")) else panic("one was named")
   expect ended.name == "cell 1" and ended.findings[3].outcome is :taken(_, "S2")
   expect Wire.plant().networks[1] == beside_production().networks[1]
-  expect io.exists(file) != is_look
+  expect io.exists(register_file) != is_look
 }
 
 test "another network that doesn't answer holds the named one up only once" {
@@ -375,7 +374,7 @@ test "another network that doesn't answer holds the named one up only once" {
   for edit other in real.networks[1..] { other.delay_ms = 9000 }
   with Wire = refereed_on_cell_1(real) {
     start = Clock.monotonic()
-    results = with Wire = Delays(real) { run(drawn_cells([1, 2, 3, 4]), file, only: "cell 1") }
+    results = with Wire = Delays(real) { run(drawn_cells([1, 2, 3, 4]), options(only: "cell 1")) }
     expect results.size == 1 and Wire.plant().networks[0] == finished_cell(1)
     expect Clock.monotonic() - start <= wire.time_limit + delay * requests_per_cell
   }
@@ -385,9 +384,9 @@ test "whatever is lost or late, a run on one network leaves the other as it was"
   var real = beside_production()
   real.networks[1].devices[0].address = ip(20)
   with Wire = refereed_on_cell_1(real) {
-    results = simulate(() => run(drawn_cells([1, 2]), file, only: "cell 1"))
+    results = simulate(() => run(drawn_cells([1, 2]), options(only: "cell 1")))
     if results[0].stop is none { expect Wire.plant().networks[0] == finished_cell(1) }
-    expect run(drawn_cells([1, 2]), file, only: "cell 1")[0].stop is none
+    expect run(drawn_cells([1, 2]), options(only: "cell 1"))[0].stop is none
     expect Wire.plant().networks == [finished_cell(1), real.networks[1]]
   }
 }
@@ -398,7 +397,7 @@ test "a run on one network that's canceled opens the ports of just that one"
   all_named = delay * (1 + moments.assignment(3, cell_size))
   cancel_at = moments.each_before(all_named, cancel_step)
   results = with Wire = Delays(beside_production()) {
-    tasks.limit_waits(cancel_at, () => run(drawn_cells([1, 2]), file, only: "cell 1"))
+    tasks.limit_waits(cancel_at, () => run(drawn_cells([1, 2]), options(only: "cell 1")))
   }
 
   expect results.size == 1 and results[0].stop == :interrupted

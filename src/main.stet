@@ -12,6 +12,7 @@ import ./drawing { Drawing }
 import ./messages
 import ./plant { Plant }
 import ./report
+import ./run_options { RunOptions }
 import ./simulator { Delays, Simulator }
 import ./tracing { Tracer }
 import ./wire { Wire }
@@ -46,21 +47,22 @@ Options is cli.Cli {
 
 type Job {
   drawn: Drawing,
-  only: Name?,  // The one network to work on, if one was named.
   real: Plant,
   plant_file: Path,
   plant_as_read: Snapshot,
-  register_file: Path,
+  options: RunOptions,
 }
-  claim not @drawn.chosen(@only).is_empty()
+  claim not @drawn.chosen(@options.only).is_empty()
 
-fn read_job(folder: Path, is_look: Bool, named: Text?) -> Job {
-  claim if succeeds { result.only == named }
+fn read_job(folder: Path, asked: Options) -> Job {
+  claim if succeeds {
+    result.options.is_look == asked.look and result.options.only == asked.network
+  }
 
   // A name that isn't drawn is refused before the register is touched.
   claim before io.update(_, _) {
-    named is none or any drawing.parse(_) returned drawn {
-      any network in drawn.networks { network.name == named }
+    asked.network is none or any drawing.parse(_) returned drawn {
+      any network in drawn.networks { network.name == asked.network }
     }
   }
 
@@ -76,7 +78,7 @@ fn read_job(folder: Path, is_look: Bool, named: Text?) -> Job {
   }
 
   // This comes before the register, which a run would create.
-  only: Name? = if named is some(name) {
+  only: Name? = if asked.network is some(name) {
     drawn.networks.first_where(network => network.name == name)?.name
       else fail Invalid { message: "the drawing has no network named \"{name}\"" }
   } else {
@@ -85,18 +87,18 @@ fn read_job(folder: Path, is_look: Bool, named: Text?) -> Job {
 
   // This finds a damaged register, or a folder that a run can't write to, before any port is
   // touched.
-  register_file: Path = "{folder}/register.json"
-  _ = commission.known_addresses(register_file, [], is_look) catch json.Error(error) {
+  options = RunOptions { register_file: "{folder}/register.json", is_look: asked.look, only }
+  _ = commission.known_addresses([], options) catch json.Error(error) {
     fail Invalid { message: "register.json: {error}" }
   }
 
-  Job { drawn, only, real, plant_file, plant_as_read, register_file }
+  Job { drawn, real, plant_file, plant_as_read, options }
 }
 
-fn run(job: Job, is_look: Bool, is_verbose: Bool) -> u8 {
+fn run(job: Job, is_verbose: Bool) -> u8 {
   // Success is only reported for the results of a run on this drawing, and only if they match it.
   claim if result == 0 {
-    any commission.run(drawn, _, _, _) returned results {
+    any commission.run(drawn, _) returned results {
       drawn == job.drawn and report.verdict(results) is :as_drawn
     }
   }
@@ -104,31 +106,28 @@ fn run(job: Job, is_look: Bool, is_verbose: Bool) -> u8 {
   // Nor is it reported for a run that found nothing: some device is there, and has its address, or
   // in a look is ready for it.
   claim if result == 0 {
-    any commission.run(_, _, _, _) returned results {
+    any commission.run(_, _) returned results {
       any network in results {
         any finding in network.findings {
-          finding.outcome is :assigned(_) | :kept(_) or (is_look and finding.outcome is :ready(_))
+          finding.outcome is :assigned(_) | :kept(_)
+            or (job.options.is_look and finding.outcome is :ready(_))
         }
       }
     }
   }
 
-  claim before commission.run(drawn, _, is_only_looking, only) {
-    drawn == job.drawn and is_only_looking == is_look and only == job.only
-  }
+  claim before commission.run(drawn, options) { drawn == job.drawn and options == job.options }
 
   claim before Snapshot.replace_if_unchanged(_, file, _) { file == job.plant_file }
 
   // What's printed is the report on that run, which has warned of any network that it didn't hear.
   claim before io.write_stdout(printed) {
-    any commission.run(_, _, _, _) returned results {
-      printed == report.text(results, is_look, job.only).bytes
-    }
+    any commission.run(_, _) returned results { printed == report.text(results, job.options).bytes }
   }
 
   var devices = Simulator(job.real)
   results = with Wire = edit devices, Wire = Delays(job.real), Wire = Tracer { is_on: is_verbose } {
-    commission.run(job.drawn, job.register_file, is_look, job.only)
+    commission.run(job.drawn, job.options)
   }
 
   after = devices.plant()
@@ -141,7 +140,7 @@ fn run(job: Job, is_look: Bool, is_verbose: Bool) -> u8 {
     }
   }
 
-  comparison = report.text(results, is_look, job.only)
+  comparison = report.text(results, job.options)
   tasks.uncanceled(forever, () => io.write_stdout(comparison)) catch e {
     return complain(3, "the report was lost: {e}")
   }
@@ -181,11 +180,11 @@ fn main() -> u8 {
   claim if result == 0 { cli.report returned 0 or run returned 0 }
 
   // With --look, the run is a look, and nothing updates the register.
-  claim before run(_, is_look, _) { is_look == was_asked_to_look() }
+  claim before run(job, _) { job.options.is_look == was_asked_to_look() }
   claim before io.update(_, _) { not was_asked_to_look() }
 
   // With --network, the run is kept to that network.
-  claim before run(job, _, _) { was_asked_for(job.only) }
+  claim before run(job, _) { was_asked_for(job.options.only) }
 
   options = cli.read<Options>("name-devices", reject_repeats: true) catch e { return cli.report(e) }
   folder = options.job.path()
@@ -198,7 +197,7 @@ fn main() -> u8 {
     )
   }
 
-  job = read_job(folder, options.look, options.network) catch e {
+  job = read_job(folder, options) catch e {
     return match e {
       Invalid(invalid) => complain(2, invalid.message)
       io.Error(error) => complain(2, error.unquoted())
@@ -207,7 +206,7 @@ fn main() -> u8 {
 
   // A signal cancels the work, which then opens the ports again and reports what it got done.
   (exit_code, received) =
-    sockets.until_signal([:int, :term, :hup], 10s, () => run(job, options.look, options.verbose))
+    sockets.until_signal([:int, :term, :hup], 10s, () => run(job, options.verbose))
   if received is some(signal) { Signals.exit_with_signal(signal) }
   exit_code
 }

@@ -8,7 +8,7 @@ import ./plant { Device, Plant }
 import ./referee { Referee, is_in_sight, is_reachable }
 import ./register { Entry }
 import ./report
-import ./samples { drawn, drive, ip, line, socket }
+import ./samples { drawn, drive, ip, line, options, register_file, socket }
 import ./sites { Change, Changes, Layout, Layouts, Site, Step, Visits, max_ports }
 import ./walk { Finding }
 import ./wire { Identity, Station, Wire }
@@ -293,7 +293,7 @@ fn opened_ports(before: [Device], after: [Device]) -> List<Socket> {
 
 // Each network's part of the report has to end with the ports that the run opened there.
 fn check_opened_lines(results: [NetworkResult], before: Model, after: Model) {
-  sections = report.text(results).split_text("\n\n").list()
+  sections = report.text(results, options()).split_text("\n\n").list()
   for at, network in results {
     opened = opened_ports(before.devices(network.name) else [], after.devices(network.name) else [])
     below_table = sections[at].lines()[2 + network.findings.size + network.unplaced.size..]
@@ -305,18 +305,18 @@ fn check_opened_lines(results: [NetworkResult], before: Model, after: Model) {
 // Runs the command and the model once each, and compares their findings, registers and verdicts.
 fn check_run(intended: Drawing, only: Name?, edit model: Model) {
   before = copy model
-  results = commission.run(intended, "register.json", only: only)
+  results = commission.run(intended, options(only: only))
   expect results == model.run(intended, only)
   check_opened_lines(results, before, model)
 
-  saved = register.note_in_file("register.json", []).entries
+  saved = register.note_in_file(register_file, []).entries
   expect saved.size == model.bound.size and model.bound.all(entry => saved.has(entry))
 
   expect report.verdict(results) == model.verdict(intended, only)
 }
 
 fn register_text() -> Text? {
-  io.read_text("register.json") catch io.Error { reason: :missing, .. } { return none }
+  io.read_text(register_file) catch io.Error { reason: :missing, .. } { return none }
 }
 
 // A look has to find what a run would, and change only the ports.
@@ -330,7 +330,7 @@ fn check_look(intended: Drawing, only: Name?, edit model: Model) {
     }
   }
 
-  results = commission.run(intended, "register.json", is_look: true, only: only)
+  results = commission.run(intended, options(is_look: true, only: only))
   expect results == expected and report.verdict(results) == after_run.verdict(intended, only)
   expect register_text() == saved
 
@@ -466,7 +466,7 @@ test "whichever drives are missing from a chain, none gets another's address" (
   }
 
   with Wire = Referee(site.drawing(), site.plant()) {
-    _ = commission.run(site.drawing(), "register.json")
+    _ = commission.run(site.drawing(), options())
     for device in Wire.devices() {
       at = complete.find_where(found => found.serial == device.serial) else panic("it's new")
       expect device.address is none
@@ -527,7 +527,7 @@ test "whatever is beside the three-port drives that head a row, no drive gets an
 
   (intended, real) = row_of_drives(heads, drawn_count, numbers)
   with Wire = Referee(intended, real) {
-    _ = commission.run(intended, "register.json")
+    _ = commission.run(intended, options())
     for at, n in numbers {
       is_certain = at < heads.size or numbers.size == drawn_count
       expect Wire.devices()[at].address == if is_certain { ip(u16(n)) } else { none }

@@ -1,6 +1,7 @@
 // The comparison of the real wiring with the drawing, as the integrator reads it.
 import unicode
 import ./commission { NetworkResult, Stop }
+import ./run_options { RunOptions }
 import ./walk { Finding }
 import ./wiring { Name, Socket }
 
@@ -43,9 +44,9 @@ fn is_as_drawn(finding: Finding) -> Bool {
   finding.outcome.is_accepted() and finding.uplink == drawn.uplink
 }
 
-pub fn text(results: [NetworkResult], is_look: Bool = false, only: Name? = none) -> Text {
+pub fn text(results: [NetworkResult], options: RunOptions) -> Text {
   // Its last line is the verdict.
-  claim result.ends_with("{verdict(results).summary(only)}\n")
+  claim result.ends_with("{verdict(results).summary(options.only)}\n")
 
   // It has a line for each port that was opened.
   claim every network in results {
@@ -65,11 +66,11 @@ pub fn text(results: [NetworkResult], is_look: Bool = false, only: Name? = none)
   drawn = findings.count(finding => finding.drawn is not none)
   assigned = findings.count(finding => finding.outcome is :assigned(_) | :ready(_))
   kept = findings.count(finding => finding.outcome is :kept(_))
-  label = if is_look { "ready" } else { "assigned now" }
+  label = if options.is_look { "ready" } else { "assigned now" }
   noun = if drawn == 1 { "device" } else { "devices" }
   output.add("{drawn} {noun} drawn: {assigned} {label}, ")
   output.add("{kept} already configured, {drawn - assigned - kept} not.\n")
-  output.add("{verdict(results).summary(only)}\n")
+  output.add("{verdict(results).summary(options.only)}\n")
   output
 }
 

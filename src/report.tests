@@ -1,5 +1,5 @@
 import ./judging { Outcome }
-import ./samples { drawn, socket }
+import ./samples { drawn, options, socket }
 import ./wire { Identity }
 
 const found = Identity { serial: "DR", model: "drive" }
@@ -13,7 +13,7 @@ fn result_with(findings: [Finding], opened: [Socket] = []) -> NetworkResult {
 }
 
 test "the count of a look at 1200 drives has no separators" {
-  output = text([result_with(findings_of(1200, :ready(found)))], is_look: true)
+  output = text([result_with(findings_of(1200, :ready(found)))], options(is_look: true))
   expect output.contains("\n1200 devices drawn: 1200 ready, 0 already configured, 0 not.\n")
 }
 
@@ -25,7 +25,7 @@ test "every number in the report is written in plain digits" {
 
   port = socket("SW", 1_000_005)
   refused = Finding { on: port, drawn: none, outcome: :wrong_uplink(found, 1006, 1007) }
-  output = text([result_with(findings + [refused], [port])])
+  output = text([result_with(findings + [refused], [port])], options())
 
   total = assigned + kept + held
   devices = if total == 1 { "1 device" } else { "{total} devices" }

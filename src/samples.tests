@@ -2,7 +2,15 @@
 import addr
 import ./drawing
 import ./plant { Device, Plant }
+import ./run_options { RunOptions }
 import ./wiring { Address, Name, PortNumber, Socket }
+
+pub const register_file: Path = "register.json"
+
+// A real run on every network, unless the test says otherwise.
+pub fn options(is_look: Bool = false, only: Name? = none) -> RunOptions {
+  RunOptions { register_file, is_look, only }
+}
 
 // 10.0.0.0, counted on by `host`.
 pub fn ip(host: u16) -> Address { addr.Addr.v4(0x0A00_0000 + u32(host)) }

@@ -18,6 +18,7 @@ import ./drawn_chains { ChainMember }
 import ./judging { Outcome, judge_configured, judge_fresh }
 import ./register { Register }
 import ./rules
+import ./run_options { RunOptions }
 import ./wire { Identity, NoAnswer, Status, Wire }
 import ./wiring { Address, Name, PortNumber, Socket }
 
@@ -67,7 +68,7 @@ pub fn Walk.new(network: drawing.Network, known: Register) -> Walk { Walk { netw
 
 // All ports have to be open beforehand, and some are left closed. If it fails, what it has found so
 // far is kept.
-pub fn Walk.run(edit self, register_file: Path, is_look: Bool) {
+pub fn Walk.run(edit self, options: RunOptions) {
   proved require @visits.is_empty()
   claim every finding in @findings() { is_confirmed(finding) }
   claim if succeeds {
@@ -81,7 +82,7 @@ pub fn Walk.run(edit self, register_file: Path, is_look: Bool) {
   }
 
   // A run leaves no device merely ready.
-  claim if succeeds and not is_look {
+  claim if succeeds and not options.is_look {
     every finding in @findings() { finding.outcome is not :ready(_) }
   }
 
@@ -101,14 +102,14 @@ pub fn Walk.run(edit self, register_file: Path, is_look: Bool) {
       and rules.are_all_answered()
       and spares_own_connection(to, request)
       and closes_only_after_fresh_device(request)
-      and assigns_only_reserved_address(request, register_file, old @known)
+      and assigns_only_reserved_address(request, options.register_file, old @known)
       and assigns_only_exposed_device(to, request, old @network)
-      and not (is_look and request is :assign(_, _))
+      and not (options.is_look and request is :assign(_, _))
   }
 
   @first_pass()
   prove rules.has_seen_fresh_device() or every visit in @visits { visit.outcome is not :ready(_) }
-  if not is_look { @second_pass(register_file) }
+  if not options.is_look { @second_pass(options.register_file) }
 }
 
 fn Walk.findings(self) -> List<Finding> { @visits.map(Visit.finding) }

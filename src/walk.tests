@@ -35,10 +35,10 @@ fn walked(devices: [plant.Device]) -> Text {
       register.Entry { address: found.address, serial: found.identity.serial }
     })
 
-    known = register.note_in_file("register.json", in_use)
+    known = register.note_in_file(samples.register_file, in_use)
     network = cell()
     var walk = Walk(network, known)
-    walk.run("register.json", is_look: false)
+    walk.run(samples.options())
     walk.comparison(has_stopped: false)
       .map(found => "{found.drawn?.name else "?"} {word(found.outcome)}")
       .join(", ")
