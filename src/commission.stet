@@ -148,7 +148,7 @@ pub fn run(drawn: Drawing, options: RunOptions) -> List<NetworkResult> {
   roll_calls = surveys.map(surveyed => surveyed.roll_call) + elsewhere
   prove every listen(_) returned roll_call { roll_calls.has(roll_call) }
   found = roll_calls.flat_map(RollCall.entries)
-  known = known_addresses(found, options) catch e {
+  known = note_in_register(found, options) catch e {
     return List.filled_by(surveys.size, at => {
       not_started(networks[at], surveys[at].opened, register_failure("{e}"))
     })
@@ -158,8 +158,13 @@ pub fn run(drawn: Drawing, options: RunOptions) -> List<NetworkResult> {
   tasks.map_index(networks.size, at => configure(networks[at], surveys[at], known, options))
 }
 
-// The register, with the addresses that were `found` in use.
-pub fn known_addresses(found: [Entry], options: RunOptions) -> Register {
+// Fails if the register is damaged. Unless this is a look, it also saves the register, which
+// creates a missing one, and fails if the folder can't be written to.
+pub fn prepare_register(options: RunOptions) { _ = note_in_register([], options) }
+
+// Adds the addresses that were `found` in use, and returns the whole register. A look doesn't save
+// it.
+fn note_in_register(found: [Entry], options: RunOptions) -> Register {
   claim if succeeds {
     every entry in found { result.entries.has(entry) }
   }

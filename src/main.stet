@@ -54,7 +54,8 @@ type Job {
 }
   claim not @drawn.chosen(@options.only).is_empty()
 
-fn read_job(folder: Path, asked: Options) -> Job {
+// Finds all that could keep a job from starting, before any port is touched.
+fn prepare_job(folder: Path, asked: Options) -> Job {
   claim if succeeds {
     result.options.is_look == asked.look and result.options.only == asked.network
   }
@@ -65,6 +66,18 @@ fn read_job(folder: Path, asked: Options) -> Job {
       any network in drawn.networks { network.name == asked.network }
     }
   }
+
+  job = read_job(folder, asked)
+  commission.prepare_register(job.options) catch json.Error(error) {
+    fail Invalid { message: "register.json: {error}" }
+  }
+
+  job
+}
+
+// Reads the drawing and the plant, and changes nothing.
+fn read_job(folder: Path, asked: Options) -> Job {
+  claim never uses files except [io.read, file_changes.snapshot]
 
   drawn = drawing.parse(io.read("{folder}/drawing.json")) catch Invalid(invalid) {
     fail Invalid { message: "drawing.json: {invalid.message}" }
@@ -77,7 +90,6 @@ fn read_job(folder: Path, asked: Options) -> Job {
     fail Invalid { message: "plant.json: {invalid.message}" }
   }
 
-  // This comes before the register, which a run would create.
   only: Name? = if asked.network is some(name) {
     drawn.networks.first_where(network => network.name == name)?.name
       else fail Invalid { message: "the drawing has no network named \"{name}\"" }
@@ -85,13 +97,7 @@ fn read_job(folder: Path, asked: Options) -> Job {
     none
   }
 
-  // This finds a damaged register, or a folder that a run can't write to, before any port is
-  // touched.
   options = RunOptions { register_file: "{folder}/register.json", is_look: asked.look, only }
-  _ = commission.known_addresses([], options) catch json.Error(error) {
-    fail Invalid { message: "register.json: {error}" }
-  }
-
   Job { drawn, real, plant_file, plant_as_read, options }
 }
 
@@ -197,7 +203,7 @@ fn main() -> u8 {
     )
   }
 
-  job = read_job(folder, options) catch e {
+  job = prepare_job(folder, options) catch e {
     return match e {
       Invalid(invalid) => complain(2, invalid.message)
       io.Error(error) => complain(2, error.unquoted())
