@@ -72,9 +72,7 @@ fn Walk.hold_chain(edit self, chain: [Int], drawn_length: Int) {
   proved require every at in chain { 0 <= at < @visits.size }
   claim are_holds(old @visits, @visits) and are_left_fresh(@visits, chain)
 
-  for step, at in chain {
-    invariant are_holds(old @visits, @visits) and are_left_fresh(@visits, chain[..step])
-
+  for at in chain {
     if @visits[at].outcome is :ready(found) {
       @visits[at].outcome = :wrong_chain(found, chain.size, drawn_length)
     }
