@@ -39,7 +39,7 @@ pub fn saved_entries() -> List<register.Entry> {
 
 // The rest are the jobs that several subjects share.
 
-// README.md's example, which has two networks.
+// The job in examples/, which has two networks.
 pub const example_drawing: [u8] = embed "../examples/as-drawn/drawing.json"
 pub const right_plant: [u8] = embed "../examples/as-drawn/plant.json"
 pub const miswired_plant: [u8] = embed "../examples/miswired/plant.json"

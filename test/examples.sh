@@ -1,5 +1,5 @@
 #!/bin/sh
-# Runs the built program, $PROGRAM, on the README's examples. It starts in an empty folder.
+# Runs the built program, $PROGRAM, on the jobs in examples/. It starts in an empty folder.
 set -eu
 
 examples=$(dirname "$0")/../examples
